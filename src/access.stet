@@ -1,5 +1,6 @@
 // Who may do what. Handlers ask these functions, and don't test the caller themselves.
 import error
+import server/members
 import server/saved_state { Tx }
 import ./roles { Role }
 
@@ -15,4 +16,14 @@ pub fn writer_for(tx: Tx) -> Viewer {
 
 pub fn Viewer.require_manager(self) {
   if @role is not :manager { fail error.forbidden(code: "not_allowed") }
+}
+
+// A manager may disable or enable any account but their own, so that there's always one left.
+pub fn Viewer.permit_disabling(self, account_id: Str) -> members.Permission {
+  @require_manager()
+  if account_id == @id {
+    fail error.forbidden("Ask another manager.", code: "own_account")
+  }
+
+  members.allowed_by_app()
 }
