@@ -1,11 +1,21 @@
 // Who may do what. Handlers ask these functions, and don't test the caller themselves.
 import error
+import server/http
 import server/members
+import server/private_rows { Private }
 import server/saved_state { Tx }
+import ./flock { Flock }
 import ./roles { Role }
+import ./state { State, every_grower }
 
 // Who is asking. The fields are private, so that handlers can't test a role themselves.
 pub check Viewer { id: Text, role: Role }
+
+pub fn viewer_for(caller: http.SignedIn<Text>) -> Viewer {
+  claim result.id == caller.id and result.role.level == caller.role
+
+  Viewer { id: caller.id, role: Role.of_level(caller.role) }
+}
 
 // Who a change is for. Use this inside a change, so that a proof of the rules knows it too.
 pub fn writer_for(tx: Tx) -> Viewer {
@@ -26,4 +36,36 @@ pub fn Viewer.permit_disabling(self, account_id: Str) -> members.Permission {
   }
 
   members.allowed_by_app()
+}
+
+// The only way to look inside a stored row.
+fn open<T: Copy + Owned>(viewer: Viewer, stored: Private<T>) -> T? {
+  claim (result is not none) == (viewer.role is not :grower or stored.owner == viewer.id)
+
+  owner = if viewer.role is :grower { viewer.id } else { stored.owner }
+  stored.read(private_rows.read_as(owner))
+}
+
+// Returns the grower whose rows a list is narrowed to, or `every_grower`. A grower's lists
+// have just their own rows, whoever they ask for.
+pub fn Viewer.listed_grower(self, asked_for: Text?) -> Text {
+  match @role {
+    :grower => @id
+    :manager => asked_for else every_grower
+    :plant => fail error.forbidden(code: "not_allowed")
+  }
+}
+
+// Returns none unless the viewer is the flock's grower or a manager.
+pub fn read_flock(viewer: Viewer, stored: Private<Flock>) -> Flock? {
+  if viewer.role is :plant { none } else { open(viewer, stored) }
+}
+
+// A flock that has been opened, with its id and its grower's.
+pub data Found { id: Text, grower: Text, flock: Flock }
+
+// Another grower's flock gets 404, as if it didn't exist.
+pub fn flock(state: State, viewer: Viewer, id: Str) -> Found {
+  stored = error.found(state.flocks.get(id))
+  Found { id, grower: stored.owner, flock: error.found(read_flock(viewer, stored)) }
 }

@@ -8,14 +8,21 @@ import server/auth
 import server/config
 import server/http
 import server/members
+import server/private_rows
 import server/saved_state
+import ./access
 import ./roles { Role }
 import ./routes/accounts
+import ./routes/flocks
 import ./routes/rates
 import ./state { database }
 
+// With the claims in access.stet, this says that a grower's request can't open another's rows.
+claim never uses private_rows.read_as except [access.open]
+
 fn add_routes(edit router: http.Router<Text>) {
   accounts.add_routes(edit router)
+  flocks.add_routes(edit router)
   rates.add_routes(edit router)
   router.health("/healthz", () => true)
 }

@@ -33,3 +33,26 @@ pub fn try_add_account(by: TestClient, name: Str, role: Str) -> Reply {
 pub fn add_account(manager: TestClient, name: Str, role: Str) -> Person {
   Person { id: try_add_account(manager, name, role).text_at("id"), client: logged_in(name) }
 }
+
+// A manager, two growers and a plant.
+pub data Company { meg: TestClient, ann: Person, bo: Person, plant: Person }
+
+pub fn company() -> Company {
+  meg = logged_in("meg")
+  Company {
+    meg,
+    ann: add_account(meg, "ann", "grower"),
+    bo: add_account(meg, "bo", "grower"),
+    plant: add_account(meg, "plant", "plant"),
+  }
+}
+
+pub fn try_place(by: TestClient, grower: Person, chicks: Int, date: Str = "2027-01-11") -> Reply {
+  flock = json.object().put("grower", grower.id).put("house", "{grower.client.name} north")
+  by.post("/flocks", flock.put("placed_on", date).put("chicks", chicks).finish())
+}
+
+// Returns the new flock's path.
+pub fn place(manager: TestClient, grower: Person, chicks: Int) -> Text {
+  "/flocks/{try_place(manager, grower, chicks).text_at("id")}"
+}

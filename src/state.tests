@@ -15,3 +15,22 @@ test "only a manager sets rates" {
   broken = broken_rule(State {}, "someone", role, state => state.rates.put(week, rates))
   expect broken == if role is :manager { "" } else { "only a manager sets rates" }
 }
+
+fn new_flock(grower: Str) -> Private<Flock> { Private(grower, Flock.new("north", week, 100)) }
+
+// Ann has one flock, whose id is "f".
+fn with_flock() -> State {
+  var state = State {}
+  state.flocks.put("f", new_flock("ann"))
+  state
+}
+
+test "a manager adds a flock, and it stays its grower's" {
+  rule = "a manager adds a flock, and it stays its grower's"
+  start = with_flock()
+  expect broken_rule(start, "meg", :manager, state => state.flocks.put("g", new_flock("bo"))) == ""
+  expect broken_rule(start, "bo", :grower, state => state.flocks.put("g", new_flock("bo"))) == rule
+  expect broken_rule(start, "meg", :manager, state => state.flocks.put("f", new_flock("bo")))
+    == rule
+  expect broken_rule(start, "meg", :manager, state => state.flocks.remove("f")) == rule
+}

@@ -1,0 +1,86 @@
+// Placing flocks, and looking them up.
+import error
+import json { Json }
+import time { Date }
+import server/http { Request, Response, SignedIn, Staff }
+import server/private_rows { Private }
+import server/verbs { Verbs }
+import /src/access { Found }
+import /src/calendar { Day }
+import /src/flock { Flock, House }
+import /src/paging { Listing, PageSize }
+import /src/roles { Role }
+import /src/state { database }
+import /src/tally { Conversion, SomeBirds, Tally }
+
+pub fn add_routes(edit router: http.Router<Text>) {
+  router.write("POST /flocks", place)
+  router.read("GET /flocks", list)
+  router.read("GET /flocks/:id", show)
+}
+
+data FlockView {
+  id: Text,
+  grower: Text,
+  house: Text,
+  placed_on: Date,
+  totals: Tally,
+  birds_unaccounted: Int,
+  conversion: Conversion?,
+}
+
+FlockView is Json { writes_null = true }
+
+fn view(found: Found) -> FlockView {
+  Found { id, grower, flock } = found
+  FlockView {
+    id,
+    grower,
+    house: flock.house,
+    placed_on: flock.placed_on,
+    totals: flock.tally,
+    birds_unaccounted: flock.tally.birds_unaccounted(),
+    conversion: tally.conversion(flock.tally.feed_kg, flock.tally.live_weight_kg),
+  }
+}
+
+data NewFlock is Json { grower: Text, house: House, placed_on: Day, chicks: SomeBirds }
+
+fn place(caller: Staff<Text>, request: Request, new: NewFlock) -> Response {
+  database.write(request, caller, (state, tx) => {
+    viewer = access.writer_for(tx)
+    viewer.require_manager()
+    if tx.members.get(new.grower)?.role != Role.grower.level {
+      fail error.bad_request("No grower has that id.", code: "no_such_grower")
+    }
+
+    if calendar.is_in_future(new.placed_on, tx.now) {
+      fail error.bad_request("That date is still to come.", code: "future_date")
+    }
+
+    id = tx.new_id()
+    state.flocks.insert(id, Private(new.grower, Flock.new(new.house, new.placed_on, new.chicks)))
+    http.json_of(201, view(access.flock(state, viewer, id)))
+  })
+}
+
+data Wanted is http.Query {
+  grower: Text?,
+  from: Text = "",
+  limit: PageSize = paging.usual_page_size,
+}
+
+// The newest flocks come first.
+fn list(caller: SignedIn<Text>, request: Request, wanted: Wanted) -> Listing<FlockView> {
+  database.read(request, state => {
+    viewer = access.viewer_for(caller)
+    rows = state.flocks.all_with_key(it => it.grower, viewer.listed_grower(wanted.grower))
+    paging.listing(rows.reversed().page(wanted.from, wanted.limit, (id, stored) => {
+      view(Found { id, grower: stored.owner, flock: try access.read_flock(viewer, stored) })
+    }))
+  })
+}
+
+fn show(caller: SignedIn<Text>, request: Request, id: Str) -> FlockView {
+  database.read(request, state => view(access.flock(state, access.viewer_for(caller), id)))
+}

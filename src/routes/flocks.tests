@@ -1,0 +1,44 @@
+import server/scenarios
+import /src/scenes { Company, company, try_place, with_server }
+
+with scenarios
+
+test "only a manager places a flock, and only with a grower" {
+  with_server(() => {
+    Company { meg, ann, plant, .. } = company()
+    placed = try_place(meg, ann, 20_000)
+    expect placed.status() == 201
+    expect placed.int_at("totals.chicks_placed") == 20_000
+    expect placed.int_at("birds_unaccounted") == 20_000
+    expect placed.json_at("conversion") == "null"
+
+    expect try_place(ann.client, ann, 100).status() == 403
+    expect try_place(plant.client, ann, 100).status() == 403
+    expect try_place(meg, plant, 100).text_at("error") == "no_such_grower"
+    expect try_place(meg, ann, 0).status() == 400
+    expect try_place(meg, ann, 100, "2027-03-02").text_at("error") == "future_date"
+    expect try_place(meg, ann, 100, "0027-01-11").status() == 400
+    expect meg.get("/flocks").int_at("items.size") == 1
+  })
+}
+
+test "a grower sees only their own flocks, and a manager sees them all" {
+  with_server(() => {
+    Company { meg, ann, bo, plant } = company()
+    path = scenes.place(meg, ann, 100)
+    _ = scenes.place(meg, bo, 200)
+
+    expect ann.client.get(path).status() == 200 and meg.get(path).status() == 200
+    expect bo.client.get(path).status() == 404 and plant.client.get(path).status() == 404
+    for query in ["", "?grower={ann.id}"] {
+      listed = bo.client.get("/flocks{query}")
+      expect listed.int_at("items.size") == 1 and listed.text_at("items.0.grower") == bo.id
+    }
+
+    expect plant.client.get("/flocks").status() == 403
+    expect meg.get("/flocks?grower={ann.id}").int_at("items.size") == 1
+    newest = meg.get("/flocks?limit=1")
+    expect newest.text_at("items.0.grower") == bo.id
+    expect meg.get("/flocks?from={newest.text_at("next")}").text_at("items.0.grower") == ann.id
+  })
+}
