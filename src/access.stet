@@ -4,9 +4,11 @@ import server/http
 import server/members
 import server/private_rows { Private }
 import server/saved_state { Tx }
+import ./entry { Entry }
 import ./flock { Flock }
 import ./roles { Role }
 import ./state { State, every_grower }
+import ./tally { Record }
 
 // Who is asking. The fields are private, so that handlers can't test a role themselves.
 pub check Viewer { id: Text, role: Role }
@@ -68,4 +70,30 @@ pub data Found { id: Text, grower: Text, flock: Flock }
 pub fn flock(state: State, viewer: Viewer, id: Str) -> Found {
   stored = error.found(state.flocks.get(id))
   Found { id, grower: stored.owner, flock: error.found(read_flock(viewer, stored)) }
+}
+
+// A manager may enter anything, so as to put right a record that its author won't.
+table may_record(role: Role, record: Record) -> Bool {
+  :manager | _                      => true
+  :grower  | :feed(_) or :deaths(_) => true
+  :plant   | :delivery(_, _)        => true
+  _        | _                      => false
+}
+
+// Opens a flock to add `record` to it. A plant may do that but not see the flock, so don't reply
+// with what this returns.
+pub fn flock_to_record(state: State, viewer: Viewer, id: Str, record: Record) -> Found {
+  if not may_record(viewer.role, record) { fail error.forbidden(code: "not_allowed") }
+  stored = error.found(state.flocks.get(id))
+  Found { id, grower: stored.owner, flock: error.found(open(viewer, stored)) }
+}
+
+pub fn permit_listing_entries(state: State, viewer: Viewer, flock_id: Str) {
+  _ = error.found(open(viewer, error.found(state.flocks.get(flock_id))))
+}
+
+// A grower sees every entry for their own flocks, and a plant sees only those that it made.
+pub fn read_entry(viewer: Viewer, stored: Private<Entry>) -> Entry? {
+  opened = try open(viewer, stored)
+  if viewer.role is :plant and opened.by != viewer.id { none } else { opened }
 }

@@ -8,3 +8,5 @@ pub type Day = Date where it.year >= 2000, "must be in 2000 or later"
 
 // Whether it's still to come in every time zone. The furthest ahead is 14 hours from UTC.
 pub fn is_in_future(day: Date, now: Moment) -> Bool { now + 14h < day.start_of_day() }
+
+pub fn week_of(day: Day) -> Week { day.monday() }

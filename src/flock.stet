@@ -1,18 +1,34 @@
 // A flock, with the totals of what has been recorded for it.
-import time { Date }
+import error
 import server/store
-import ./tally { SomeBirds, Tally }
+import ./calendar { Day, Week }
+import ./tally { Record, Tally }
 
 pub type House = Text where 1 <= it.char_count() <= 80
 
 pub type Flock {
   pub readonly house: House,
-  pub readonly placed_on: Date,
-  pub readonly tally: Tally,
+  pub readonly placed_on: Day,
+  pub readonly tally: Tally = Tally {},
+  pub readonly week: Week? = none,  // the week that it was processed in: that of its last delivery
 }
 
 pub Flock is store.Row
 
-pub fn Flock.new(house: House, placed_on: Date, chicks: SomeBirds) -> Flock {
-  Flock { house, placed_on, tally: Tally { chicks_placed: chicks } }
+pub fn Flock.new(house: House, placed_on: Day) -> Flock { Flock { house, placed_on } }
+
+// Counts a record. It may count more birds than were placed: nobody knows yet whose count is wrong,
+// and the flock isn't paid until that's put right.
+pub fn Flock.add(edit self, date: Day, record: Record) {
+  // Feed is often brought in before the chicks.
+  if date < @placed_on and record is not :feed(_) {
+    fail error.bad_request("The flock hadn't been placed by then.", code: "before_placement")
+  }
+
+  @tally = @tally.plus(record.tally())
+    else fail error.conflict("A flock's totals can't pass ten million.", code: "too_large")
+  if record is :delivery(_, _) {
+    week = calendar.week_of(date)
+    if not (@week is some(latest) and latest > week) { @week = week }
+  }
 }

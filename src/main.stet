@@ -13,16 +13,18 @@ import server/saved_state
 import ./access
 import ./roles { Role }
 import ./routes/accounts
+import ./routes/entries
 import ./routes/flocks
 import ./routes/rates
 import ./state { database }
 
 // With the claims in access.stet, this says that a grower's request can't open another's rows.
-claim never uses private_rows.read_as except [access.open]
+claim never uses private_rows.read_as except [access.open, state.State.rules]
 
 fn add_routes(edit router: http.Router<Text>) {
   accounts.add_routes(edit router)
   flocks.add_routes(edit router)
+  entries.add_routes(edit router)
   rates.add_routes(edit router)
   router.health("/healthz", () => true)
 }

@@ -56,3 +56,18 @@ pub fn try_place(by: TestClient, grower: Person, chicks: Int, date: Str = "2027-
 pub fn place(manager: TestClient, grower: Person, chicks: Int) -> Text {
   "/flocks/{try_place(manager, grower, chicks).text_at("id")}"
 }
+
+pub fn log_feed(by: TestClient, flock: Str, kg: Int) -> Reply {
+  by.post("{flock}/feed", json.object().put("date", "2027-02-01").put("kg", kg).finish())
+}
+
+// `kind` is "placements", "deaths" or "losses".
+pub fn log_birds(by: TestClient, flock: Str, kind: Str, birds: Int) -> Reply {
+  count = json.object().put("date", "2027-02-01").put("birds", birds).put("note", "heat")
+  by.post("{flock}/{kind}", count.finish())
+}
+
+pub fn deliver(by: TestClient, flock: Str, birds: Int, kg: Int, date: Str = "2027-02-24") -> Reply {
+  load = json.object().put("date", date).put("birds", birds).put("kg", kg)
+  by.post("{flock}/deliveries", load.finish())
+}

@@ -1,11 +1,13 @@
 // The stored data, and the rules that every change to it follows.
-import server/private_rows { Private }
+import server/private_rows { Private, read_as }
 import server/saved_state { Tx }
 import server/store
 import ./calendar { Week }
+import ./entry { Entry }
 import ./flock { Flock }
 import ./pay { Rates }
 import ./roles { Role }
+import ./tally { Heading }
 
 // Indexes by grower list each row under this too, for a manager's lists. No account has it as an
 // id.
@@ -20,9 +22,20 @@ pub FlockIndexes is store.Indexes<Text, Private<Flock>> {
   }
 }
 
+pub data EntryIndexes { flock: store.Index<Text>, flock_and_author: store.Index<(Text, Text)> }
+
+pub EntryIndexes is store.Indexes<Text, Private<Entry>> {
+  fn add_keys(edit self, _id: Text, stored: Private<Entry>) {
+    Entry { flock, by, .. } = stored.read_for_index(@flock)
+    @flock.add(flock)
+    @flock_and_author.add((flock, by))
+  }
+}
+
 // The owner of each Private row is the flock's grower. Only access.stet and the rules can open one.
 pub type State {
   pub flocks: store.Table<Text, Private<Flock>, store.InMemory, FlockIndexes> = store.Table(),
+  pub entries: store.Table<Text, Private<Entry>, store.InMemory, EntryIndexes> = store.Table(),
 
   // By the first week that they apply to.
   pub rates: store.Table<Week, Rates> = store.Table(),
@@ -38,7 +51,7 @@ pub State is saved_state.Stored {
   // This runs after every change, whichever route made it. If a rule is broken, nothing is saved.
   fn rules(before: State, after: State, edit tx: Tx) {
     // A new table won't compile until it's listed here.
-    State { flocks, rates } = after
+    State { flocks, entries, rates } = after
     is_manager = tx.role == Role.manager.level
 
     flocks_stay = flocks.all_changes(before.flocks, (_, was, now) => {
@@ -50,8 +63,58 @@ pub State is saved_state.Stored {
       tx.keeps_rule("a manager adds a flock, and it stays its grower's", flocks_stay)
     proved require kept_flocks_stay
 
+    entered_by_right = entries.all_changes(before.entries, (_, was, now) => {
+      was is none and now is some(added) and may_enter(after, tx, added)
+    })
+
+    kept_entered_by_right =
+      tx.keeps_rule("an entry is made by someone who may, and stays", entered_by_right)
+    proved require kept_entered_by_right
+
+    totals_add_up = follows_entries(before, after, :chicks_placed)
+      and follows_entries(before, after, :deaths)
+      and follows_entries(before, after, :birds_received)
+      and follows_entries(before, after, :approved_losses)
+      and follows_entries(before, after, :feed)
+      and follows_entries(before, after, :live_weight)
+    kept_totals_add_up = tx.keeps_rule("a flock's totals are those of its entries", totals_add_up)
+    proved require kept_totals_add_up
+
     manager_sets_rates = rates.all_changes(before.rates, (_, _, _) => is_manager)
     kept_manager_sets_rates = tx.keeps_rule("only a manager sets rates", manager_sets_rates)
     proved require kept_manager_sets_rates
   }
+}
+
+// The rules read every grower's rows. The claim in main.stet keeps a route from calling this.
+fn opened<T: Copy + Owned>(stored: Private<T>) -> T {
+  stored.read(read_as(stored.owner)) else panic("its owner can read a row")
+}
+
+// This is apart from the table in access.stet on purpose, so that each checks the other.
+fn may_enter(state: State, tx: Tx, stored: Private<Entry>) -> Bool {
+  Entry { flock, record, by, .. } = opened(stored)
+  is_their_job = match record {
+    :feed(_) | :deaths(_) => tx.user_id == stored.owner
+    :delivery(_, _) => tx.role == Role.plant.level
+    :placement(_) | :loss(_) => false
+  }
+
+  by == tx.user_id
+    and state.flocks.get(flock)?.owner == stored.owner
+    and (is_their_job or tx.role == Role.manager.level)
+}
+
+// Whether each flock's total under this heading has moved by as much as its entries have. These
+// reads never return none. They don't use `opened`, since a proof can't follow a total through
+// that.
+inline fn follows_entries(before: State, after: State, heading: Heading) -> Bool {
+  after.entries.totals_match(
+    before.entries,
+    key: stored => stored.read(read_as(stored.owner))?.flock else "",
+    amount: stored => stored.read(read_as(stored.owner))?.record.tally().under(heading) else 0,
+    totals: after.flocks,
+    totals_before: before.flocks,
+    total: stored => stored.read(read_as(stored.owner))?.tally.under(heading) else 0,
+  )
 }

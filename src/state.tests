@@ -1,6 +1,7 @@
 // These tests break each rule in `State.rules` on purpose. The routes never do, so nothing else
 // would notice if a rule were weakened or removed.
 import ./samples { rates, week }
+import ./tally { Record }
 
 // Returns the name of the rule that the user would break by this edit, or "" if it's allowed.
 fn broken_rule(before: State, user_id: Str, role: Role, make_edit: fn(edit State)) -> Text {
@@ -16,7 +17,7 @@ test "only a manager sets rates" {
   expect broken == if role is :manager { "" } else { "only a manager sets rates" }
 }
 
-fn new_flock(grower: Str) -> Private<Flock> { Private(grower, Flock.new("north", week, 100)) }
+fn new_flock(grower: Str) -> Private<Flock> { Private(grower, Flock.new("north", week)) }
 
 // Ann has one flock, whose id is "f".
 fn with_flock() -> State {
@@ -33,4 +34,53 @@ test "a manager adds a flock, and it stays its grower's" {
   expect broken_rule(start, "meg", :manager, state => state.flocks.put("f", new_flock("bo")))
     == rule
   expect broken_rule(start, "meg", :manager, state => state.flocks.remove("f")) == rule
+}
+
+fn new_entry(by: Str, record: Record) -> Entry {
+  Entry { flock: "f", date: week, record, note: "", by, at: Moment.epoch() }
+}
+
+fn State.edit_flock(edit self, change: fn(edit Flock)) {
+  var edited = opened(@flocks.get("f") else panic("Ann has a flock"))
+  change(edit edited)
+  @flocks.put("f", Private("ann", edited))
+}
+
+// Adds an entry to Ann's flock, whoever asks.
+fn State.enter(edit self, id: Str, by: Str, record: Record) {
+  @entries.put(id, Private("ann", new_entry(by, record)))
+  @edit_flock(edited => edited.add(week, record))
+}
+
+const one_of_each: List<Record> = [:placement(1), :feed(1), :deaths(1), :delivery(1, 1), :loss(1)]
+
+test "an entry is made by someone who may, in their own name" {
+  rule = "an entry is made by someone who may, and stays"
+  record = each(one_of_each)
+  people: List<(Text, Role, Bool)> = [
+    ("meg", :manager, true),
+    ("ann", :grower, record is :feed(_) | :deaths(_)),
+    ("bo", :grower, false),
+    ("plant", :plant, record is :delivery(_, _)),
+  ]
+
+  for (name, role, may) in people {
+    broken = broken_rule(with_flock(), name, role, state => state.enter("e", name, record))
+    expect broken == if may { "" } else { rule }
+  }
+
+  expect broken_rule(with_flock(), "meg", :manager, state => state.enter("e", "ann", record))
+    == rule
+}
+
+test "a flock's totals are those of its entries" {
+  rule = "a flock's totals are those of its entries"
+  record = each(one_of_each)
+  expect rule == broken_rule(with_flock(), "meg", :manager, state => {
+    state.edit_flock(edited => edited.add(week, record))
+  })
+
+  expect rule == broken_rule(with_flock(), "meg", :manager, state => {
+    state.entries.put("e", Private("ann", new_entry("meg", record)))
+  })
 }

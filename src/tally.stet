@@ -36,6 +36,20 @@ pub fn Record.tally(self) -> Tally {
   }
 }
 
+pub type Heading = chicks_placed | deaths | birds_received | approved_losses | feed | live_weight
+
+// In birds or in grams.
+pub fn Tally.under(self, heading: Heading) -> Int {
+  match heading {
+    :chicks_placed => @chicks_placed
+    :deaths => @deaths
+    :birds_received => @birds_received
+    :approved_losses => @approved_losses
+    :feed => @feed_kg.units
+    :live_weight => @live_weight_kg.units
+  }
+}
+
 // Returns none if a total would pass its limit.
 pub fn Tally.plus(self, other: Tally) -> Tally? {
   Tally {

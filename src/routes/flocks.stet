@@ -1,15 +1,13 @@
 // Placing flocks, and looking them up.
-import error
 import json { Json }
 import time { Date }
 import server/http { Request, Response, SignedIn, Staff }
-import server/private_rows { Private }
 import server/verbs { Verbs }
 import /src/access { Found }
+import /src/books
 import /src/calendar { Day }
-import /src/flock { Flock, House }
+import /src/flock { House }
 import /src/paging { Listing, PageSize }
-import /src/roles { Role }
 import /src/state { database }
 import /src/tally { Conversion, SomeBirds, Tally }
 
@@ -24,6 +22,7 @@ data FlockView {
   grower: Text,
   house: Text,
   placed_on: Date,
+  week: Date?,
   totals: Tally,
   birds_unaccounted: Int,
   conversion: Conversion?,
@@ -38,6 +37,7 @@ fn view(found: Found) -> FlockView {
     grower,
     house: flock.house,
     placed_on: flock.placed_on,
+    week: flock.week,
     totals: flock.tally,
     birds_unaccounted: flock.tally.birds_unaccounted(),
     conversion: tally.conversion(flock.tally.feed_kg, flock.tally.live_weight_kg),
@@ -48,19 +48,8 @@ data NewFlock is Json { grower: Text, house: House, placed_on: Day, chicks: Some
 
 fn place(caller: Staff<Text>, request: Request, new: NewFlock) -> Response {
   database.write(request, caller, (state, tx) => {
-    viewer = access.writer_for(tx)
-    viewer.require_manager()
-    if tx.members.get(new.grower)?.role != Role.grower.level {
-      fail error.bad_request("No grower has that id.", code: "no_such_grower")
-    }
-
-    if calendar.is_in_future(new.placed_on, tx.now) {
-      fail error.bad_request("That date is still to come.", code: "future_date")
-    }
-
-    id = tx.new_id()
-    state.flocks.insert(id, Private(new.grower, Flock.new(new.house, new.placed_on, new.chicks)))
-    http.json_of(201, view(access.flock(state, viewer, id)))
+    id = books.place(edit state, edit tx, new.grower, new.house, new.placed_on, new.chicks)
+    http.json_of(201, view(access.flock(state, access.writer_for(tx), id)))
   })
 }
 

@@ -1,0 +1,74 @@
+// The changes that can be made to a flock's records. Each tests who is asking, and keeps the
+// flock's totals in step with its entries.
+import error
+import server/private_rows { Private }
+import server/saved_state { Tx }
+import ./access { Found }
+import ./calendar { Day }
+import ./entry { Entry, Note }
+import ./flock { Flock, House }
+import ./roles { Role }
+import ./state { State }
+import ./tally { Record, SomeBirds }
+
+// The quota is for each account, so that one can't use up another's.
+const max_entries_per_flock = 5_000
+
+// Adds a flock, with an entry for its chicks, and returns its id.
+pub fn place(
+  edit state: State,
+  edit tx: Tx,
+  grower: Str,
+  house: House,
+  date: Day,
+  chicks: SomeBirds,
+) -> Text {
+  access.writer_for(tx).require_manager()
+  if tx.members.get(grower)?.role != Role.grower.level {
+    fail error.bad_request("No grower has that id.", code: "no_such_grower")
+  }
+
+  id = tx.new_id()
+  if state.flocks.has(id) { panic("a new id isn't in use") }
+  found = Found { id, grower, flock: Flock.new(house, date) }
+  _ = enter(edit state, edit tx, found, date, :placement(chicks), "")
+  id
+}
+
+// Returns the new entry and its id.
+pub fn add_entry(
+  edit state: State,
+  edit tx: Tx,
+  flock_id: Str,
+  date: Day,
+  record: Record,
+  note: Note,
+) -> (Text, Entry) {
+  found = access.flock_to_record(state, access.writer_for(tx), flock_id, record)
+  enter(edit state, edit tx, found, date, record, note)
+}
+
+fn enter(
+  edit state: State,
+  edit tx: Tx,
+  take found: Found,
+  date: Day,
+  record: Record,
+  note: Note,
+) -> (Text, Entry) {
+  if calendar.is_in_future(date, tx.now) {
+    fail error.bad_request("That date is still to come.", code: "future_date")
+  }
+
+  if state.entries.count_by(it => it.flock_and_author, (found.id, tx.user_id))
+      >= max_entries_per_flock {
+    fail error.conflict("You have made too many entries for this flock.", code: "too_many_entries")
+  }
+
+  found.flock.add(date, record)
+  id = tx.new_id()
+  added = Entry { flock: found.id, date, record, note, by: tx.user_id, at: tx.now }
+  state.entries.insert(id, Private(found.grower, added))
+  state.flocks.put(found.id, Private(found.grower, found.flock))
+  (id, added)
+}

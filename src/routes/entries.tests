@@ -1,0 +1,113 @@
+import tasks
+import server/scenarios
+import /src/scenes {
+  Company, add_account, company, deliver, log_birds, log_feed, place, with_server,
+}
+
+with scenarios
+
+test "a flock's entries add up to its totals" {
+  with_server(() => {
+    Company { meg, ann, plant, .. } = company()
+    flock = place(meg, ann, 900)
+    _ = log_birds(meg, flock, "placements", 100)
+    _ = ann.client.post("{flock}/feed", `{"date":"2027-01-09","kg":4000.5}`)
+    _ = log_birds(ann.client, flock, "deaths", 30)
+    _ = deliver(plant.client, flock, 965, 2_400)
+    expect ann.client.get(flock).int_at("birds_unaccounted") == 5
+    _ = log_birds(meg, flock, "losses", 5)
+
+    shown = ann.client.get(flock)
+    expect shown.int_at("birds_unaccounted") == 0 and shown.json_at("conversion") == "1.667"
+    expect shown.json_at("totals.feed_kg") == "4000.500"
+
+    listed = ann.client.get("{flock}/entries")
+    kinds = [0, 1, 2, 3, 4, 5].map(i => listed.text_at("items.{i}.kind")).join(" ")
+    expect kinds == "placement placement feed deaths delivery loss"
+    expect listed.text_at("items.4.by") == plant.id and listed.json_at("items.4.kg") == "2400.000"
+  })
+}
+
+test "each role enters only its own kinds of record" {
+  with_server(() => {
+    Company { meg, ann, bo, plant } = company()
+    flock = place(meg, ann, 1_000)
+    for (by, expected) in [
+      (meg, [201, 201, 201, 201, 201]),
+      (ann.client, [201, 201, 403, 403, 403]),
+      (bo.client, [404, 404, 403, 403, 403]),
+      (plant.client, [403, 403, 201, 403, 403]),
+    ] {
+      replies = [
+        log_feed(by, flock, 1),
+        log_birds(by, flock, "deaths", 1),
+        deliver(by, flock, 1, 2),
+        log_birds(by, flock, "losses", 1),
+        log_birds(by, flock, "placements", 1),
+      ]
+      expect replies.map(reply => Int(reply.status())) == expected
+    }
+  })
+}
+
+test "a plant sees only its own deliveries, and another grower sees nothing" {
+  with_server(() => {
+    Company { meg, ann, bo, plant } = company()
+    flock = place(meg, ann, 1_000)
+    _ = deliver(plant.client, flock, 600, 1_500)
+    _ = deliver(add_account(meg, "rival", "plant").client, flock, 400, 1_000)
+
+    listed = plant.client.get("{flock}/entries")
+    expect listed.int_at("items.size") == 1 and listed.int_at("items.0.birds") == 600
+    expect bo.client.get("{flock}/entries").status() == 404
+  })
+}
+
+test "a flock's week is that of its last delivery, in whatever order they're posted" {
+  with_server(() => {
+    Company { meg, ann, plant, .. } = company()
+    flock = place(meg, ann, 1_000)
+    for (date, week) in [
+      ("2027-02-21", "2027-02-15"),
+      ("2027-02-22", "2027-02-22"),
+      ("2027-02-10", "2027-02-22"),
+    ] {
+      _ = deliver(plant.client, flock, 100, 250, date)
+      expect meg.get(flock).text_at("week") == week
+    }
+  })
+}
+
+test "an entry that can't be right is refused, and changes nothing" {
+  with_server(() => {
+    Company { meg, ann, plant, .. } = company()
+    flock = place(meg, ann, 1_000)
+    _ = log_feed(ann.client, flock, 10_000_000)
+    before = meg.get(flock).body
+
+    expect log_feed(ann.client, flock, 1).text_at("error") == "too_large"
+    expect log_feed(ann.client, flock, -1).status() == 400
+    expect log_birds(ann.client, flock, "deaths", 0).status() == 400
+    expect deliver(plant.client, flock, 1, 0).status() == 400
+    expect deliver(plant.client, flock, 1, 2, "2027-01-10").text_at("error") == "before_placement"
+    expect deliver(plant.client, flock, 1, 2, "2028-02-24").text_at("error") == "future_date"
+    expect meg.post("{flock}/losses", `{"date":"2027-02-01","birds":1,"note":" "}`).status() == 400
+    expect meg.get(flock).body == before
+  })
+}
+
+test "entries that are made at the same time are all counted" {
+  with_server(() => {
+    Company { meg, ann, plant, .. } = company()
+    flock = place(meg, ann, 100)
+    _ = simulate(only: [], () => tasks.map_index(4, i => {
+      if i % 2 == 0 {
+        log_birds(ann.client, flock, "deaths", 5)
+      } else {
+        deliver(plant.client, flock, 45, 100)
+      }
+    }))
+
+    expect meg.get(flock).int_at("birds_unaccounted") == 0
+  })
+}
