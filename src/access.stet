@@ -4,6 +4,7 @@ import server/http
 import server/members
 import server/private_rows { Private }
 import server/saved_state { Tx }
+import ./calendar { Day }
 import ./entry { Entry }
 import ./flock { Flock }
 import ./roles { Role }
@@ -96,4 +97,25 @@ pub fn permit_listing_entries(state: State, viewer: Viewer, flock_id: Str) {
 pub fn read_entry(viewer: Viewer, stored: Private<Entry>) -> Entry? {
   opened = try open(viewer, stored)
   if viewer.role is :plant and opened.by != viewer.id { none } else { opened }
+}
+
+// An entry can be voided by whoever made it, or by a manager. As with `flock_to_record`, don't
+// reply with the flock.
+pub fn entry_to_void(state: State, viewer: Viewer, id: Str) -> (Entry, Found) {
+  opened = error.found(read_entry(viewer, error.found(state.entries.get(id))))
+  if opened.by != viewer.id { viewer.require_manager() }
+  found = flock_to_record(state, viewer, opened.flock, opened.record)
+  (opened, found)
+}
+
+// The date of a flock's latest delivery, apart from one entry. It counts those that a plant may not
+// see.
+pub fn last_delivery(state: State, viewer: Viewer, flock_id: Str, except: Str) -> Day? {
+  var dates = List<Day>()
+  for row in state.entries.all_with_key(it => it.flock, flock_id) {
+    opened = error.found(open(viewer, row.value()))
+    if row.key() != except and opened.is_standing_delivery() { dates.push(opened.date) }
+  }
+
+  dates.max()
 }

@@ -5,7 +5,7 @@ import server/private_rows { Private }
 import server/saved_state { Tx }
 import ./access { Found }
 import ./calendar { Day }
-import ./entry { Entry, Note }
+import ./entry { Entry, Note, Reason, Voiding }
 import ./flock { Flock, House }
 import ./roles { Role }
 import ./state { State }
@@ -71,4 +71,20 @@ fn enter(
   state.entries.insert(id, Private(found.grower, added))
   state.flocks.put(found.id, Private(found.grower, found.flock))
   (id, added)
+}
+
+// Marks an entry as a mistake. It stays in the flock's records, but no longer counts.
+pub fn void_entry(edit state: State, tx: Tx, id: Str, reason: Reason) -> Entry {
+  viewer = access.writer_for(tx)
+  (standing, found) = access.entry_to_void(state, viewer, id)
+  if standing.voided is not none {
+    fail error.conflict("That entry has been voided already.", code: "already_voided")
+  }
+
+  voided = Entry { ..standing, voided: Voiding { reason, by: tx.user_id, at: tx.now } }
+  var corrected = found.flock
+  corrected.remove(standing.record, access.last_delivery(state, viewer, found.id, except: id))
+  state.entries.put(id, Private(found.grower, voided))
+  state.flocks.put(found.id, Private(found.grower, corrected))
+  voided
 }

@@ -1,9 +1,27 @@
 // One line in a flock's records.
+import json { Json }
 import ./calendar { Day }
-import ./tally { Record }
+import ./tally { Record, Tally }
 
 pub type Note = Text where it.char_count() <= 500
 pub type Reason = Text where not it.is_blank(), "can't be blank", it.char_count() <= 500
 
+pub data Voiding is Json { reason: Reason, by: Text, at: Moment }
+
 // `date` is when it happened. `by` and `at` say which account entered it, and when.
-pub data Entry { flock: Text, date: Day, record: Record, note: Note, by: Text, at: Moment }
+pub data Entry {
+  flock: Text,
+  date: Day,
+  record: Record,
+  note: Note,
+  by: Text,
+  at: Moment,
+  voided: Voiding? = none,
+}
+
+// What it adds to its flock's totals.
+pub fn Entry.tally(self) -> Tally {
+  if @voided is none { @record.tally() } else { Tally {} }
+}
+
+pub fn Entry.is_standing_delivery(self) -> Bool { @voided is none and @record is :delivery(_, _) }

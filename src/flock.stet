@@ -2,7 +2,7 @@
 import error
 import server/store
 import ./calendar { Day, Week }
-import ./tally { Record, Tally }
+import ./tally { Heading, Record, Tally }
 
 pub type House = Text where 1 <= it.char_count() <= 80
 
@@ -20,6 +20,12 @@ pub fn Flock.new(house: House, placed_on: Day) -> Flock { Flock { house, placed_
 // Counts a record. It may count more birds than were placed: nobody knows yet whose count is wrong,
 // and the flock isn't paid until that's put right.
 pub fn Flock.add(edit self, date: Day, record: Record) {
+  claim if succeeds {
+    every heading: Heading {
+      @tally.under(heading) == (old @tally).under(heading) + record.tally().under(heading)
+    }
+  }
+
   // Feed is often brought in before the chicks.
   if date < @placed_on and record is not :feed(_) {
     fail error.bad_request("The flock hadn't been placed by then.", code: "before_placement")
@@ -31,4 +37,14 @@ pub fn Flock.add(edit self, date: Day, record: Record) {
     week = calendar.week_of(date)
     if not (@week is some(latest) and latest > week) { @week = week }
   }
+}
+
+// Stops counting a record. `last_delivery` is the date of the latest one that's still counted.
+pub fn Flock.remove(edit self, record: Record, last_delivery: Day?) {
+  claim every heading: Heading {
+    @tally.under(heading) == (old @tally).under(heading) - record.tally().under(heading)
+  }
+
+  @tally = @tally.minus(record.tally())
+  @week = last_delivery.map(date => calendar.week_of(date))
 }

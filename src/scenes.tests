@@ -71,3 +71,8 @@ pub fn deliver(by: TestClient, flock: Str, birds: Int, kg: Int, date: Str = "202
   load = json.object().put("date", date).put("birds", birds).put("kg", kg)
   by.post("{flock}/deliveries", load.finish())
 }
+
+// Voids the entry that `made` was the reply to.
+pub fn void_entry(by: TestClient, made: Reply) -> Reply {
+  by.post("/entries/{made.text_at("id")}/void", `{"reason":"a slip"}`)
+}

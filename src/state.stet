@@ -64,21 +64,32 @@ pub State is saved_state.Stored {
     proved require kept_flocks_stay
 
     entered_by_right = entries.all_changes(before.entries, (_, was, now) => {
-      was is none and now is some(added) and may_enter(after, tx, added)
+      if was is none and now is some(added) { may_enter(tx, added) } else { true }
     })
 
-    kept_entered_by_right =
-      tx.keeps_rule("an entry is made by someone who may, and stays", entered_by_right)
+    kept_entered_by_right = tx.keeps_rule("an entry is made by someone who may", entered_by_right)
     proved require kept_entered_by_right
 
-    totals_add_up = follows_entries(before, after, :chicks_placed)
-      and follows_entries(before, after, :deaths)
-      and follows_entries(before, after, :birds_received)
-      and follows_entries(before, after, :approved_losses)
-      and follows_entries(before, after, :feed)
-      and follows_entries(before, after, :live_weight)
-    kept_totals_add_up = tx.keeps_rule("a flock's totals are those of its entries", totals_add_up)
-    proved require kept_totals_add_up
+    only_voided = entries.all_changes(before.entries, (_, was, now) => {
+      earlier = was else return true
+      now is some(later) and is_voiding(tx, opened(earlier), opened(later))
+    })
+
+    kept_only_voided =
+      tx.keeps_rule("an entry can only be voided, by its author or a manager", only_voided)
+    proved require kept_only_voided
+
+    entries_follow_flock = entries.all_changes(before.entries, (_, _, now) => {
+      stored = now else return true
+      flocks.get(opened(stored).flock)?.owner == stored.owner
+    })
+
+    kept_entries_follow_flock =
+      tx.keeps_rule("an entry belongs to its flock's grower", entries_follow_flock)
+    proved require kept_entries_follow_flock
+
+    totals_add_up = Heading.all.all(heading => follows_entries(before, after, heading))
+    tx.guard_rule("a flock's totals are those of its entries", totals_add_up)
 
     manager_sets_rates = rates.all_changes(before.rates, (_, _, _) => is_manager)
     kept_manager_sets_rates = tx.keeps_rule("only a manager sets rates", manager_sets_rates)
@@ -92,29 +103,31 @@ fn opened<T: Copy + Owned>(stored: Private<T>) -> T {
 }
 
 // This is apart from the table in access.stet on purpose, so that each checks the other.
-fn may_enter(state: State, tx: Tx, stored: Private<Entry>) -> Bool {
-  Entry { flock, record, by, .. } = opened(stored)
+fn may_enter(tx: Tx, stored: Private<Entry>) -> Bool {
+  Entry { record, by, .. } = opened(stored)
   is_their_job = match record {
     :feed(_) | :deaths(_) => tx.user_id == stored.owner
     :delivery(_, _) => tx.role == Role.plant.level
     :placement(_) | :loss(_) => false
   }
 
-  by == tx.user_id
-    and state.flocks.get(flock)?.owner == stored.owner
-    and (is_their_job or tx.role == Role.manager.level)
+  by == tx.user_id and (is_their_job or tx.role == Role.manager.level)
 }
 
-// Whether each flock's total under this heading has moved by as much as its entries have. These
-// reads never return none. They don't use `opened`, since a proof can't follow a total through
-// that.
-inline fn follows_entries(before: State, after: State, heading: Heading) -> Bool {
+fn is_voiding(tx: Tx, earlier: Entry, later: Entry) -> Bool {
+  later.voided?.by == tx.user_id
+    and earlier == Entry { ..later, voided: none }
+    and (earlier.by == tx.user_id or tx.role == Role.manager.level)
+}
+
+// Whether each flock's total under this heading has moved by as much as its entries have.
+fn follows_entries(before: State, after: State, heading: Heading) -> Bool {
   after.entries.totals_match(
     before.entries,
-    key: stored => stored.read(read_as(stored.owner))?.flock else "",
-    amount: stored => stored.read(read_as(stored.owner))?.record.tally().under(heading) else 0,
+    key: stored => opened(stored).flock,
+    amount: stored => opened(stored).tally().under(heading),
     totals: after.flocks,
     totals_before: before.flocks,
-    total: stored => stored.read(read_as(stored.owner))?.tally.under(heading) else 0,
+    total: stored => opened(stored).tally.under(heading),
   )
 }

@@ -1,5 +1,6 @@
 // These tests break each rule in `State.rules` on purpose. The routes never do, so nothing else
 // would notice if a rule were weakened or removed.
+import ./entry { Voiding }
 import ./samples { rates, week }
 import ./tally { Record }
 
@@ -55,7 +56,7 @@ fn State.enter(edit self, id: Str, by: Str, record: Record) {
 const one_of_each: List<Record> = [:placement(1), :feed(1), :deaths(1), :delivery(1, 1), :loss(1)]
 
 test "an entry is made by someone who may, in their own name" {
-  rule = "an entry is made by someone who may, and stays"
+  rule = "an entry is made by someone who may"
   record = each(one_of_each)
   people: List<(Text, Role, Bool)> = [
     ("meg", :manager, true),
@@ -83,4 +84,34 @@ test "a flock's totals are those of its entries" {
   expect rule == broken_rule(with_flock(), "meg", :manager, state => {
     state.entries.put("e", Private("ann", new_entry("meg", record)))
   })
+}
+
+test "an entry can only be voided, by its author or a manager" {
+  rule = "an entry can only be voided, by its author or a manager"
+  var start = with_flock()
+  start.enter("e", "plant", :delivery(5, 10))
+  people: List<(Text, Role, Text)> = [
+    ("meg", :manager, ""),
+    ("plant", :plant, ""),
+    ("rival", :plant, rule),
+    ("ann", :grower, rule),
+  ]
+  for (name, role, expected) in people {
+    voiding = Voiding { reason: "wrong flock", by: name, at: Moment.epoch() }
+    voided = Entry { ..new_entry("plant", :delivery(5, 10)), voided: voiding }
+    expect expected == broken_rule(start, name, role, state => {
+      state.entries.put("e", Private("ann", voided))
+      state.edit_flock(edited => edited.remove(voided.record, none))
+    })
+  }
+
+  heavier = Private("ann", new_entry("plant", :delivery(5, 11)))
+  expect broken_rule(start, "meg", :manager, state => state.entries.put("e", heavier)) == rule
+  expect broken_rule(start, "meg", :manager, state => state.entries.remove("e")) == rule
+}
+
+test "an entry belongs to its flock's grower" {
+  misfiled = Private("bo", new_entry("bo", :feed(1)))
+  broken = broken_rule(with_flock(), "bo", :grower, state => state.entries.put("e", misfiled))
+  expect broken == "an entry belongs to its flock's grower"
 }

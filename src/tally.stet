@@ -62,6 +62,18 @@ pub fn Tally.plus(self, other: Tally) -> Tally? {
   }
 }
 
+// `part` has to have been added earlier.
+pub fn Tally.minus(self, part: Tally) -> Tally {
+  Tally {
+    chicks_placed: @chicks_placed - part.chicks_placed,
+    deaths: @deaths - part.deaths,
+    birds_received: @birds_received - part.birds_received,
+    approved_losses: @approved_losses - part.approved_losses,
+    feed_kg: @feed_kg - part.feed_kg,
+    live_weight_kg: @live_weight_kg - part.live_weight_kg,
+  }
+}
+
 // It's negative if more birds have been counted than were placed.
 pub fn Tally.birds_unaccounted(self) -> Int {
   @chicks_placed - @deaths - @birds_received - @approved_losses

@@ -32,6 +32,10 @@ test "one bird too few or too many isn't reconciled" {
   expect tally.is_reconciled() == (received == 95)
 }
 
+test "taking a record away undoes adding it" (start: Tally, record: Record) {
+  if start.plus(record.tally()) is some(total) { expect total.minus(record.tally()) == start }
+}
+
 expect tally_of([:feed(9_999_999.999), :feed(0.001)]) is not none
 expect tally_of([:feed(10_000_000), :feed(0.001)]) is none
 expect tally_of([:deaths(10_000_000), :deaths(1)]) is none

@@ -6,7 +6,7 @@ import server/verbs { Verbs }
 import /src/access
 import /src/books
 import /src/calendar { Day }
-import /src/entry { Entry, Note, Reason }
+import /src/entry { Entry, Note, Reason, Voiding }
 import /src/paging { Listing, Paging }
 import /src/state { database }
 import /src/tally { Kg, Record, SomeBirds, SomeMass }
@@ -18,6 +18,7 @@ pub fn add_routes(edit router: http.Router<Text>) {
   router.write("POST /flocks/:id/deliveries", add_delivery)
   router.write("POST /flocks/:id/losses", add_loss)
   router.read("GET /flocks/:id/entries", list)
+  router.write("POST /entries/:id/void", void)
 }
 
 type Kind = placement | feed | deaths | delivery | loss
@@ -32,10 +33,11 @@ data EntryView is Json {
   note: Text,
   by: Text,
   at: Moment,
+  voided: Voiding?,
 }
 
 fn view(id: Str, shown: Entry) -> EntryView {
-  Entry { flock, date, record, note, by, at } = shown
+  Entry { flock, date, record, note, by, at, voided } = shown
   (kind, birds, kg): (Kind, Int?, Kg?) = match record {
     :placement(chicks) => (:placement, chicks, none)
     :feed(feed) => (:feed, none, feed)
@@ -44,7 +46,7 @@ fn view(id: Str, shown: Entry) -> EntryView {
     :loss(lost) => (:loss, lost, none)
   }
 
-  EntryView { id, flock, kind, date, birds, kg, note, by, at }
+  EntryView { id, flock, kind, date, birds, kg, note, by, at, voided }
 }
 
 data NewCount is Json { date: Day, birds: SomeBirds, note: Note = "" }
@@ -83,6 +85,14 @@ fn add(
   database.write(request, caller, (state, tx) => {
     (id, added) = books.add_entry(edit state, edit tx, flock_id, date, record, note)
     http.json_of(201, view(id, added))
+  })
+}
+
+data Why is Json { reason: Reason }
+
+fn void(caller: SignedIn<Text>, request: Request, id: Str, why: Why) -> Response {
+  database.write(request, caller, (state, tx) => {
+    http.json_of(200, view(id, books.void_entry(edit state, tx, id, why.reason)))
   })
 }
 

@@ -1,7 +1,7 @@
 import tasks
 import server/scenarios
 import /src/scenes {
-  Company, add_account, company, deliver, log_birds, log_feed, place, with_server,
+  Company, add_account, company, deliver, log_birds, log_feed, place, void_entry, with_server,
 }
 
 with scenarios
@@ -109,5 +109,49 @@ test "entries that are made at the same time are all counted" {
     }))
 
     expect meg.get(flock).int_at("birds_unaccounted") == 0
+  })
+}
+
+test "a voided entry stays in view, and stops counting just once" {
+  with_server(() => {
+    Company { meg, ann, .. } = company()
+    flock = place(meg, ann, 100)
+    _ = log_birds(ann.client, flock, "deaths", 40)
+    slip = log_birds(ann.client, flock, "deaths", 30)
+    statuses =
+      simulate(only: [], () => tasks.map([meg, ann.client], by => void_entry(by, slip).status()))
+    expect statuses.has(200) and statuses.has(409)
+
+    expect meg.get(flock).int_at("totals.deaths") == 40
+    listed = ann.client.get("{flock}/entries")
+    expect listed.int_at("items.2.birds") == 30
+      and listed.text_at("items.2.voided.reason") == "a slip"
+  })
+}
+
+test "only its author or a manager voids an entry" {
+  with_server(() => {
+    Company { meg, ann, bo, plant } = company()
+    flock = place(meg, ann, 100)
+    (feed, load) = (log_feed(meg, flock, 400), deliver(plant.client, flock, 100, 250))
+    expect void_entry(ann.client, feed).status() == 403
+      and void_entry(ann.client, load).status() == 403
+    expect void_entry(bo.client, feed).status() == 404
+      and void_entry(plant.client, feed).status() == 404
+    expect void_entry(add_account(meg, "rival", "plant").client, load).status() == 404
+    expect void_entry(plant.client, load).status() == 200
+  })
+}
+
+test "voiding a flock's last delivery moves it back to the week of the one before" {
+  with_server(() => {
+    Company { meg, ann, plant, .. } = company()
+    flock = place(meg, ann, 100)
+    first = deliver(add_account(meg, "rival", "plant").client, flock, 50, 100, "2027-02-17")
+    _ = void_entry(plant.client, deliver(plant.client, flock, 50, 120, "2027-02-24"))
+    expect meg.get(flock).text_at("week") == "2027-02-15"
+
+    _ = void_entry(meg, first)
+    expect meg.get(flock).json_at("week") == "null"
   })
 }
