@@ -1,0 +1,84 @@
+// Measures each of a week's flocks against those of the other growers.
+import ./pay { Money, Pool, Rates }
+import ./tally { Tally }
+
+// A flock that was processed in the week.
+pub data Entrant { grower: Text, tally: Tally }
+
+// `others` is what the flock was measured against.
+pub data Outcome { others: Pool, base: Money, bonus: Money }
+
+// Until its birds reconcile, some of a flock's weight may be missing. That, or having no feed
+// logged, would skew everyone else's average.
+fn Entrant.is_in_averages(self) -> Bool { @tally.is_reconciled() and @tally.feed_kg > 0 }
+
+spec fn reconciles(counts: Tally) -> Bool {
+  counts.chicks_placed == counts.deaths + counts.birds_received + counts.approved_losses
+}
+
+spec fn is_rival(entrant: Entrant, grower: Str) -> Bool {
+  entrant.grower != grower and reconciles(entrant.tally) and entrant.tally.feed_kg > 0
+}
+
+spec fn is_pool_of_rivals(pool: Pool, entrants: [Entrant], grower: Str) -> Bool {
+  pool.feed.units
+      == entrants.sum(it => if is_rival(it, grower) { it.tally.feed_kg.units } else { 0 })
+    and pool.weight.units
+      == entrants.sum(it => if is_rival(it, grower) { it.tally.live_weight_kg.units } else { 0 })
+}
+
+fn add_to(edit pool: Pool, counts: Tally) {
+  pool.feed += counts.feed_kg
+  pool.weight += counts.live_weight_kg
+}
+
+// A week's totals, from which any grower's own can be taken away.
+type Totals { everyone: Pool = Pool {}, by_grower: Map<Text, Pool> = Map() }
+
+fn Totals.without(self, grower: Str) -> Pool {
+  own = @by_grower.get(grower) else Pool {}
+  Pool { feed: @everyone.feed - own.feed, weight: @everyone.weight - own.weight }
+}
+
+fn totals_of(entrants: [Entrant]) -> Totals {
+  claim every grower: Text { is_pool_of_rivals(result.without(grower), entrants, grower) }
+
+  var totals = Totals {}
+  for at, entrant in entrants {
+    invariant every grower: Text {
+      is_pool_of_rivals(totals.without(grower), entrants[..at], grower)
+    }
+
+    if not entrant.is_in_averages() { continue }
+    add_to(edit totals.everyone, entrant.tally)
+    add_to(edit totals.by_grower.get_or_insert(entrant.grower, Pool {}), entrant.tally)
+  }
+
+  totals
+}
+
+// Returns what each entrant earns, in the same order, or none for one that can't be paid yet.
+pub fn outcomes(rates: Rates, entrants: [Entrant]) -> List<Outcome?> {
+  claim result.size == entrants.size
+  claim every i, entrant in entrants { (result[i] is not none) == reconciles(entrant.tally) }
+  claim every i, entrant in entrants {
+    if result[i] is some(outcome) {
+      is_pool_of_rivals(outcome.others, entrants, entrant.grower)
+        and outcome.base == pay.by_weight(rates.base_per_kg, entrant.tally.live_weight_kg)
+        and outcome.bonus
+          == pay.bonus(rates, entrant.tally.feed_kg, entrant.tally.live_weight_kg, outcome.others)
+    }
+  }
+
+  totals = totals_of(entrants)
+  entrants.map(entrant => outcome_for(rates, entrant.tally, totals.without(entrant.grower)))
+}
+
+fn outcome_for(rates: Rates, counts: Tally, others: Pool) -> Outcome? {
+  if not counts.is_reconciled() { return none }
+  Outcome {
+    others,
+    base: pay.by_weight(rates.base_per_kg, counts.live_weight_kg),
+    bonus: pay.bonus(rates, counts.feed_kg, counts.live_weight_kg, others),
+  }
+}
