@@ -16,6 +16,7 @@ import ./routes/accounts
 import ./routes/entries
 import ./routes/flocks
 import ./routes/rates
+import ./routes/weeks
 import ./state { database }
 
 // With the claims in access.stet, this says that a grower's request can't open another's rows.
@@ -26,6 +27,7 @@ fn add_routes(edit router: http.Router<Text>) {
   flocks.add_routes(edit router)
   entries.add_routes(edit router)
   rates.add_routes(edit router)
+  weeks.add_routes(edit router)
   router.health("/healthz", () => true)
 }
 

@@ -5,8 +5,9 @@ import ./tally { Tally }
 // A flock that was processed in the week.
 pub data Entrant { grower: Text, tally: Tally }
 
-// `others` is what the flock was measured against.
-pub data Outcome { others: Pool, base: Money, bonus: Money }
+// `others` is what the flock was measured against, and `other_growers` is how many growers that
+// came from.
+pub data Outcome { others: Pool, other_growers: Int, base: Money, bonus: Money }
 
 // Until its birds reconcile, some of a flock's weight may be missing. That, or having no feed
 // logged, would skew everyone else's average.
@@ -40,6 +41,10 @@ fn Totals.without(self, grower: Str) -> Pool {
   Pool { feed: @everyone.feed - own.feed, weight: @everyone.weight - own.weight }
 }
 
+fn Totals.growers_besides(self, grower: Str) -> Int {
+  if @by_grower.has(grower) { @by_grower.size - 1 } else { @by_grower.size }
+}
+
 fn totals_of(entrants: [Entrant]) -> Totals {
   claim every grower: Text { is_pool_of_rivals(result.without(grower), entrants, grower) }
 
@@ -71,13 +76,16 @@ pub fn outcomes(rates: Rates, entrants: [Entrant]) -> List<Outcome?> {
   }
 
   totals = totals_of(entrants)
-  entrants.map(entrant => outcome_for(rates, entrant.tally, totals.without(entrant.grower)))
+  entrants.map(entrant => outcome_for(rates, entrant, totals))
 }
 
-fn outcome_for(rates: Rates, counts: Tally, others: Pool) -> Outcome? {
+fn outcome_for(rates: Rates, entrant: Entrant, totals: Totals) -> Outcome? {
+  Entrant { grower, tally: counts } = entrant
   if not counts.is_reconciled() { return none }
+  others = totals.without(grower)
   Outcome {
     others,
+    other_growers: totals.growers_besides(grower),
     base: pay.by_weight(rates.base_per_kg, counts.live_weight_kg),
     bonus: pay.bonus(rates, counts.feed_kg, counts.live_weight_kg, others),
   }

@@ -15,8 +15,12 @@ test "the average is weighted by live weight" {
     reconciled("bo", 60_000, 30_000),
     reconciled("cy", 16_000, 10_000),
   ]
-  expect outcomes(rates, week)[0]
-    == Outcome { others: Pool { feed: 76_000, weight: 40_000 }, base: 2_000, bonus: 200 }
+  expect outcomes(rates, week)[0] == Outcome {
+    others: Pool { feed: 76_000, weight: 40_000 },
+    other_growers: 2,
+    base: 2_000,
+    bonus: 200,
+  }
 }
 
 test "a grower can't earn a bonus by overfeeding another of their own flocks" {
@@ -30,7 +34,8 @@ test "a grower can't earn a bonus by overfeeding another of their own flocks" {
 
 test "a grower who is alone in a week gets base pay" {
   week = [reconciled("ann", 15_000, 10_000), reconciled("ann", 20_000, 10_000)]
-  expect outcomes(rates, week).all(it => it == Outcome { others: Pool {}, base: 2_000, bonus: 0 })
+  expect outcomes(rates, week)
+    .all(it => it == Outcome { others: Pool {}, other_growers: 0, base: 2_000, bonus: 0 })
   expect outcomes(rates, []).is_empty()
 }
 

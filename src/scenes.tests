@@ -76,3 +76,11 @@ pub fn deliver(by: TestClient, flock: Str, birds: Int, kg: Int, date: Str = "202
 pub fn void_entry(by: TestClient, made: Reply) -> Reply {
   by.post("/entries/{made.text_at("id")}/void", `{"reason":"a slip"}`)
 }
+
+// Places 5,000 chicks, all of which are delivered, and weigh 10,000 kg. Returns the flock's path.
+pub fn Company.raise(self, grower: Person, feed_kg: Int, date: Str = "2027-02-24") -> Text {
+  flock = place(@meg, grower, 5_000)
+  expect log_feed(grower.client, flock, feed_kg).status() == 201
+  expect deliver(@plant.client, flock, 5_000, 10_000, date).status() == 201
+  flock
+}

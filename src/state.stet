@@ -13,12 +13,13 @@ import ./tally { Heading }
 // id.
 pub const every_grower = ""
 
-pub data FlockIndexes { grower: store.Index<Text> }
+pub data FlockIndexes { grower: store.Index<Text>, week: store.Index<Week> }
 
 pub FlockIndexes is store.Indexes<Text, Private<Flock>> {
   fn add_keys(edit self, _id: Text, stored: Private<Flock>) {
     @grower.add(stored.owner)
     @grower.add(every_grower)
+    if stored.read_for_index(@week).week is some(week) { @week.add(week) }
   }
 }
 
@@ -44,6 +45,11 @@ pub type State {
 pub State is store.Tables
 
 pub const database = saved_state.Database<State>.new()
+
+// The rates that were set for this week, or else for the latest week before it.
+pub fn State.rates_for(self, week: Week) -> Rates? {
+  @rates.all().through(week).reversed().limit(1).values().first()
+}
 
 pub State is saved_state.Stored {
   keeps_members = true

@@ -1,0 +1,17 @@
+// The payments that are made for flocks, and the statements that explain them.
+import json { Json }
+import ./pay { Money, Rates }
+import ./tally { Conversion, Tally }
+
+// How a flock's pay was worked out.
+pub data Statement {
+  totals: Tally,
+  conversion: Conversion?,
+  average: Conversion?,  // that of the other growers' flocks
+  other_growers: Int,
+  rates: Rates,
+  base: Money,
+  bonus: Money,
+}
+
+pub Statement is Json { writes_null = true }
