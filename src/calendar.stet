@@ -10,3 +10,6 @@ pub type Day = Date where it.year >= 2000, "must be in 2000 or later"
 pub fn is_in_future(day: Date, now: Moment) -> Bool { now + 14h < day.start_of_day() }
 
 pub fn week_of(day: Day) -> Week { day.monday() }
+
+// Whether its Sunday is over in UTC.
+pub fn has_ended(week: Week, now: Moment) -> Bool { now - week.start_of_day() >= 7 * 24h }

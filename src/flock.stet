@@ -2,6 +2,7 @@
 import error
 import server/store
 import ./calendar { Day, Week }
+import ./pay { Money }
 import ./tally { Heading, Record, Tally }
 
 pub type House = Text where 1 <= it.char_count() <= 80
@@ -10,12 +11,22 @@ pub type Flock {
   pub readonly house: House,
   pub readonly placed_on: Day,
   pub readonly tally: Tally = Tally {},
-  pub readonly week: Week? = none,  // the week that it was processed in: that of its last delivery
+  pub readonly week: Week? = none,   // the week that it was processed in: that of its last delivery
+  pub readonly paid: Money? = none,  // what it has been settled at
 }
+  claim if @paid is not none {
+    @tally.chicks_placed == @tally.deaths + @tally.birds_received + @tally.approved_losses
+  }
 
 pub Flock is store.Row
 
 pub fn Flock.new(house: House, placed_on: Day) -> Flock { Flock { house, placed_on } }
+
+fn Flock.require_unpaid(self) {
+  if @paid is not none {
+    fail error.conflict("That flock has been paid.", code: "flock_paid")
+  }
+}
 
 // Counts a record. It may count more birds than were placed: nobody knows yet whose count is wrong,
 // and the flock isn't paid until that's put right.
@@ -25,6 +36,8 @@ pub fn Flock.add(edit self, date: Day, record: Record) {
       @tally.under(heading) == (old @tally).under(heading) + record.tally().under(heading)
     }
   }
+
+  @require_unpaid()
 
   // Feed is often brought in before the chicks.
   if date < @placed_on and record is not :feed(_) {
@@ -41,10 +54,23 @@ pub fn Flock.add(edit self, date: Day, record: Record) {
 
 // Stops counting a record. `last_delivery` is the date of the latest one that's still counted.
 pub fn Flock.remove(edit self, record: Record, last_delivery: Day?) {
-  claim every heading: Heading {
-    @tally.under(heading) == (old @tally).under(heading) - record.tally().under(heading)
+  claim if succeeds {
+    every heading: Heading {
+      @tally.under(heading) == (old @tally).under(heading) - record.tally().under(heading)
+    }
   }
 
+  @require_unpaid()
   @tally = @tally.minus(record.tally())
   @week = last_delivery.map(date => calendar.week_of(date))
+}
+
+// Marks the flock as paid, and returns how much more that takes than it had been paid.
+pub fn Flock.settle(edit self, earned: Money) -> Money {
+  require @tally.is_reconciled()
+  claim @paid == earned and result == earned - ((old @paid) else 0)
+
+  due = earned - (@paid else 0)
+  @paid = earned
+  due
 }

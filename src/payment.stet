@@ -1,5 +1,6 @@
 // The payments that are made for flocks, and the statements that explain them.
 import json { Json }
+import ./calendar { Week }
 import ./pay { Money, Rates }
 import ./tally { Conversion, Tally }
 
@@ -15,3 +16,9 @@ pub data Statement {
 }
 
 pub Statement is Json { writes_null = true }
+
+pub fn Statement.earned(self) -> Money { @base + @bonus }
+
+pub type Cause = settlement(Statement)
+
+pub data Payment { flock: Text, week: Week, amount: Money, cause: Cause, by: Text, at: Moment }

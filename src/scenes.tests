@@ -84,3 +84,10 @@ pub fn Company.raise(self, grower: Person, feed_kg: Int, date: Str = "2027-02-24
   expect deliver(@plant.client, flock, 5_000, 10_000, date).status() == 201
   flock
 }
+
+pub fn close_week(by: TestClient, week: Str = "2027-02-22") -> Reply {
+  by.post("/weeks/{week}/close", "")
+}
+
+// What the flock has been settled at, or "null".
+pub fn Company.paid(self, flock: Str) -> Text { @meg.get(flock).json_at("paid") }

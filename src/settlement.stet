@@ -1,11 +1,14 @@
-// Works out what a week's flocks have earned.
+// Works out what a week's flocks have earned, and pays it.
 import error
+import json { Json }
+import server/private_rows { Private }
+import server/saved_state { Tx }
 import ./access { Found, Viewer }
 import ./calendar { Week }
-import ./pay { Rates }
-import ./payment { Statement }
+import ./pay { Money, Rates }
+import ./payment { Payment, Statement }
 import ./ranking { Entrant, Outcome }
-import ./state { State }
+import ./state { ClosedWeek, State }
 import ./tally { Tally }
 
 // There's no statement for a flock whose birds don't reconcile.
@@ -41,4 +44,56 @@ fn statement_of(rates: Rates, totals: Tally, outcome: Outcome) -> Statement {
     base,
     bonus,
   }
+}
+
+// How many payments were made, what they came to, and which flocks didn't reconcile.
+pub data Summary is Json { payments: Int = 0, total: Money = 0, held: List<Text> = [] }
+
+// Pays each of the week's flocks that reconciles. The others are held, so that one grower's dispute
+// doesn't keep everyone waiting.
+pub fn close(edit state: State, edit tx: Tx, week: Week) -> Summary {
+  access.writer_for(tx).require_manager()
+  if state.weeks.has(week) {
+    fail error.conflict("That week is closed.", code: "already_closed")
+  }
+
+  if not calendar.has_ended(week, tx.now) {
+    fail error.conflict("That week isn't over yet.", code: "week_not_over")
+  }
+
+  state.weeks.insert(week, ClosedWeek { by: tx.user_id, at: tx.now })
+  pay_what_is_due(edit state, edit tx, week)
+}
+
+fn pay_what_is_due(edit state: State, edit tx: Tx, week: Week) -> Summary {
+  var summary = Summary {}
+  for line in lines(state, access.writer_for(tx), week) {
+    statement = line.statement else {
+      summary.held.push(line.found.id)
+      continue
+    }
+
+    summary.total += pay_flock(edit state, edit tx, week, line.found.id, statement)
+    summary.payments += 1
+  }
+
+  summary
+}
+
+// Returns the payment's amount.
+fn pay_flock(edit state: State, edit tx: Tx, week: Week, id: Str, statement: Statement) -> Money {
+  var found = access.flock(state, access.writer_for(tx), id)
+  amount = found.flock.settle(statement.earned())
+  made = Payment {
+    flock: id,
+    week,
+    amount,
+    cause: :settlement(statement),
+    by: tx.user_id,
+    at: tx.now,
+  }
+
+  state.payments.insert(tx.new_id(), Private(found.grower, made))
+  state.flocks.put(id, Private(found.grower, found.flock))
+  amount
 }

@@ -1,4 +1,5 @@
 // The stored data, and the rules that every change to it follows.
+import json { Json }
 import server/private_rows { Private, read_as }
 import server/saved_state { Tx }
 import server/store
@@ -6,6 +7,7 @@ import ./calendar { Week }
 import ./entry { Entry }
 import ./flock { Flock }
 import ./pay { Rates }
+import ./payment { Payment }
 import ./roles { Role }
 import ./tally { Heading }
 
@@ -33,10 +35,14 @@ pub EntryIndexes is store.Indexes<Text, Private<Entry>> {
   }
 }
 
+pub data ClosedWeek is Json { by: Text, at: Moment }
+
 // The owner of each Private row is the flock's grower. Only access.stet and the rules can open one.
 pub type State {
   pub flocks: store.Table<Text, Private<Flock>, store.InMemory, FlockIndexes> = store.Table(),
   pub entries: store.Table<Text, Private<Entry>, store.InMemory, EntryIndexes> = store.Table(),
+  pub payments: store.Table<Text, Private<Payment>> = store.Table(),
+  pub weeks: store.Table<Week, ClosedWeek> = store.Table(),
 
   // By the first week that they apply to.
   pub rates: store.Table<Week, Rates> = store.Table(),
@@ -57,7 +63,7 @@ pub State is saved_state.Stored {
   // This runs after every change, whichever route made it. If a rule is broken, nothing is saved.
   fn rules(before: State, after: State, edit tx: Tx) {
     // A new table won't compile until it's listed here.
-    State { flocks, entries, rates } = after
+    State { flocks, entries, payments, weeks, rates } = after
     is_manager = tx.role == Role.manager.level
 
     flocks_stay = flocks.all_changes(before.flocks, (_, was, now) => {
@@ -97,6 +103,46 @@ pub State is saved_state.Stored {
     totals_add_up = Heading.all.all(heading => follows_entries(before, after, heading))
     tx.guard_rule("a flock's totals are those of its entries", totals_add_up)
 
+    paid_is_locked = entries.all_changes(before.entries, (_, _, now) => {
+      stored = now else return true
+      not (before.flocks.get(opened(stored).flock) is some(earlier)
+        and opened(earlier).paid is not none)
+    })
+
+    kept_paid_is_locked = tx.keeps_rule("a paid flock's entries don't change", paid_is_locked)
+    proved require kept_paid_is_locked
+
+    payments_stay = payments.all_changes(before.payments, (_, was, _) => was is none and is_manager)
+    kept_payments_stay =
+      tx.keeps_rule("a manager makes a payment, and it never changes", payments_stay)
+    proved require kept_payments_stay
+
+    paid_in_order = payments.all_changes(before.payments, (_, _, now) => {
+      stored = now else return true
+      is_payable(after, stored)
+    })
+
+    tx.guard_rule(
+      "a payment is to the grower of a reconciled flock, for a closed week",
+      paid_in_order,
+    )
+
+    payments_add_up = payments.totals_match(
+      before.payments,
+      key: stored => opened(stored).flock,
+      amount: stored => opened(stored).amount.units,
+      totals: flocks,
+      totals_before: before.flocks,
+      total: stored => opened(stored).paid?.units else 0,
+    )
+    tx.guard_rule("a flock's payments add up to what it was settled at", payments_add_up)
+
+    weeks_stay_closed =
+      weeks.all_changes(before.weeks, (_, _, now) => now is not none and is_manager)
+    kept_weeks_stay_closed =
+      tx.keeps_rule("a manager closes a week, and it stays closed", weeks_stay_closed)
+    proved require kept_weeks_stay_closed
+
     manager_sets_rates = rates.all_changes(before.rates, (_, _, _) => is_manager)
     kept_manager_sets_rates = tx.keeps_rule("only a manager sets rates", manager_sets_rates)
     proved require kept_manager_sets_rates
@@ -124,6 +170,15 @@ fn is_voiding(tx: Tx, earlier: Entry, later: Entry) -> Bool {
   later.voided?.by == tx.user_id
     and earlier == Entry { ..later, voided: none }
     and (earlier.by == tx.user_id or tx.role == Role.manager.level)
+}
+
+fn is_payable(state: State, stored: Private<Payment>) -> Bool {
+  Payment { flock, week, .. } = opened(stored)
+  paid_for = state.flocks.get(flock) else return false
+  paid_for.owner == stored.owner
+    and opened(paid_for).tally.is_reconciled()
+    and opened(paid_for).week == week
+    and state.weeks.has(week)
 }
 
 // Whether each flock's total under this heading has moved by as much as its entries have.

@@ -1,8 +1,10 @@
 // These tests break each rule in `State.rules` on purpose. The routes never do, so nothing else
 // would notice if a rule were weakened or removed.
 import ./entry { Voiding }
+import ./pay { Money }
+import ./payment { Statement }
 import ./samples { rates, week }
-import ./tally { Record }
+import ./tally { Record, Tally }
 
 // Returns the name of the rule that the user would break by this edit, or "" if it's allowed.
 fn broken_rule(before: State, user_id: Str, role: Role, make_edit: fn(edit State)) -> Text {
@@ -114,4 +116,102 @@ test "an entry belongs to its flock's grower" {
   misfiled = Private("bo", new_entry("bo", :feed(1)))
   broken = broken_rule(with_flock(), "bo", :grower, state => state.entries.put("e", misfiled))
   expect broken == "an entry belongs to its flock's grower"
+}
+
+const closed = ClosedWeek { by: "meg", at: Moment.epoch() }
+
+// Ann's flock has been delivered, and its week is closed.
+fn with_delivered_flock(birds_received: tally.SomeBirds) -> State {
+  var state = with_flock()
+  state.enter("chicks", "meg", :placement(5))
+  state.enter("load", "plant", :delivery(birds_received, 10))
+  state.weeks.put(week, closed)
+  state
+}
+
+fn State.put_payment(edit self, id: Str, grower: Str, amount: Money) {
+  statement = Statement {
+    totals: Tally {},
+    conversion: none,
+    average: none,
+    other_growers: 0,
+    rates: samples.rates,
+    base: amount,
+    bonus: 0,
+  }
+
+  made = Payment {
+    flock: "f",
+    week,
+    amount,
+    cause: :settlement(statement),
+    by: "meg",
+    at: Moment.epoch(),
+  }
+
+  @payments.put(id, Private(grower, made))
+}
+
+fn State.pay(edit self, grower: Str) {
+  @put_payment("p", grower, 2)
+  @edit_flock(edited => _ = edited.settle(2))
+}
+
+fn with_paid_flock() -> State {
+  var state = with_delivered_flock(5)
+  state.pay("ann")
+  state
+}
+
+test "a paid flock's entries don't change" {
+  late = Private("ann", new_entry("meg", :feed(1)))
+  expect "a paid flock's entries don't change"
+    == broken_rule(with_paid_flock(), "meg", :manager, state => {
+      state.entries.put("late", late)
+      state.edit_flock(edited => {
+        counts = edited.tally
+        edited = Flock.new("north", week)
+        edited.add(week, :placement(counts.chicks_placed))
+        edited.add(week, :delivery(counts.birds_received, counts.live_weight_kg))
+        edited.add(week, :feed(1))
+        _ = edited.settle(2)
+      })
+    })
+}
+
+test "a manager makes a payment, and it never changes" {
+  rule = "a manager makes a payment, and it never changes"
+  expect broken_rule(with_delivered_flock(5), "meg", :manager, state => state.pay("ann")) == ""
+  expect broken_rule(with_delivered_flock(5), "ann", :grower, state => state.pay("ann")) == rule
+  expect broken_rule(with_paid_flock(), "meg", :manager, state => state.payments.remove("p"))
+    == rule
+  expect broken_rule(with_paid_flock(), "meg", :manager, state => state.put_payment("p", "ann", 3))
+    == rule
+}
+
+test "a payment is to the grower of a reconciled flock, for a closed week" {
+  rule = "a payment is to the grower of a reconciled flock, for a closed week"
+  expect broken_rule(with_delivered_flock(5), "meg", :manager, state => state.pay("bo")) == rule
+  expect broken_rule(
+    with_delivered_flock(4),
+    "meg",
+    :manager,
+    state => state.put_payment("p", "ann", 2),
+  ) == rule
+
+  var still_open = with_delivered_flock(5)
+  still_open.weeks.remove(week)
+  expect broken_rule(still_open, "meg", :manager, state => state.pay("ann")) == rule
+}
+
+test "a flock isn't paid twice" {
+  broken =
+    broken_rule(with_paid_flock(), "meg", :manager, state => state.put_payment("again", "ann", 2))
+  expect broken == "a flock's payments add up to what it was settled at"
+}
+
+test "a manager closes a week, and it stays closed" {
+  rule = "a manager closes a week, and it stays closed"
+  expect broken_rule(State {}, "ann", :grower, state => state.weeks.put(week, closed)) == rule
+  expect broken_rule(with_paid_flock(), "meg", :manager, state => state.weeks.remove(week)) == rule
 }

@@ -8,6 +8,7 @@ import /src/books
 import /src/calendar { Day }
 import /src/flock { House }
 import /src/paging { Listing, PageSize }
+import /src/pay { Money }
 import /src/state { database }
 import /src/tally { Conversion, SomeBirds, Tally }
 
@@ -26,6 +27,7 @@ data FlockView {
   totals: Tally,
   birds_unaccounted: Int,
   conversion: Conversion?,
+  paid: Money?,
 }
 
 FlockView is Json { writes_null = true }
@@ -41,6 +43,7 @@ fn view(found: Found) -> FlockView {
     totals: flock.tally,
     birds_unaccounted: flock.tally.birds_unaccounted(),
     conversion: tally.conversion(flock.tally.feed_kg, flock.tally.live_weight_kg),
+    paid: flock.paid,
   }
 }
 

@@ -1,15 +1,19 @@
 // A manager's view of each week.
 import json { Json }
 import time { Date }
-import server/http { Request, SignedIn }
+import server/http { Request, Response, SignedIn, Staff }
 import server/verbs { Verbs }
 import /src/access
 import /src/calendar { Week }
+import /src/pay { Money }
 import /src/payment { Statement }
 import /src/settlement { Line }
-import /src/state { database }
+import /src/state { ClosedWeek, database }
 
-pub fn add_routes(edit router: http.Router<Text>) { router.read("GET /weeks/:week", show) }
+pub fn add_routes(edit router: http.Router<Text>) {
+  router.read("GET /weeks/:week", show)
+  router.write("POST /weeks/:week/close", close)
+}
 
 data LineView {
   flock: Text,
@@ -17,11 +21,13 @@ data LineView {
   house: Text,
   birds_unaccounted: Int,
   statement: Statement?,
+  paid: Money?,
 }
 
 LineView is Json { writes_null = true }
 
-data WeekView is Json { week: Date, flocks: List<LineView> }
+data WeekView { week: Date, closed: ClosedWeek?, flocks: List<LineView> }
+WeekView is Json { writes_null = true }
 
 fn line_view(line: Line) -> LineView {
   Line { found, statement } = line
@@ -31,12 +37,19 @@ fn line_view(line: Line) -> LineView {
     house: found.flock.house,
     birds_unaccounted: found.flock.tally.birds_unaccounted(),
     statement,
+    paid: found.flock.paid,
   }
 }
 
 fn show(caller: SignedIn<Text>, request: Request, week: Week) -> WeekView {
   database.read(request, state => {
     lines = settlement.lines(state, access.viewer_for(caller), week)
-    WeekView { week, flocks: lines.map(line_view) }
+    WeekView { week, closed: state.weeks.get(week), flocks: lines.map(line_view) }
+  })
+}
+
+fn close(caller: Staff<Text>, request: Request, week: Week) -> Response {
+  database.write(request, caller, (state, tx) => {
+    http.json_of(200, settlement.close(edit state, edit tx, week))
   })
 }

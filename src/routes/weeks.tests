@@ -1,5 +1,9 @@
+import tasks
 import server/scenarios
-import /src/scenes { Company, company, log_birds, place, set_rates, with_server }
+import /src/scenes {
+  Company, close_week, company, deliver, log_birds, log_feed, place, set_rates, void_entry,
+  with_server,
+}
 
 with scenarios
 
@@ -50,5 +54,79 @@ test "a week takes the latest rates that aren't from a later week" {
       _ = people.meg.put("/rates/{week}", rates.finish())
       expect people.meg.get("/weeks/2027-02-22").json_at("flocks.0.statement.base") == "{base}.00"
     }
+  })
+}
+
+test "closing a week pays the flocks that reconcile, and holds the rest" {
+  with_server(() => {
+    people = company()
+    Company { meg, ann, bo, plant } = people
+    _ = set_rates(meg, "2027-01-04")
+    (better, worse) = (people.raise(ann, 17_000), people.raise(bo, 18_000))
+    short = place(meg, bo, 100)
+    _ = deliver(plant.client, short, 99, 200)
+
+    summary = close_week(meg)
+    expect summary.int_at("payments") == 2 and summary.json_at("total") == "4100.00"
+    expect summary.int_at("held.size") == 1 and "/flocks/{summary.text_at("held.0")}" == short
+    expect people.paid(better) == "2100.00" and people.paid(worse) == "2000.00"
+    expect people.paid(short) == "null"
+  })
+}
+
+test "only a manager closes a week, once it's over and has rates" {
+  with_server(() => {
+    Company { meg, ann, plant, .. } = company()
+    expect close_week(meg).text_at("error") == "no_rates"
+    _ = set_rates(meg, "2027-01-04")
+    expect close_week(ann.client).status() == 403 and close_week(plant.client).status() == 403
+    expect close_week(meg, "2027-03-01").text_at("error") == "week_not_over"
+    expect close_week(meg, "9999-12-27").text_at("error") == "week_not_over"
+    expect meg.get("/weeks/2027-02-22").json_at("closed") == "null"
+
+    expect close_week(meg).int_at("payments") == 0
+    expect close_week(meg).text_at("error") == "already_closed"
+  })
+}
+
+test "nobody can change a paid flock's records" {
+  with_server(() => {
+    people = company()
+    Company { meg, ann, plant, .. } = people
+    _ = set_rates(meg, "2027-01-04")
+    flock = people.raise(ann, 17_000)
+    feed = log_feed(ann.client, flock, 100)
+    _ = close_week(meg)
+
+    for refused in [
+      log_feed(ann.client, flock, 1),
+      deliver(plant.client, flock, 1, 2),
+      log_birds(meg, flock, "losses", 1),
+      void_entry(ann.client, feed),
+      void_entry(meg, feed),
+    ] {
+      expect refused.text_at("error") == "flock_paid"
+    }
+  })
+}
+
+test "if deaths are logged as two managers close the week, the flock is either held or paid once" {
+  with_server(() => {
+    people = company()
+    _ = set_rates(people.meg, "2027-01-04")
+    flock = people.raise(people.ann, 17_000)
+    statuses = simulate(only: [], () => tasks.map_index(3, i => {
+      reply = if i == 0 {
+        log_birds(people.ann.client, flock, "deaths", 1)
+      } else {
+        close_week(people.meg)
+      }
+
+      Int(reply.status())
+    }))
+
+    expect statuses[1..].sorted() == [200, 409]
+    outcome = (statuses[0], people.paid(flock))
+    expect outcome == (201, "null") or outcome == (409, "2000.00")
   })
 }
