@@ -7,6 +7,7 @@ import server/saved_state { Tx }
 import ./calendar { Day }
 import ./entry { Entry }
 import ./flock { Flock }
+import ./payment { Payment }
 import ./roles { Role }
 import ./state { State, every_grower }
 import ./tally { Record }
@@ -118,4 +119,22 @@ pub fn last_delivery(state: State, viewer: Viewer, flock_id: Str, except: Str) -
   }
 
   dates.max()
+}
+
+// Returns none unless the viewer is the grower who was paid, or a manager. An average that came
+// from just one other grower is that grower's own record, so only a manager sees it.
+pub fn read_payment(viewer: Viewer, stored: Private<Payment>) -> Payment? {
+  if viewer.role is :plant { return none }
+  var shown = try open(viewer, stored)
+  if viewer.role is :grower
+      and edit shown.cause is :settlement(statement)
+      and statement.other_growers < 2 {
+    statement.average = none
+  }
+
+  shown
+}
+
+pub fn Viewer.permit_seeing_rates(self) {
+  if @role is :plant { fail error.forbidden(code: "not_allowed") }
 }

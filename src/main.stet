@@ -15,6 +15,7 @@ import ./roles { Role }
 import ./routes/accounts
 import ./routes/entries
 import ./routes/flocks
+import ./routes/payments
 import ./routes/rates
 import ./routes/weeks
 import ./state { database }
@@ -28,6 +29,7 @@ fn add_routes(edit router: http.Router<Text>) {
   entries.add_routes(edit router)
   rates.add_routes(edit router)
   weeks.add_routes(edit router)
+  payments.add_routes(edit router)
   router.health("/healthz", () => true)
 }
 

@@ -35,13 +35,22 @@ pub EntryIndexes is store.Indexes<Text, Private<Entry>> {
   }
 }
 
+pub data PaymentIndexes { grower: store.Index<Text> }
+
+pub PaymentIndexes is store.Indexes<Text, Private<Payment>> {
+  fn add_keys(edit self, _id: Text, stored: Private<Payment>) {
+    @grower.add(stored.owner)
+    @grower.add(every_grower)
+  }
+}
+
 pub data ClosedWeek is Json { by: Text, at: Moment }
 
 // The owner of each Private row is the flock's grower. Only access.stet and the rules can open one.
 pub type State {
   pub flocks: store.Table<Text, Private<Flock>, store.InMemory, FlockIndexes> = store.Table(),
   pub entries: store.Table<Text, Private<Entry>, store.InMemory, EntryIndexes> = store.Table(),
-  pub payments: store.Table<Text, Private<Payment>> = store.Table(),
+  pub payments: store.Table<Text, Private<Payment>, store.InMemory, PaymentIndexes> = store.Table(),
   pub weeks: store.Table<Week, ClosedWeek> = store.Table(),
 
   // By the first week that they apply to.

@@ -1,5 +1,5 @@
 import server/scenarios { anonymous }
-import /src/scenes { logged_in, set_rates, with_server }
+import /src/scenes { Company, company, logged_in, set_rates, with_server }
 
 with scenarios
 
@@ -12,5 +12,15 @@ test "a manager sets rates from a Monday on" {
 
     negative = `{"base_per_kg":-1,"bonus_per_kg_saved":0,"max_bonus_per_kg":0}`
     expect meg.put("/rates/2027-02-22", negative).status() == 400
+  })
+}
+
+test "growers see the rates, and plants don't" {
+  with_server(() => {
+    Company { meg, ann, plant, .. } = company()
+    for week in ["2027-02-22", "2027-01-04"] { _ = set_rates(meg, week) }
+    listed = ann.client.get("/rates")
+    expect listed.int_at("items.size") == 2 and listed.text_at("items.0.from_week") == "2027-02-22"
+    expect plant.client.get("/rates").status() == 403
   })
 }

@@ -1,0 +1,60 @@
+// The payments that have been made, each with the statement behind it.
+import json { Json }
+import time { Date }
+import server/http { Request, SignedIn }
+import server/verbs { Verbs }
+import /src/access
+import /src/calendar { Week }
+import /src/paging { Listing, PageSize }
+import /src/pay { Money }
+import /src/payment { Payment, Statement }
+import /src/state { database }
+
+pub fn add_routes(edit router: http.Router<Text>) { router.read("GET /payments", list) }
+
+type Kind = settlement
+
+data PaymentView is Json {
+  id: Text,
+  grower: Text,
+  flock: Text,
+  week: Date,
+  kind: Kind,
+  amount: Money,
+  statement: Statement?,
+  by: Text,
+  at: Moment,
+}
+
+fn view(id: Str, grower: Str, shown: Payment) -> PaymentView {
+  Payment { flock, week, amount, cause, by, at } = shown
+  (kind, statement): (Kind, Statement?) = match cause {
+    :settlement(worked_out) => (:settlement, worked_out)
+  }
+
+  PaymentView { id, grower, flock, week, kind, amount, statement, by, at }
+}
+
+data Wanted is http.Query {
+  grower: Text?,
+  flock: Text?,
+  week: Week?,
+  from: Text = "",
+  limit: PageSize = paging.usual_page_size,
+}
+
+fn Wanted.matches(self, made: Payment) -> Bool {
+  (@flock is none or @flock == made.flock) and (@week is none or @week == made.week)
+}
+
+// The newest payments come first.
+fn list(caller: SignedIn<Text>, request: Request, wanted: Wanted) -> Listing<PaymentView> {
+  database.read(request, state => {
+    viewer = access.viewer_for(caller)
+    rows = state.payments.all_with_key(it => it.grower, viewer.listed_grower(wanted.grower))
+    paging.listing(rows.reversed().page(wanted.from, wanted.limit, (id, stored) => {
+      made = try access.read_payment(viewer, stored)
+      if wanted.matches(made) { some(view(id, stored.owner, made)) } else { none }
+    }))
+  })
+}
