@@ -127,9 +127,8 @@ pub fn read_payment(viewer: Viewer, stored: Private<Payment>) -> Payment? {
   if viewer.role is :plant { return none }
   var shown = try open(viewer, stored)
   if viewer.role is :grower
-      and edit shown.cause is :settlement(statement)
-      and statement.other_growers < 2 {
-    statement.average = none
+      and edit shown.cause is :settlement(statement) | :adjustment(statement) {
+    if statement.other_growers < 2 { statement.average = none }
   }
 
   shown

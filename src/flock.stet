@@ -24,7 +24,7 @@ pub fn Flock.new(house: House, placed_on: Day) -> Flock { Flock { house, placed_
 
 fn Flock.require_unpaid(self) {
   if @paid is not none {
-    fail error.conflict("That flock has been paid.", code: "flock_paid")
+    fail error.conflict("That flock has been paid. A manager can reopen it.", code: "flock_paid")
   }
 }
 
@@ -73,4 +73,13 @@ pub fn Flock.settle(edit self, earned: Money) -> Money {
   due = earned - (@paid else 0)
   @paid = earned
   due
+}
+
+// Unlocks the flock's records, and returns the amount that cancels what it had been paid.
+pub fn Flock.reopen(edit self) -> Money {
+  claim if succeeds { @paid is none and old @paid == -result }
+
+  paid = @paid else fail error.conflict("That flock hasn't been paid.", code: "flock_not_paid")
+  @paid = none
+  -paid
 }

@@ -1,6 +1,7 @@
 // The payments that are made for flocks, and the statements that explain them.
 import json { Json }
 import ./calendar { Week }
+import ./entry { Reason }
 import ./pay { Money, Rates }
 import ./tally { Conversion, Tally }
 
@@ -19,6 +20,10 @@ pub Statement is Json { writes_null = true }
 
 pub fn Statement.earned(self) -> Money { @base + @bonus }
 
-pub type Cause = settlement(Statement)
+pub type Cause =
+  | settlement(Statement)  // all that an unpaid flock has earned
+  // the difference, when a paid flock turns out to have earned more or less
+  | adjustment(Statement)
+  | reversal(Reason)  // all that a flock had been paid, taken back so that it can be corrected
 
 pub data Payment { flock: Text, week: Week, amount: Money, cause: Cause, by: Text, at: Moment }

@@ -89,5 +89,23 @@ pub fn close_week(by: TestClient, week: Str = "2027-02-22") -> Reply {
   by.post("/weeks/{week}/close", "")
 }
 
+pub fn correct_week(by: TestClient, week: Str = "2027-02-22") -> Reply {
+  by.post("/weeks/{week}/corrections", `{"reason":"a recount"}`)
+}
+
+pub fn reopen_flock(by: TestClient, flock: Str) -> Reply {
+  by.post("{flock}/reopen", `{"reason":"a feed ticket was missed"}`)
+}
+
+// Each of the grower's payments, oldest first, as in "settlement 2100.00".
+pub fn payments_to(grower: Person) -> List<Text> {
+  listed = grower.client.get("/payments")
+  List
+    .filled_by(listed.int_at("items.size"), i => {
+      "{listed.text_at("items.{i}.kind")} {listed.json_at("items.{i}.amount")}"
+    })
+    .reversed()
+}
+
 // What the flock has been settled at, or "null".
 pub fn Company.paid(self, flock: Str) -> Text { @meg.get(flock).json_at("paid") }

@@ -5,14 +5,22 @@ import server/private_rows { Private }
 import server/saved_state { Tx }
 import ./access { Found, Viewer }
 import ./calendar { Week }
+import ./entry { Reason }
 import ./pay { Money, Rates }
-import ./payment { Payment, Statement }
+import ./payment { Cause, Payment, Statement }
 import ./ranking { Entrant, Outcome }
-import ./state { ClosedWeek, State }
+import ./state { ClosedWeek, Correction, State }
 import ./tally { Tally }
 
 // There's no statement for a flock whose birds don't reconcile.
 pub data Line { found: Found, statement: Statement? }
+
+// What settling the week now would pay for this flock, or none if it would make no payment.
+pub fn Line.due(self) -> Money? {
+  earned = (try @statement).earned()
+  paid = @found.flock.paid else return earned
+  if earned == paid { none } else { earned - paid }
+}
 
 // Returns a line for each flock that was processed in the week, by the records as they are now.
 pub fn lines(state: State, viewer: Viewer, week: Week) -> List<Line> {
@@ -65,35 +73,59 @@ pub fn close(edit state: State, edit tx: Tx, week: Week) -> Summary {
   pay_what_is_due(edit state, edit tx, week)
 }
 
+// Settles a closed week again, by its records and rates as they are now. That pays the flocks that
+// were held, late or reopened, and adjusts any whose pay has moved with the average.
+pub fn correct(edit state: State, edit tx: Tx, week: Week, reason: Reason) -> Summary {
+  access.writer_for(tx).require_manager()
+  correction = Correction { reason, by: tx.user_id, at: tx.now }
+  if not state.weeks.update(week, closed => closed.corrections.push(correction)) {
+    fail error.conflict("That week hasn't been closed.", code: "not_closed")
+  }
+
+  pay_what_is_due(edit state, edit tx, week)
+}
+
 fn pay_what_is_due(edit state: State, edit tx: Tx, week: Week) -> Summary {
   var summary = Summary {}
   for line in lines(state, access.writer_for(tx), week) {
-    statement = line.statement else {
-      summary.held.push(line.found.id)
-      continue
+    if line.statement is none { summary.held.push(line.found.id) }
+    if line.statement is some(statement) and line.due() is not none {
+      summary.total += pay_flock(edit state, edit tx, line.found.id, statement)
+      summary.payments += 1
     }
-
-    summary.total += pay_flock(edit state, edit tx, week, line.found.id, statement)
-    summary.payments += 1
   }
 
   summary
 }
 
 // Returns the payment's amount.
-fn pay_flock(edit state: State, edit tx: Tx, week: Week, id: Str, statement: Statement) -> Money {
+fn pay_flock(edit state: State, edit tx: Tx, id: Str, statement: Statement) -> Money {
   var found = access.flock(state, access.writer_for(tx), id)
-  amount = found.flock.settle(statement.earned())
-  made = Payment {
-    flock: id,
-    week,
-    amount,
-    cause: :settlement(statement),
-    by: tx.user_id,
-    at: tx.now,
+  cause: Cause = if found.flock.paid is none {
+    :settlement(statement)
+  } else {
+    :adjustment(statement)
   }
 
-  state.payments.insert(tx.new_id(), Private(found.grower, made))
-  state.flocks.put(id, Private(found.grower, found.flock))
+  amount = found.flock.settle(statement.earned())
+  save_payment(edit state, edit tx, found, amount, cause)
   amount
+}
+
+// Takes back a flock's pay, so that its records can be corrected. Correcting its week pays it
+// again.
+pub fn reopen(edit state: State, edit tx: Tx, id: Str, reason: Reason) {
+  viewer = access.writer_for(tx)
+  viewer.require_manager()
+  var found = access.flock(state, viewer, id)
+  amount = found.flock.reopen()
+  save_payment(edit state, edit tx, found, amount, :reversal(reason))
+}
+
+// Saves a payment along with the flock that it has changed.
+fn save_payment(edit state: State, edit tx: Tx, found: Found, amount: Money, cause: Cause) {
+  week = found.flock.week else panic("only a flock that was processed is paid")
+  made = Payment { flock: found.id, week, amount, cause, by: tx.user_id, at: tx.now }
+  state.payments.insert(tx.new_id(), Private(found.grower, made))
+  state.flocks.put(found.id, Private(found.grower, found.flock))
 }

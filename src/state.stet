@@ -4,7 +4,7 @@ import server/private_rows { Private, read_as }
 import server/saved_state { Tx }
 import server/store
 import ./calendar { Week }
-import ./entry { Entry }
+import ./entry { Entry, Reason }
 import ./flock { Flock }
 import ./pay { Rates }
 import ./payment { Payment }
@@ -44,7 +44,9 @@ pub PaymentIndexes is store.Indexes<Text, Private<Payment>> {
   }
 }
 
-pub data ClosedWeek is Json { by: Text, at: Moment }
+// A correction's reason may name any grower, so only managers see it.
+pub data Correction { reason: Reason, by: Text, at: Moment }
+pub data ClosedWeek is Json { by: Text, at: Moment, corrections: List<Correction> = [] }
 
 // The owner of each Private row is the flock's grower. Only access.stet and the rules can open one.
 pub type State {

@@ -6,7 +6,7 @@ import server/verbs { Verbs }
 import /src/access
 import /src/books
 import /src/calendar { Day }
-import /src/entry { Entry, Note, Reason, Voiding }
+import /src/entry { Entry, Note, Reason, Voiding, Why }
 import /src/paging { Listing, Paging }
 import /src/state { database }
 import /src/tally { Kg, Record, SomeBirds, SomeMass }
@@ -87,8 +87,6 @@ fn add(
     http.json_of(201, view(id, added))
   })
 }
-
-data Why is Json { reason: Reason }
 
 fn void(caller: SignedIn<Text>, request: Request, id: Str, why: Why) -> Response {
   database.write(request, caller, (state, tx) => {

@@ -1,4 +1,4 @@
-// Placing flocks, and looking them up.
+// Placing flocks, looking them up, and reopening those that were paid.
 import json { Json }
 import time { Date }
 import server/http { Request, Response, SignedIn, Staff }
@@ -6,9 +6,11 @@ import server/verbs { Verbs }
 import /src/access { Found }
 import /src/books
 import /src/calendar { Day }
+import /src/entry { Why }
 import /src/flock { House }
 import /src/paging { Listing, PageSize }
 import /src/pay { Money }
+import /src/settlement
 import /src/state { database }
 import /src/tally { Conversion, SomeBirds, Tally }
 
@@ -16,6 +18,7 @@ pub fn add_routes(edit router: http.Router<Text>) {
   router.write("POST /flocks", place)
   router.read("GET /flocks", list)
   router.read("GET /flocks/:id", show)
+  router.write("POST /flocks/:id/reopen", reopen)
 }
 
 data FlockView {
@@ -75,4 +78,11 @@ fn list(caller: SignedIn<Text>, request: Request, wanted: Wanted) -> Listing<Flo
 
 fn show(caller: SignedIn<Text>, request: Request, id: Str) -> FlockView {
   database.read(request, state => view(access.flock(state, access.viewer_for(caller), id)))
+}
+
+fn reopen(caller: Staff<Text>, request: Request, id: Str, why: Why) -> Response {
+  database.write(request, caller, (state, tx) => {
+    settlement.reopen(edit state, edit tx, id, why.reason)
+    http.json_of(200, view(access.flock(state, access.writer_for(tx), id)))
+  })
 }

@@ -12,7 +12,7 @@ import /src/state { database }
 
 pub fn add_routes(edit router: http.Router<Text>) { router.read("GET /payments", list) }
 
-type Kind = settlement
+type Kind = settlement | adjustment | reversal
 
 data PaymentView is Json {
   id: Text,
@@ -22,17 +22,20 @@ data PaymentView is Json {
   kind: Kind,
   amount: Money,
   statement: Statement?,
+  reason: Text?,
   by: Text,
   at: Moment,
 }
 
 fn view(id: Str, grower: Str, shown: Payment) -> PaymentView {
   Payment { flock, week, amount, cause, by, at } = shown
-  (kind, statement): (Kind, Statement?) = match cause {
-    :settlement(worked_out) => (:settlement, worked_out)
+  (kind, statement, reason): (Kind, Statement?, Text?) = match cause {
+    :settlement(worked_out) => (:settlement, worked_out, none)
+    :adjustment(worked_out) => (:adjustment, worked_out, none)
+    :reversal(why) => (:reversal, none, why)
   }
 
-  PaymentView { id, grower, flock, week, kind, amount, statement, by, at }
+  PaymentView { id, grower, flock, week, kind, amount, statement, reason, by, at }
 }
 
 data Wanted is http.Query {

@@ -5,6 +5,7 @@ import server/http { Request, Response, SignedIn, Staff }
 import server/verbs { Verbs }
 import /src/access
 import /src/calendar { Week }
+import /src/entry { Why }
 import /src/pay { Money }
 import /src/payment { Statement }
 import /src/settlement { Line }
@@ -13,6 +14,7 @@ import /src/state { ClosedWeek, database }
 pub fn add_routes(edit router: http.Router<Text>) {
   router.read("GET /weeks/:week", show)
   router.write("POST /weeks/:week/close", close)
+  router.write("POST /weeks/:week/corrections", correct)
 }
 
 data LineView {
@@ -22,6 +24,7 @@ data LineView {
   birds_unaccounted: Int,
   statement: Statement?,
   paid: Money?,
+  due: Money?,
 }
 
 LineView is Json { writes_null = true }
@@ -38,6 +41,7 @@ fn line_view(line: Line) -> LineView {
     birds_unaccounted: found.flock.tally.birds_unaccounted(),
     statement,
     paid: found.flock.paid,
+    due: line.due(),
   }
 }
 
@@ -51,5 +55,11 @@ fn show(caller: SignedIn<Text>, request: Request, week: Week) -> WeekView {
 fn close(caller: Staff<Text>, request: Request, week: Week) -> Response {
   database.write(request, caller, (state, tx) => {
     http.json_of(200, settlement.close(edit state, edit tx, week))
+  })
+}
+
+fn correct(caller: Staff<Text>, request: Request, week: Week, why: Why) -> Response {
+  database.write(request, caller, (state, tx) => {
+    http.json_of(200, settlement.correct(edit state, edit tx, week, why.reason))
   })
 }
