@@ -6,7 +6,7 @@ import server/private_rows { Private }
 import server/saved_state { Tx }
 import ./calendar { Day }
 import ./entry { Entry }
-import ./flock { Flock }
+import ./flock { Flock, House }
 import ./payment { Payment }
 import ./roles { Role }
 import ./state { State, every_grower }
@@ -63,6 +63,18 @@ pub fn Viewer.listed_grower(self, asked_for: Text?) -> Text {
 // Returns none unless the viewer is the flock's grower or a manager.
 pub fn read_flock(viewer: Viewer, stored: Private<Flock>) -> Flock? {
   if viewer.role is :plant { none } else { open(viewer, stored) }
+}
+
+// The part of a flock that a plant may see, so that it can tell which one a load came from.
+pub data Label { house: House, placed_on: Day }
+
+pub fn Viewer.permit_seeing_labels(self) {
+  if @role is :grower { fail error.forbidden(code: "not_allowed") }
+}
+
+pub fn read_label(viewer: Viewer, stored: Private<Flock>) -> Label? {
+  opened = try open(viewer, stored)
+  Label { house: opened.house, placed_on: opened.placed_on }
 }
 
 // A flock that has been opened, with its id and its grower's.

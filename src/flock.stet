@@ -22,6 +22,14 @@ pub Flock is store.Row
 
 pub fn Flock.new(house: House, placed_on: Day) -> Flock { Flock { house, placed_on } }
 
+pub type Status = undelivered | unreconciled | ready | paid
+
+pub fn Flock.status(self) -> Status {
+  if @paid is not none { return :paid }
+  if @week is none { return :undelivered }
+  if @tally.is_reconciled() { :ready } else { :unreconciled }
+}
+
 fn Flock.require_unpaid(self) {
   if @paid is not none {
     fail error.conflict("That flock has been paid. A manager can reopen it.", code: "flock_paid")

@@ -3,7 +3,7 @@ import json { Json }
 import server/private_rows { Private, read_as }
 import server/saved_state { Tx }
 import server/store
-import ./calendar { Week }
+import ./calendar { Day, Week }
 import ./entry { Entry, Reason }
 import ./flock { Flock }
 import ./pay { Rates }
@@ -15,13 +15,19 @@ import ./tally { Heading }
 // id.
 pub const every_grower = ""
 
-pub data FlockIndexes { grower: store.Index<Text>, week: store.Index<Week> }
+pub data FlockIndexes {
+  grower: store.Index<Text>,
+  week: store.Index<Week>,
+  unpaid: store.Index<Day>,
+}
 
 pub FlockIndexes is store.Indexes<Text, Private<Flock>> {
   fn add_keys(edit self, _id: Text, stored: Private<Flock>) {
     @grower.add(stored.owner)
     @grower.add(every_grower)
-    if stored.read_for_index(@week).week is some(week) { @week.add(week) }
+    indexed = stored.read_for_index(@week)
+    if indexed.week is some(week) { @week.add(week) }
+    if indexed.paid is none { @unpaid.add(indexed.placed_on) }
   }
 }
 

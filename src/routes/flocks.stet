@@ -7,8 +7,8 @@ import /src/access { Found }
 import /src/books
 import /src/calendar { Day }
 import /src/entry { Why }
-import /src/flock { House }
-import /src/paging { Listing, PageSize }
+import /src/flock { House, Status }
+import /src/paging { Listing, PageSize, Paging }
 import /src/pay { Money }
 import /src/settlement
 import /src/state { database }
@@ -18,6 +18,7 @@ pub fn add_routes(edit router: http.Router<Text>) {
   router.write("POST /flocks", place)
   router.read("GET /flocks", list)
   router.read("GET /flocks/:id", show)
+  router.read("GET /open-flocks", list_open)
   router.write("POST /flocks/:id/reopen", reopen)
 }
 
@@ -26,6 +27,7 @@ data FlockView {
   grower: Text,
   house: Text,
   placed_on: Date,
+  status: Status,
   week: Date?,
   totals: Tally,
   birds_unaccounted: Int,
@@ -42,6 +44,7 @@ fn view(found: Found) -> FlockView {
     grower,
     house: flock.house,
     placed_on: flock.placed_on,
+    status: flock.status(),
     week: flock.week,
     totals: flock.tally,
     birds_unaccounted: flock.tally.birds_unaccounted(),
@@ -61,6 +64,7 @@ fn place(caller: Staff<Text>, request: Request, new: NewFlock) -> Response {
 
 data Wanted is http.Query {
   grower: Text?,
+  status: Status?,
   from: Text = "",
   limit: PageSize = paging.usual_page_size,
 }
@@ -71,13 +75,36 @@ fn list(caller: SignedIn<Text>, request: Request, wanted: Wanted) -> Listing<Flo
     viewer = access.viewer_for(caller)
     rows = state.flocks.all_with_key(it => it.grower, viewer.listed_grower(wanted.grower))
     paging.listing(rows.reversed().page(wanted.from, wanted.limit, (id, stored) => {
-      view(Found { id, grower: stored.owner, flock: try access.read_flock(viewer, stored) })
+      found = Found { id, grower: stored.owner, flock: try access.read_flock(viewer, stored) }
+      is_wanted = wanted.status is none or wanted.status == found.flock.status()
+      if is_wanted { some(view(found)) } else { none }
     }))
   })
 }
 
 fn show(caller: SignedIn<Text>, request: Request, id: Str) -> FlockView {
   database.read(request, state => view(access.flock(state, access.viewer_for(caller), id)))
+}
+
+data LabelView is Json { id: Text, grower_name: Text, house: Text, placed_on: Date }
+
+// The flocks that a plant can post a delivery for, oldest first.
+fn list_open(caller: SignedIn<Text>, request: Request, wanted: Paging) -> Listing<LabelView> {
+  viewer = access.viewer_for(caller)
+  viewer.permit_seeing_labels()
+  page = database.read(request, state => {
+    state.flocks.all_by(it => it.unpaid).page(wanted.from, wanted.limit, (id, stored) => {
+      some((id, copy stored.owner, try access.read_label(viewer, stored)))
+    })
+  })
+
+  accounts = database.members()
+  items = page.items.map(((id, grower_id, label)) => {
+    grower = accounts.get(grower_id) else panic("an account is never removed")
+    LabelView { id, grower_name: grower.name, house: label.house, placed_on: label.placed_on }
+  })
+
+  Listing { items, next: page.next }
 }
 
 fn reopen(caller: Staff<Text>, request: Request, id: Str, why: Why) -> Response {

@@ -1,5 +1,5 @@
 import server/scenarios
-import /src/scenes { Company, company, try_place, with_server }
+import /src/scenes { Company, close_week, company, deliver, set_rates, try_place, with_server }
 
 with scenarios
 
@@ -40,5 +40,45 @@ test "a grower sees only their own flocks, and a manager sees them all" {
     newest = meg.get("/flocks?limit=1")
     expect newest.text_at("items.0.grower") == bo.id
     expect meg.get("/flocks?from={newest.text_at("next")}").text_at("items.0.grower") == ann.id
+  })
+}
+
+test "flocks can be listed by how far they've got" {
+  with_server(() => {
+    people = company()
+    Company { meg, ann, plant, .. } = people
+    _ = set_rates(meg, "2027-01-04")
+    (undelivered, unreconciled) = (scenes.place(meg, ann, 100), scenes.place(meg, ann, 100))
+    _ = deliver(plant.client, unreconciled, 99, 200)
+    paid = people.raise(ann, 17_000)
+    _ = close_week(meg)
+    ready = people.raise(ann, 17_000)
+
+    for (status, path) in [
+      ("undelivered", undelivered),
+      ("unreconciled", unreconciled),
+      ("ready", ready),
+      ("paid", paid),
+    ] {
+      listed = ann.client.get("/flocks?status={status}")
+      expect listed.int_at("items.size") == 1 and "/flocks/{listed.text_at("items.0.id")}" == path
+    }
+  })
+}
+
+test "a plant finds the unpaid flocks by their labels, and learns nothing more" {
+  with_server(() => {
+    people = company()
+    Company { meg, ann, bo, plant } = people
+    _ = set_rates(meg, "2027-01-04")
+    _ = people.raise(ann, 17_000)
+    _ = close_week(meg)
+    id = try_place(meg, bo, 100).text_at("id")
+
+    listed = plant.client.get("/open-flocks")
+    label = json.object().put("id", id).put("grower_name", "bo").put("house", "bo north")
+    expect listed.int_at("items.size") == 1
+    expect listed.json_at("items.0") == label.put("placed_on", "2027-01-11").finish()
+    expect ann.client.get("/open-flocks").status() == 403
   })
 }

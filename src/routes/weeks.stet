@@ -6,15 +6,36 @@ import server/verbs { Verbs }
 import /src/access
 import /src/calendar { Week }
 import /src/entry { Why }
+import /src/paging { Listing, Paging }
 import /src/pay { Money }
 import /src/payment { Statement }
 import /src/settlement { Line }
 import /src/state { ClosedWeek, database }
 
 pub fn add_routes(edit router: http.Router<Text>) {
+  router.read("GET /weeks", list)
   router.read("GET /weeks/:week", show)
   router.write("POST /weeks/:week/close", close)
   router.write("POST /weeks/:week/corrections", correct)
+}
+
+data ClosedWeekView is Json { week: Date, flocks: Int, held: Int, needs_correction: Bool }
+
+// The closed weeks, latest first.
+fn list(caller: SignedIn<Text>, request: Request, wanted: Paging) -> Listing<ClosedWeekView> {
+  viewer = access.viewer_for(caller)
+  viewer.require_manager()
+  database.read(request, state => {
+    paging.listing(state.weeks.all().reversed().page(wanted.from, wanted.limit, (week, _) => {
+      lines = settlement.lines(state, viewer, week)
+      ClosedWeekView {
+        week,
+        flocks: lines.size,
+        held: lines.count(line => line.statement is none),
+        needs_correction: lines.any(line => line.due() is not none),
+      }
+    }))
+  })
 }
 
 data LineView {

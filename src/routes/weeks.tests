@@ -1,8 +1,8 @@
 import tasks
 import server/scenarios
 import /src/scenes {
-  Company, close_week, company, deliver, log_birds, log_feed, place, set_rates, void_entry,
-  with_server,
+  Company, close_week, company, correct_week, deliver, log_birds, log_feed, place, set_rates,
+  void_entry, with_server,
 }
 
 with scenarios
@@ -128,5 +128,24 @@ test "if deaths are logged as two managers close the week, the flock is either h
     expect statuses[1..].sorted() == [200, 409]
     outcome = (statuses[0], people.paid(flock))
     expect outcome == (201, "null") or outcome == (409, "2000.00")
+  })
+}
+
+test "the list of closed weeks says which need a correction" {
+  with_server(() => {
+    people = company()
+    Company { meg, ann, .. } = people
+    _ = set_rates(meg, "2027-01-04")
+    for week in ["2027-02-15", "2027-02-22"] { _ = close_week(meg, week) }
+    _ = people.raise(ann, 17_000)
+
+    listed = meg.get("/weeks")
+    expect listed.json_at("items.0")
+      == `{"week":"2027-02-22","flocks":1,"held":0,"needs_correction":true}`
+    expect listed.json_at("items.1.needs_correction") == "false"
+
+    _ = correct_week(meg)
+    expect meg.get("/weeks").json_at("items.0.needs_correction") == "false"
+    expect ann.client.get("/weeks").status() == 403
   })
 }
