@@ -1,0 +1,173 @@
+#!/usr/bin/env python3
+# Settles a very large week on the built server, and compares each payment with a slow model in exact
+# fractions. It starts in an empty folder, with the program's path in PROGRAM and a free port in PORT.
+import http.client
+import json
+import math
+import os
+import random
+import socket
+import subprocess
+import threading
+import time
+from collections import Counter
+from concurrent.futures import ThreadPoolExecutor
+from fractions import Fraction
+from functools import cache
+
+PORT = int(os.environ["PORT"])
+FLOCKS = int(os.environ.get("FLOCKS", 5_000))
+GROWERS = 20
+WEEK = "2025-03-03"
+RATES = {"base_per_kg": 0.1875, "bonus_per_kg_saved": 0.1125, "max_bonus_per_kg": 0.02}
+
+connections = threading.local()
+
+
+def start():
+    manager = {"MANAGER_NAME": "meg", "MANAGER_PASSWORD": "meg password"}
+    with open("server.log", "a") as log:
+        server = subprocess.Popen([os.environ["PROGRAM"]], env={**os.environ, **manager}, stderr=log)
+    while server.poll() is None:
+        try:
+            socket.create_connection(("127.0.0.1", PORT)).close()
+            return server
+        except ConnectionRefusedError:
+            time.sleep(0.05)
+    raise AssertionError("the server didn't start")
+
+
+def call(token, method, path, body=None, statuses=(200, 201)):
+    """Returns the JSON reply, which has to have one of these statuses."""
+    if not hasattr(connections, "open"):
+        connections.open = http.client.HTTPConnection("127.0.0.1", PORT, timeout=60)
+    headers = {"Content-Type": "application/json"}
+    if token:
+        headers["Authorization"] = f"Bearer {token}"
+    connections.open.request(method, path, None if body is None else json.dumps(body), headers)
+    response = connections.open.getresponse()
+    text = response.read()
+    assert response.status in statuses, (method, path, response.status, text)
+    return json.loads(text, parse_float=Fraction)
+
+
+def timed(token, method, path, body=None):
+    """Like `call`, on a new connection, since the last one may have been idle or its server killed."""
+    vars(connections).clear()
+    began = time.monotonic()
+    reply = call(token, method, path, body)
+    print(f"{method} {path}: {time.monotonic() - began:.2f} s")
+    return reply
+
+
+def log_in(name):
+    return call(None, "POST", "/login", {"name": name, "password": f"{name} password"})
+
+
+def add_account(name, role):
+    call(meg, "POST", "/accounts", {"name": name, "password": f"{name} password", "role": role})
+    return log_in(name)
+
+
+def raise_flock(seed):
+    """Records a flock. Now and then it's a bird short, or has no feed logged."""
+    rng = random.Random(seed)
+    grower = rng.choice(growers)
+    chicks, deaths = rng.randrange(15_000, 30_000), rng.randrange(1, 1_500)
+    received = chicks - deaths - (rng.random() < 0.05)
+    weight = Fraction(received * rng.randrange(2_200, 3_200), 1000)
+    feed = 0 if rng.random() < 0.02 else Fraction(round(weight * rng.randrange(1_500, 2_000)), 1000)
+
+    placement = {"grower": grower["id"], "house": "north", "placed_on": "2025-01-20", "chicks": chicks}
+    flock = call(meg, "POST", "/flocks", placement)["id"]
+    call(grower["token"], "POST", f"/flocks/{flock}/deaths", {"date": "2025-02-01", "birds": deaths})
+    if feed:
+        call(grower["token"], "POST", f"/flocks/{flock}/feed", {"date": "2025-02-01", "kg": float(feed)})
+    load = {"date": f"2025-03-0{rng.randrange(3, 10)}", "birds": received, "kg": float(weight)}
+    call(plant, "POST", f"/flocks/{flock}/deliveries", load)
+    missing = chicks - deaths - received
+    return {"id": flock, "grower": grower["id"], "missing": missing, "feed": feed, "weight": weight}
+
+
+def to_cent(amount):
+    return Fraction(math.floor(amount * 100 + Fraction(1, 2)), 100)
+
+
+def expected_pay(flocks):
+    rates = {name: Fraction(str(rate)) for name, rate in RATES.items()}
+    reconciled = [flock for flock in flocks if flock["missing"] == 0]
+
+    @cache
+    def average_without(grower):
+        others = [flock for flock in reconciled if flock["grower"] != grower and flock["feed"]]
+        return sum(flock["feed"] for flock in others) / sum(flock["weight"] for flock in others)
+
+    def pay(flock):
+        weight = flock["weight"]
+        lead = average_without(flock["grower"]) - flock["feed"] / weight if flock["feed"] else 0
+        bonus_per_kg = min(max(lead, 0) * rates["bonus_per_kg_saved"], rates["max_bonus_per_kg"])
+        return to_cent(weight * rates["base_per_kg"]) + to_cent(weight * bonus_per_kg)
+
+    return {flock["id"]: pay(flock) for flock in reconciled}
+
+
+def actual_pay():
+    paid, cursor = Counter(), ""
+    while cursor is not None:
+        page = call(meg, "GET", f"/payments?limit=200&from={cursor}")
+        for payment in page["items"]:
+            paid[payment["flock"]] += payment["amount"]
+        cursor = page["next"]
+    return dict(paid)
+
+
+def fill_quota():
+    """A grower who makes all the entries that they may doesn't stop the plant from making its own."""
+    grower, date = growers[0], "2025-04-01"
+    placement = {"grower": grower["id"], "house": "south", "placed_on": date, "chicks": 100}
+    flock = "/flocks/" + call(meg, "POST", "/flocks", placement)["id"]
+    feed = {"date": date, "kg": 2_000, "note": "\N{CHICKEN}" * 500}
+    with ThreadPoolExecutor(16) as pool:
+        list(pool.map(lambda _: call(grower["token"], "POST", f"{flock}/feed", feed), range(5_000)))
+    assert call(grower["token"], "POST", f"{flock}/feed", feed, [409])["error"] == "too_many_entries"
+
+    load = call(plant, "POST", f"{flock}/deliveries", {"date": date, "birds": 100, "kg": 0.001})
+    assert call(meg, "GET", flock)["conversion"] == 10_000_000_000
+    assert len(timed(plant, "GET", f"{flock}/entries")["items"]) == 1
+    timed(plant, "POST", f"/entries/{load['id']}/void", {"reason": "the scale was off"})
+
+
+server = start()
+try:
+    meg = log_in("meg")["token"]
+    plant = add_account("plant", "plant")["token"]
+    growers = [add_account(f"grower-{i}", "grower") for i in range(GROWERS)]
+    call(meg, "PUT", f"/rates/{WEEK}", RATES)
+    with ThreadPoolExecutor(16) as pool:
+        flocks = list(pool.map(raise_flock, range(FLOCKS)))
+
+    assert len(timed(meg, "GET", f"/weeks/{WEEK}")["flocks"]) == FLOCKS
+    held = timed(meg, "POST", f"/weeks/{WEEK}/close")["held"]
+    assert set(held) == {flock["id"] for flock in flocks if flock["missing"]}
+    assert actual_pay() == expected_pay(flocks)
+
+    # Approving the missing birds pays the held flocks, which moves everyone's average.
+    for flock in flocks:
+        if flock["missing"]:
+            loss = {"date": WEEK, "birds": flock["missing"], "note": "lost in catching"}
+            call(meg, "POST", f"/flocks/{flock['id']}/losses", loss)
+            flock["missing"] = 0
+    assert timed(meg, "POST", f"/weeks/{WEEK}/corrections", {"reason": "losses"})["held"] == []
+
+    server.kill()
+    server.wait()
+    server = start()
+    assert not timed(meg, "GET", "/weeks")["items"][0]["needs_correction"]
+    assert actual_pay() == expected_pay(flocks)
+
+    fill_quota()
+
+    server.terminate()
+    assert server.wait(30) == 0
+finally:
+    server.kill()
