@@ -22,11 +22,15 @@ pub Flock is store.Row
 
 pub fn Flock.new(house: House, placed_on: Day) -> Flock { Flock { house, placed_on } }
 
-pub type Status = undelivered | unreconciled | ready | paid
+// An empty flock has no birds left to deliver, since they all died or its placement was voided.
+pub type Status = undelivered | empty | unreconciled | ready | paid
 
 pub fn Flock.status(self) -> Status {
   if @paid is not none { return :paid }
-  if @week is none { return :undelivered }
+  if @week is none {
+    return if @tally.is_reconciled() { :empty } else { :undelivered }
+  }
+
   if @tally.is_reconciled() { :ready } else { :unreconciled }
 }
 

@@ -15,11 +15,7 @@ import ./tally { Heading }
 // id.
 pub const every_grower = ""
 
-pub data FlockIndexes {
-  grower: store.Index<Text>,
-  week: store.Index<Week>,
-  unpaid: store.Index<Day>,
-}
+pub data FlockIndexes { grower: store.Index<Text>, week: store.Index<Week>, open: store.Index<Day> }
 
 pub FlockIndexes is store.Indexes<Text, Private<Flock>> {
   fn add_keys(edit self, _id: Text, stored: Private<Flock>) {
@@ -27,7 +23,7 @@ pub FlockIndexes is store.Indexes<Text, Private<Flock>> {
     @grower.add(every_grower)
     indexed = stored.read_for_index(@week)
     if indexed.week is some(week) { @week.add(week) }
-    if indexed.paid is none { @unpaid.add(indexed.placed_on) }
+    if indexed.status() is not (:paid | :empty) { @open.add(indexed.placed_on) }
   }
 }
 

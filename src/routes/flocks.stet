@@ -88,12 +88,12 @@ fn show(caller: SignedIn<Text>, request: Request, id: Str) -> FlockView {
 
 data LabelView is Json { id: Text, grower_name: Text, house: Text, placed_on: Date }
 
-// The flocks that a plant can post a delivery for, oldest first.
+// The flocks that a load may have come from, oldest first.
 fn list_open(caller: SignedIn<Text>, request: Request, wanted: Paging) -> Listing<LabelView> {
   viewer = access.viewer_for(caller)
   viewer.permit_seeing_labels()
   page = database.read(request, state => {
-    state.flocks.all_by(it => it.unpaid).page(wanted.from, wanted.limit, (id, stored) => {
+    state.flocks.all_by(it => it.open).page(wanted.from, wanted.limit, (id, stored) => {
       some((id, copy stored.owner, try access.read_label(viewer, stored)))
     })
   })

@@ -1,5 +1,7 @@
 import server/scenarios
-import /src/scenes { Company, close_week, company, deliver, set_rates, try_place, with_server }
+import /src/scenes {
+  Company, close_week, company, deliver, log_birds, set_rates, try_place, with_server,
+}
 
 with scenarios
 
@@ -80,5 +82,18 @@ test "a plant finds the unpaid flocks by their labels, and learns nothing more" 
     expect listed.int_at("items.size") == 1
     expect listed.json_at("items.0") == label.put("placed_on", "2027-01-11").finish()
     expect ann.client.get("/open-flocks").status() == 403
+  })
+}
+
+test "a flock whose birds all died earns nothing, and plants aren't offered it" {
+  with_server(() => {
+    Company { meg, ann, plant, .. } = company()
+    _ = set_rates(meg, "2027-01-04")
+    flock = scenes.place(meg, ann, 100)
+    _ = log_birds(ann.client, flock, "deaths", 100)
+
+    expect close_week(meg).int_at("payments") == 0
+    expect meg.get(flock).text_at("status") == "empty"
+    expect plant.client.get("/open-flocks").int_at("items.size") == 0
   })
 }
