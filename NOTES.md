@@ -21,3 +21,25 @@
    a flock's records stay as they are for as long as it's paid.
 7. Only a manager places chicks, approves losses, sets rates and pays. A grower logs only for their
    own flocks, and can't report their own deliveries.
+
+## Other rules
+- A week can be closed once its Sunday is over in UTC, and once it has rates. Weeks may be closed in
+  any order.
+- A date can't be before 2000, or still to come in every time zone. Only feed may be dated before the
+  flock's placement.
+- A count that takes a flock past its chicks is accepted, and the flock is held until it's put right.
+- A flock whose birds all died has no week, and earns nothing.
+- A flock's grower, house and placement date can't be changed. Void its placement and place it again.
+- Any plant may post a delivery for any unpaid flock, even one in a closed week.
+- If a week is corrected while a reopened flock doesn't reconcile, that flock is held like any other,
+  and is out of the average until a later correction.
+- A correction makes no payment for a flock whose pay comes out the same.
+- A grower's statement says how many other growers were in the average, and shows the average only
+  if there were at least two.
+- A grower sees why their own flock was reopened, but not why a week was corrected.
+- Accounts are disabled and never removed, and a disabled grower's flocks are still paid. A manager
+  can't disable their own account, or reset another manager's password.
+- A manager chooses each first password and can reset it, so could sign in as a grower or a plant.
+- Weights are kilograms with up to three decimal places. Rates have up to four, and are at most 1,000.
+- Each of a flock's totals is at most ten million, and one account may make 5,000 entries for it.
+  A house's name has at most 80 characters, and a note or a reason 500.

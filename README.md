@@ -1,3 +1,106 @@
 # Broiler flock settlement
-An HTTP service where chicken growers and processing plants record flocks, and a manager settles
-each week's pay. SPEC.md describes it.
+An HTTP service that settles the pay of contract chicken growers. A manager places chicks and sets
+rates, growers log feed and deaths, and plants post the birds that they receive. When the manager
+closes a week, each flock whose birds reconcile is paid by weight, with a bonus for converting feed
+better than the other growers did. It records what's owed, and doesn't move money.
+
+## Running it
+    stet build
+    MANAGER_NAME=meg MANAGER_PASSWORD='a long password' tmp/main
+
+That adds the first manager, listens on 127.0.0.1:8080 and keeps its data in data/. HOST, PORT and
+DATA change those. In another shell, this takes one flock from its placement to its pay:
+
+```sh
+send() { curl -s -X "$2" "127.0.0.1:8080$3" -H "Authorization: Bearer $1" --json "$4"; echo; }
+field() { python3 -c "import json, sys; print(json.load(sys.stdin)['$1'])"; }
+log_in() { curl -s 127.0.0.1:8080/login -d "name=$1&password=a+long+password" | field token; }
+
+meg=$(log_in meg)
+ann_id=$(send $meg POST /accounts '{"name":"ann","password":"a long password","role":"grower"}' | field id)
+send $meg POST /accounts '{"name":"eastside","password":"a long password","role":"plant"}'
+send $meg PUT /rates/2026-01-05 '{"base_per_kg":0.2,"bonus_per_kg_saved":0.1,"max_bonus_per_kg":0.05}'
+flock=$(send $meg POST /flocks '{"grower":"'$ann_id'","house":"north","placed_on":"2026-11-02","chicks":20000}' | field id)
+
+ann=$(log_in ann)
+send $ann POST /flocks/$flock/feed '{"date":"2026-12-14","kg":85000}'
+send $ann POST /flocks/$flock/deaths '{"date":"2026-12-14","birds":600}'
+send $(log_in eastside) POST /flocks/$flock/deliveries '{"date":"2026-12-16","birds":19400,"kg":50000}'
+
+send $meg POST /weeks/2026-12-14/close ''
+curl -s 127.0.0.1:8080/payments -H "Authorization: Bearer $ann"
+```
+
+## How pay is worked out
+- **A flock's week** is that of its last delivery. Weeks run from Monday to Sunday, and are named by
+  their Monday's date.
+- **Base pay** is live weight × `base_per_kg`.
+- **The average** is the total feed over the total live weight of the other growers' flocks in that
+  week, so it's weighted by live weight. It leaves out a flock that doesn't reconcile or has no feed
+  logged, since its figures are incomplete.
+- **The bonus** is the feed saved, (average × live weight − feed), × `bonus_per_kg_saved`, up to
+  live weight × `max_bonus_per_kg`. A worse conversion has no penalty. Base and bonus are each
+  rounded once, to the cent, with halves going up.
+- **If nobody else delivered,** or the flock has no feed logged, it gets base pay alone.
+- **A flock that doesn't reconcile is held,** and the rest of the week is paid without it.
+- **Corrections add payments, and never edit one.** A paid flock is locked. To correct it, a manager
+  reopens it, which reverses its pay, and its entries can then be voided or added to. The manager
+  then corrects the week, which settles it again by the records and rates as they are now. That pays
+  reopened, held and late flocks, and adjusts any other whose pay has moved, up or down.
+
+## Routes
+Send the token from `/login` as `Authorization: Bearer TOKEN`. Bodies are JSON, and an error is
+`{error, message}`. A list is `{items, next}`: pass `next` as `?from=`, and up to 200 as `limit`.
+Send an `Idempotency-Key` header with an entry or a new flock, so that a retry isn't counted twice.
+
+| Route | Who | Body, or what it shows |
+|-|-|-|
+| `POST /login` | anyone | `name`, `password` |
+| `POST /logout` | everyone signed in | |
+| `PUT /me/password` | everyone signed in | `password`, `new_password`. It replies with a new token |
+| `POST /accounts`, `GET /accounts` | manager | `name`, `password`, `role`: grower, plant or manager |
+| `PUT /accounts/:id/password` | manager | `password`, for a grower or a plant |
+| `POST /accounts/:id/disable`, `/enable` | manager | |
+| `PUT /rates/:week` | manager | The three rates, for that week and on until the next that has its own |
+| `GET /rates` | grower, manager | |
+| `POST /flocks` | manager | `grower` (an id), `house`, `placed_on`, `chicks` |
+| `GET /flocks`, `GET /flocks/:id` | its grower, manager | Totals, birds unaccounted for and pay. Filter by `grower`, or by `status`: undelivered, empty, unreconciled, ready or paid |
+| `GET /open-flocks` | plant, manager | The id, grower's name, house and placement date of each flock that isn't paid or empty |
+| `POST /flocks/:id/feed` | its grower, manager | `date`, `kg`, and like every entry, an optional `note` |
+| `POST /flocks/:id/deaths` | its grower, manager | `date`, `birds` |
+| `POST /flocks/:id/deliveries` | plant, manager | `date`, `birds`, `kg` |
+| `POST /flocks/:id/losses` | manager | `date`, `birds`, and a `note` that says why it's approved |
+| `POST /flocks/:id/placements` | manager | `date`, `birds`, for more chicks or a corrected count |
+| `GET /flocks/:id/entries` | its grower, manager, plant | A plant sees only its own |
+| `POST /entries/:id/void` | its author, manager | `reason` |
+| `GET /weeks/:week` | manager | What each flock has earned, been paid and is due. Read it before a close or a correction |
+| `POST /weeks/:week/close` | manager | It replies with the count and total of the payments, and the flocks that were held |
+| `POST /flocks/:id/reopen` | manager | `reason` |
+| `POST /weeks/:week/corrections` | manager | `reason` |
+| `GET /weeks` | manager | The closed weeks, and whether each `needs_correction` |
+| `GET /payments` | its grower, manager | Each settlement, adjustment and reversal. Filter by `grower`, `flock` or `week` |
+| `GET /healthz` | anyone | |
+
+## What's proved, checked and tested
+**Proved,** trusting the server library's sign-in and store:
+- A flock is never marked paid unless its chicks equal its deaths, birds received and approved losses.
+- Given a week's flocks and rates, every flock that reconciles earns the base pay and bonus above,
+  against an average that has none of its grower's flocks in it. A bonus is never negative, and
+  never over its ceiling. Finding those flocks and rates, and turning the amounts into payments, is
+  only tested.
+- A grower's request can't open another grower's flock, entry or payment. That nothing else gives one
+  away, such as a list or an average, is only tested.
+- Whichever route is called, only a manager places chicks, approves losses, sets rates, closes a week
+  or makes a payment. Feed and deaths come from the flock's grower, and deliveries from a plant, or
+  either from a manager.
+- No payment is changed or removed. An entry can only be voided, by its author or a manager. No entry
+  is added or voided while its flock is paid.
+
+**Checked on every change,** which isn't saved if one fails: a flock's totals are those of its
+entries, its payments add up to what it was settled at, and each payment is to the grower of a
+reconciled flock in a closed week.
+
+**Only tested:** everything else, including which week a flock is in, corrections, what a plant may
+see, requests that race, and crashes. test/run.py settles and corrects a week of 5,000 flocks on the
+built server, and compares their pay with a model in exact fractions. With 30,000, closing the week
+took half a second.

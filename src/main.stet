@@ -1,5 +1,14 @@
 // A service that records broiler flocks, reconciles their bird counts and settles their pay.
 // routes/ has the handlers, state.stet has the data, and access.stet says who may do what.
+// books.stet changes a flock's records, and settlement.stet pays for it.
+//
+// What must never happen, and what stops it:
+// - A flock is paid before its birds reconcile. The claim on `Flock` rules that out.
+// - A grower is measured against their own flocks. See the claims on `ranking.outcomes`.
+// - A flock earns the wrong amount. See the claims in pay.stet.
+// - A grower sees another's records. See the claim below, and the one on `access.open`.
+// - A flock is paid twice, the past is rewritten, or someone records what isn't theirs to record.
+//   `State.rules` refuses each of those, whichever route tries.
 
 import cores
 import settings
