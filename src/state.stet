@@ -156,6 +156,28 @@ pub State is saved_state.Stored {
       tx.keeps_rule("a manager closes a week, and it stays closed", weeks_stay_closed)
     proved require kept_weeks_stay_closed
 
+    closed_in_order = weeks.all_changes(before.weeks, (week, was, now) => {
+      if was is none and now is some(closed) { is_closing(tx, week, closed) } else { true }
+    })
+
+    kept_closed_in_order =
+      tx.keeps_rule("a week is closed once it's over, in the closer's name", closed_in_order)
+    proved require kept_closed_in_order
+
+    only_corrected = weeks.all_changes(before.weeks, (_, was, now) => {
+      if was is some(earlier) and now is some(later) {
+        is_correcting(tx, earlier, later)
+      } else {
+        true
+      }
+    })
+
+    kept_only_corrected = tx.keeps_rule(
+      "a closed week can only gain a correction, in its author's name",
+      only_corrected,
+    )
+    proved require kept_only_corrected
+
     manager_sets_rates = rates.all_changes(before.rates, (_, _, _) => is_manager)
     kept_manager_sets_rates = tx.keeps_rule("only a manager sets rates", manager_sets_rates)
     proved require kept_manager_sets_rates
@@ -183,6 +205,19 @@ fn is_voiding(tx: Tx, earlier: Entry, later: Entry) -> Bool {
   later.voided?.by == tx.user_id
     and earlier == Entry { ..later, voided: none }
     and (earlier.by == tx.user_id or tx.role == Role.manager.level)
+}
+
+fn is_closing(tx: Tx, week: Week, closed: ClosedWeek) -> Bool {
+  closed == ClosedWeek { by: tx.user_id, at: tx.now } and calendar.has_ended(week, tx.now)
+}
+
+fn is_correcting(tx: Tx, earlier: ClosedWeek, later: ClosedWeek) -> Bool {
+  added = later.corrections.last() else return false
+  added.by == tx.user_id
+    and added.at == tx.now
+    and later.by == earlier.by
+    and later.at == earlier.at
+    and later.corrections[..later.corrections.size - 1] == earlier.corrections
 }
 
 fn is_payable(state: State, stored: Private<Payment>) -> Bool {

@@ -1,14 +1,18 @@
 // These tests break each rule in `State.rules` on purpose. The routes never do, so nothing else
 // would notice if a rule were weakened or removed.
+import time
 import ./entry { Voiding }
 import ./pay { Money }
 import ./payment { Statement }
 import ./samples { rates, week }
 import ./tally { Record, Tally }
 
+// Every change is made at the first moment after the sample week.
+const now = week.start_of_day() + 7 * 24h
+
 // Returns the name of the rule that the user would break by this edit, or "" if it's allowed.
 fn broken_rule(before: State, user_id: Str, role: Role, make_edit: fn(edit State)) -> Text {
-  var after = copy before, tx = saved_state.fake_tx(user_id, Moment.epoch(), role.level)
+  var after = copy before, tx = saved_state.fake_tx(user_id, now, role.level)
   make_edit(edit after)
   saved_state.run_rules(before, after, edit tx)
   tx.broken_rule?.text() else ""
@@ -40,7 +44,7 @@ test "a manager adds a flock, and it stays its grower's" {
 }
 
 fn new_entry(by: Str, record: Record) -> Entry {
-  Entry { flock: "f", date: week, record, note: "", by, at: Moment.epoch() }
+  Entry { flock: "f", date: week, record, note: "", by, at: now }
 }
 
 fn State.edit_flock(edit self, change: fn(edit Flock)) {
@@ -99,7 +103,7 @@ test "an entry can only be voided, by its author or a manager" {
     ("ann", :grower, rule),
   ]
   for (name, role, expected) in people {
-    voiding = Voiding { reason: "wrong flock", by: name, at: Moment.epoch() }
+    voiding = Voiding { reason: "wrong flock", by: name, at: now }
     voided = Entry { ..new_entry("plant", :delivery(5, 10)), voided: voiding }
     expect expected == broken_rule(start, name, role, state => {
       state.entries.put("e", Private("ann", voided))
@@ -118,7 +122,7 @@ test "an entry belongs to its flock's grower" {
   expect broken == "an entry belongs to its flock's grower"
 }
 
-const closed = ClosedWeek { by: "meg", at: Moment.epoch() }
+const closed = ClosedWeek { by: "meg", at: now }
 
 // Ann's flock has been delivered, and its week is closed.
 fn with_delivered_flock(birds_received: tally.SomeBirds) -> State {
@@ -140,14 +144,7 @@ fn State.put_payment(edit self, id: Str, grower: Str, amount: Money) {
     bonus: 0,
   }
 
-  made = Payment {
-    flock: "f",
-    week,
-    amount,
-    cause: :settlement(statement),
-    by: "meg",
-    at: Moment.epoch(),
-  }
+  made = Payment { flock: "f", week, amount, cause: :settlement(statement), by: "meg", at: now }
 
   @payments.put(id, Private(grower, made))
 }
@@ -214,4 +211,44 @@ test "a manager closes a week, and it stays closed" {
   rule = "a manager closes a week, and it stays closed"
   expect broken_rule(State {}, "ann", :grower, state => state.weeks.put(week, closed)) == rule
   expect broken_rule(with_paid_flock(), "meg", :manager, state => state.weeks.remove(week)) == rule
+}
+
+test "a week is closed once it's over, in the closer's name" {
+  rule = "a week is closed once it's over, in the closer's name"
+  expect broken_rule(State {}, "meg", :manager, state => state.weeks.put(week, closed)) == ""
+
+  this_week = calendar.week_of(time.Date { year: 2027, month: 3, day: 1 })
+  expect broken_rule(State {}, "meg", :manager, state => state.weeks.put(this_week, closed)) == rule
+  for forged in [
+    ClosedWeek { ..closed, by: "max" },
+    ClosedWeek { ..closed, at: now - 1s },
+    ClosedWeek { ..closed, corrections: [recount] },
+  ] {
+    expect broken_rule(State {}, "meg", :manager, state => state.weeks.put(week, forged)) == rule
+  }
+}
+
+const recount = Correction { reason: "a recount", by: "meg", at: now }
+
+test "a closed week can only gain a correction, in its author's name" {
+  rule = "a closed week can only gain a correction, in its author's name"
+  first = Correction { reason: "a late load", by: "max", at: now - 1h }
+  earlier = ClosedWeek { by: "max", at: now - 2h, corrections: [first] }
+  var start = State {}
+  start.weeks.put(week, earlier)
+
+  fair = ClosedWeek { ..earlier, corrections: [first, recount] }
+  expect broken_rule(start, "meg", :manager, state => state.weeks.put(week, fair)) == ""
+  for forged in [
+    ClosedWeek { ..fair, by: "meg" },
+    ClosedWeek { ..fair, at: now },
+    ClosedWeek { ..fair, corrections: [] },
+    ClosedWeek { ..fair, corrections: [recount] },
+    ClosedWeek { ..fair, corrections: [Correction { ..first, reason: "nothing" }, recount] },
+    ClosedWeek { ..fair, corrections: [first, Correction { ..recount, by: "max" }] },
+    ClosedWeek { ..fair, corrections: [first, Correction { ..recount, at: now - 1s }] },
+    ClosedWeek { ..fair, corrections: [first, first, recount] },
+  ] {
+    expect broken_rule(start, "meg", :manager, state => state.weeks.put(week, forged)) == rule
+  }
 }
