@@ -4,12 +4,13 @@ import error
 import server/private_rows { Private }
 import server/saved_state { Tx }
 import ./access { Found }
+import ./audit
 import ./calendar { Day }
 import ./entry { Entry, Note, Reason, Voiding }
 import ./flock { Flock, House }
 import ./roles { Role }
 import ./state { State }
-import ./tally { Record, SomeBirds }
+import ./tally { Heading, Record, SomeBirds }
 
 // The quota is for each account, so that one can't use up another's.
 const max_entries_per_flock = 5_000
@@ -56,6 +57,12 @@ fn enter(
   record: Record,
   note: Note,
 ) -> (Text, Entry) {
+  proved require every heading: Heading {
+    audit.total(state, found.id, heading) == found.flock.tally.under(heading)
+  }
+
+  claim if succeeds and audit.totals_add_up(old state) { audit.totals_add_up(state) }
+
   if calendar.is_in_future(date, tx.now) {
     fail error.bad_request("That date is still to come.", code: "future_date")
   }
@@ -70,6 +77,7 @@ fn enter(
   added = Entry { flock: found.id, date, record, note, by: tx.user_id, at: tx.now }
   state.entries.insert(id, Private(found.grower, added))
   state.flocks.put(found.id, Private(found.grower, found.flock))
+  proof audit.totals_follow_entry(old state, state, added.flock, id)
   (id, added)
 }
 
@@ -86,5 +94,6 @@ pub fn void_entry(edit state: State, tx: Tx, id: Str, reason: Reason) -> Entry {
   corrected.remove(standing.record, access.last_delivery(state, viewer, found.id, except: id))
   state.entries.put(id, Private(found.grower, voided))
   state.flocks.put(found.id, Private(found.grower, corrected))
+  proof audit.totals_follow_entry(old state, state, voided.flock, id)
   voided
 }

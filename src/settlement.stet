@@ -4,6 +4,7 @@ import json { Json }
 import server/private_rows { Private }
 import server/saved_state { Tx }
 import ./access { Found, Viewer }
+import ./audit
 import ./calendar { Week }
 import ./entry { Reason }
 import ./pay { Money, Rates }
@@ -86,8 +87,12 @@ pub fn correct(edit state: State, edit tx: Tx, week: Week, reason: Reason) -> Su
 }
 
 fn pay_what_is_due(edit state: State, edit tx: Tx, week: Week) -> Summary {
+  claim if succeeds and audit.totals_add_up(old state) { audit.totals_add_up(state) }
+
   var summary = Summary {}
   for line in lines(state, access.writer_for(tx), week) {
+    invariant audit.has_same_records(old state, state)
+
     if line.statement is none { summary.held.push(line.found.id) }
     if line.statement is some(statement) and line.due() is not none {
       summary.total += pay_flock(edit state, edit tx, line.found.id, statement)
@@ -100,6 +105,8 @@ fn pay_what_is_due(edit state: State, edit tx: Tx, week: Week) -> Summary {
 
 // Returns the payment's amount.
 fn pay_flock(edit state: State, edit tx: Tx, id: Str, statement: Statement) -> Money {
+  claim if succeeds { audit.has_same_records(old state, state) }
+
   var found = access.flock(state, access.writer_for(tx), id)
   cause: Cause = if found.flock.paid is none {
     :settlement(statement)

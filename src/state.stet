@@ -3,6 +3,7 @@ import json { Json }
 import server/private_rows { Private, read_as }
 import server/saved_state { Tx }
 import server/store
+import ./audit
 import ./calendar { Day, Week }
 import ./entry { Entry, Reason }
 import ./flock { Flock }
@@ -181,6 +182,11 @@ pub State is saved_state.Stored {
     manager_sets_rates = rates.all_changes(before.rates, (_, _, _) => is_manager)
     kept_manager_sets_rates = tx.keeps_rule("only a manager sets rates", manager_sets_rates)
     proved require kept_manager_sets_rates
+
+    // These never run. Only state.tests skips the proof, to break the rules above on purpose.
+    if not tx.skips_proof {
+      proved require if audit.totals_add_up(before) { audit.totals_add_up(after) }
+    }
   }
 }
 
