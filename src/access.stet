@@ -4,6 +4,7 @@ import server/http
 import server/members
 import server/private_rows { Private }
 import server/saved_state { Tx }
+import ./audit
 import ./calendar { Day }
 import ./entry { Entry }
 import ./flock { Flock, House }
@@ -124,13 +125,33 @@ pub fn entry_to_void(state: State, viewer: Viewer, id: Str) -> (Entry, Found) {
 // The date of a flock's latest delivery, apart from one entry. It counts those that a plant may not
 // see.
 pub fn last_delivery(state: State, viewer: Viewer, flock_id: Str, except: Str) -> Day? {
-  var dates = List<Day>()
-  for row in state.entries.all_with_key(it => it.flock, flock_id) {
-    opened = error.found(open(viewer, row.value()))
-    if row.key() != except and opened.is_standing_delivery() { dates.push(opened.date) }
+  claim if succeeds { audit.is_last_day(state, flock_id, except, result) }
+
+  ids = state.entries.all_with_key(it => it.flock, flock_id).keys()
+  prove every id: Text {
+    ids.has(id) == (audit.entry_at(state, id)?.flock == flock_id)
   }
 
-  dates.max()
+  var last: Day? = none
+  for at, id in ids {
+    invariant last is none or any other: Text {
+      other != except and audit.delivered_on(state, other, flock_id) == last
+    }
+
+    invariant every other in ids[..at] {
+      if other != except and audit.delivered_on(state, other, flock_id) is some(date) {
+        last is some(day) and date <= day
+      }
+    }
+
+    opened = error.found(open(viewer, error.found(state.entries.get(id))))
+    prove audit.delivered_on(state, id, flock_id)
+      == if opened.is_standing_delivery() { some(opened.date) } else { none }
+    if id == except or not opened.is_standing_delivery() { continue }
+    if not (last is some(day) and day > opened.date) { last = opened.date }
+  }
+
+  last
 }
 
 // Returns none unless the viewer is the grower who was paid, or a manager. An average that came

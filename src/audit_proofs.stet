@@ -3,7 +3,7 @@ part of audit
 
 // ## Totals
 
-pub spec fn share_at(state: State, entry_id: Text, flock_id: Text, heading: Heading) -> Int {
+spec fn share_at(state: State, entry_id: Text, flock_id: Text, heading: Heading) -> Int {
   if state.entries.row(entry_id) is some(stored) { share(stored, flock_id, heading) } else { 0 }
 }
 
@@ -28,7 +28,7 @@ proof fn sum_follows_entry(
     == share_at(after, entry_id, id, heading) - share_at(before, entry_id, id, heading)
 }
 
-pub proof fn totals_follow_entry(before: State, after: State, flock_id: Text, entry_id: Text) {
+proof fn totals_follow_entry(before: State, after: State, flock_id: Text, entry_id: Text) {
   require changes_one_entry(before, after, flock_id, entry_id)
   require every heading: Heading {
     total(after, flock_id, heading) - total(before, flock_id, heading)
@@ -50,8 +50,167 @@ pub proof fn totals_follow_entry(before: State, after: State, flock_id: Text, en
   }
 }
 
-// Whether no record has changed, but only what has been paid.
-pub spec fn has_same_records(before: State, after: State) -> Bool {
-  identical(after.entries, before.entries)
-    and every id: Text { flock_at(after, id)?.tally == flock_at(before, id)?.tally }
+// ## Weeks
+
+proof fn weeks_follow_entry(before: State, after: State, flock_id: Text, entry_id: Text) {
+  require changes_one_entry(before, after, flock_id, entry_id)
+  require if weeks_follow_deliveries(before) {
+    is_last_week(after, flock_id, flock_at(after, flock_id)?.week)
+  }
+
+  claim if weeks_follow_deliveries(before) { weeks_follow_deliveries(after) }
+
+  if weeks_follow_deliveries(before) {
+    prove every id: Text { is_last_week(after, id, flock_at(after, id)?.week) } by {
+      if id != flock_id {
+        prove is_last_week(before, id, flock_at(before, id)?.week)
+        prove every other: Text {
+          delivered_in(after, other, id) == delivered_in(before, other, id)
+        }
+      }
+    }
+  }
+}
+
+proof fn week_follows_new_entry(before: State, after: State, flock_id: Text, entry_id: Text) {
+  require changes_one_entry(before, after, flock_id, entry_id), before.entries.row(entry_id) is none
+  require flock_at(after, flock_id)?.week
+    == calendar.later(flock_at(before, flock_id)?.week, delivered_in(after, entry_id, flock_id))
+  claim if weeks_follow_deliveries(before) { weeks_follow_deliveries(after) }
+
+  if weeks_follow_deliveries(before) {
+    prove is_last_week(before, flock_id, flock_at(before, flock_id)?.week)
+    prove every other: Text {
+      other == entry_id
+        or delivered_in(after, other, flock_id) == delivered_in(before, other, flock_id)
+    }
+
+    prove delivered_in(before, entry_id, flock_id) is none
+    weeks_follow_entry(before, after, flock_id, entry_id)
+  }
+}
+
+// Whether `last` is the date of the flock's last delivery, leaving out one entry.
+pub spec fn is_last_day(state: State, flock_id: Text, except: Text, last: Day?) -> Bool {
+  (last is none or any entry_id: Text {
+    entry_id != except and delivered_on(state, entry_id, flock_id) == last
+  })
+    and every entry_id: Text {
+      if entry_id != except and delivered_on(state, entry_id, flock_id) is some(other) {
+        last is some(day) and other <= day
+      }
+    }
+}
+
+proof fn week_follows_voiding(
+  before: State,
+  after: State,
+  flock_id: Text,
+  entry_id: Text,
+  last: Day?,
+) {
+  require changes_one_entry(before, after, flock_id, entry_id)
+  require delivered_on(after, entry_id, flock_id) is none,
+    is_last_day(before, flock_id, entry_id, last)
+  require if last is some(day) {
+    flock_at(after, flock_id)?.week == calendar.week_of(day)
+  } else {
+    flock_at(after, flock_id)?.week is none
+  }
+
+  claim if weeks_follow_deliveries(before) { weeks_follow_deliveries(after) }
+
+  prove every other: Text {
+    other == entry_id
+      or delivered_on(after, other, flock_id) == delivered_on(before, other, flock_id)
+  }
+
+  prove every other: Text {
+    if delivered_in(after, other, flock_id) is some(week) {
+      last is some(day) and week <= calendar.week_of(day)
+    }
+  } by {
+    if delivered_on(after, other, flock_id) is some(date) and last is some(day) {
+      calendar.weeks_keep_order(date, day)
+    }
+  }
+
+  weeks_follow_entry(before, after, flock_id, entry_id)
+}
+
+// ## Each kind of change
+
+pub proof fn passes_after_entry(
+  before: State,
+  after: State,
+  flock_id: Text,
+  entry_id: Text,
+  added: Entry,
+  now: Flock,
+) {
+  require changes_one_entry(before, after, flock_id, entry_id), before.entries.row(entry_id) is none
+  require identical(entry_at(after, entry_id), some(added)), added.voided is none
+  require identical(flock_at(after, flock_id), some(now))
+  require every heading: Heading {
+    now.tally.under(heading)
+      == total(before, flock_id, heading) + added.record.tally().under(heading)
+  }
+
+  require now.week
+    == if added.record is :delivery(_, _) {
+      calendar.later(flock_at(before, flock_id)?.week, calendar.week_of(added.date))
+    } else {
+      flock_at(before, flock_id)?.week
+    }
+
+  claim if passes(before) { passes(after) }
+
+  totals_follow_entry(before, after, flock_id, entry_id)
+  week_follows_new_entry(before, after, flock_id, entry_id)
+}
+
+pub proof fn passes_after_voiding(
+  before: State,
+  after: State,
+  entry_id: Text,
+  standing: Entry,
+  now: Flock,
+  last: Day?,
+) {
+  require changes_one_entry(before, after, standing.flock, entry_id)
+  require identical(entry_at(before, entry_id), some(standing)), standing.voided is none
+  require entry_at(after, entry_id)?.voided is not none
+  require identical(flock_at(after, standing.flock), some(now))
+  require every heading: Heading {
+    now.tally.under(heading)
+      == total(before, standing.flock, heading) - standing.record.tally().under(heading)
+  }
+
+  require is_last_day(before, standing.flock, entry_id, last)
+  require if last is some(day) { now.week == calendar.week_of(day) } else { now.week is none }
+  claim if passes(before) { passes(after) }
+
+  totals_follow_entry(before, after, standing.flock, entry_id)
+  week_follows_voiding(before, after, standing.flock, entry_id, last)
+}
+
+pub proof fn passes_after_payment(before: State, after: State, flock_id: Text, now: Flock) {
+  require identical(after.entries, before.entries),
+    after.flocks.differs_only_at(before.flocks, flock_id)
+  require identical(flock_at(after, flock_id), some(now))
+  require flock_at(before, flock_id) is some(was)
+    and was.tally == now.tally
+    and was.week == now.week
+  claim if passes(before) { passes(after) }
+
+  prove every id: Text { flock_at(after, id)?.tally == flock_at(before, id)?.tally }
+  prove every id: Text { flock_at(after, id)?.week == flock_at(before, id)?.week }
+  prove every id: Text {
+    every other: Text {
+      delivered_in(after, other, id) == delivered_in(before, other, id)
+    }
+  }
+
+  prove if totals_add_up(before) { totals_add_up(after) }
+  prove if weeks_follow_deliveries(before) { weeks_follow_deliveries(after) }
 }

@@ -61,7 +61,8 @@ fn enter(
     audit.total(state, found.id, heading) == found.flock.tally.under(heading)
   }
 
-  claim if succeeds and audit.totals_add_up(old state) { audit.totals_add_up(state) }
+  proved require audit.flock_at(state, found.id)?.week == found.flock.week
+  claim if succeeds and audit.passes(old state) { audit.passes(state) }
 
   if calendar.is_in_future(date, tx.now) {
     fail error.bad_request("That date is still to come.", code: "future_date")
@@ -73,11 +74,12 @@ fn enter(
   }
 
   found.flock.add(date, record)
+  spec counted = found.flock
   id = tx.new_id()
   added = Entry { flock: found.id, date, record, note, by: tx.user_id, at: tx.now }
   state.entries.insert(id, Private(found.grower, added))
   state.flocks.put(found.id, Private(found.grower, found.flock))
-  proof audit.totals_follow_entry(old state, state, added.flock, id)
+  proof audit.passes_after_entry(old state, state, added.flock, id, added, counted)
   (id, added)
 }
 
@@ -89,11 +91,14 @@ pub fn void_entry(edit state: State, tx: Tx, id: Str, reason: Reason) -> Entry {
     fail error.conflict("That entry has been voided already.", code: "already_voided")
   }
 
+  spec was = standing
   voided = Entry { ..standing, voided: Voiding { reason, by: tx.user_id, at: tx.now } }
   var corrected = found.flock
-  corrected.remove(standing.record, access.last_delivery(state, viewer, found.id, except: id))
+  last_delivery = access.last_delivery(state, viewer, found.id, except: id)
+  corrected.remove(standing.record, last_delivery)
+  spec now = corrected
   state.entries.put(id, Private(found.grower, voided))
   state.flocks.put(found.id, Private(found.grower, corrected))
-  proof audit.totals_follow_entry(old state, state, voided.flock, id)
+  proof audit.passes_after_voiding(old state, state, id, was, now, last_delivery)
   voided
 }

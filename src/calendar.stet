@@ -9,7 +9,22 @@ pub type Day = Date where it.year >= 2000, "must be in 2000 or later"
 // Whether it's still to come in every time zone. The furthest ahead is 14 hours from UTC.
 pub fn is_in_future(day: Date, now: Moment) -> Bool { now + 14h < day.start_of_day() }
 
-pub fn week_of(day: Day) -> Week { day.monday() }
+pub fn week_of(day: Day) -> Week {
+  claim never panics
+  claim 0 <= day.day_number() - result.day_number() < 7
+
+  day.monday()
+}
+
+pub spec fn later(a: Week?, b: Week?) -> Week? {
+  first = a else return b
+  second = b else return a
+  if first > second { a } else { b }
+}
+
+pub proof fn weeks_keep_order(a: Day, b: Day) {
+  claim if a <= b { week_of(a) <= week_of(b) }
+}
 
 // Whether its Sunday is over in UTC.
 pub fn has_ended(week: Week, now: Moment) -> Bool { now - week.start_of_day() >= 7 * 24h }

@@ -49,6 +49,15 @@ pub fn Flock.add(edit self, date: Day, record: Record) {
     }
   }
 
+  claim if succeeds {
+    @week
+      == if record is :delivery(_, _) {
+        calendar.later(old @week, calendar.week_of(date))
+      } else {
+        old @week
+      }
+  }
+
   @require_unpaid()
 
   // Feed is often brought in before the chicks.
@@ -70,6 +79,10 @@ pub fn Flock.remove(edit self, record: Record, last_delivery: Day?) {
     every heading: Heading {
       @tally.under(heading) == (old @tally).under(heading) - record.tally().under(heading)
     }
+  }
+
+  claim if succeeds {
+    if last_delivery is some(date) { @week == calendar.week_of(date) } else { @week is none }
   }
 
   @require_unpaid()

@@ -87,11 +87,9 @@ pub fn correct(edit state: State, edit tx: Tx, week: Week, reason: Reason) -> Su
 }
 
 fn pay_what_is_due(edit state: State, edit tx: Tx, week: Week) -> Summary {
-  claim if succeeds and audit.totals_add_up(old state) { audit.totals_add_up(state) }
-
   var summary = Summary {}
   for line in lines(state, access.writer_for(tx), week) {
-    invariant audit.has_same_records(old state, state)
+    invariant if audit.passes(old state) { audit.passes(state) }
 
     if line.statement is none { summary.held.push(line.found.id) }
     if line.statement is some(statement) and line.due() is not none {
@@ -105,8 +103,6 @@ fn pay_what_is_due(edit state: State, edit tx: Tx, week: Week) -> Summary {
 
 // Returns the payment's amount.
 fn pay_flock(edit state: State, edit tx: Tx, id: Str, statement: Statement) -> Money {
-  claim if succeeds { audit.has_same_records(old state, state) }
-
   var found = access.flock(state, access.writer_for(tx), id)
   cause: Cause = if found.flock.paid is none {
     :settlement(statement)
@@ -131,8 +127,13 @@ pub fn reopen(edit state: State, edit tx: Tx, id: Str, reason: Reason) {
 
 // Saves a payment along with the flock that it has changed.
 fn save_payment(edit state: State, edit tx: Tx, found: Found, amount: Money, cause: Cause) {
+  proved require audit.flock_at(state, found.id) is some(was)
+    and was.tally == found.flock.tally
+    and was.week == found.flock.week
+
   week = found.flock.week else panic("only a flock that was processed is paid")
   made = Payment { flock: found.id, week, amount, cause, by: tx.user_id, at: tx.now }
   state.payments.insert(tx.new_id(), Private(found.grower, made))
   state.flocks.put(found.id, Private(found.grower, found.flock))
+  proof audit.passes_after_payment(old state, state, found.id, found.flock)
 }

@@ -28,13 +28,18 @@ pub FlockIndexes is store.Indexes<Text, Private<Flock>> {
   }
 }
 
-pub data EntryIndexes { flock: store.Index<Text>, flock_and_author: store.Index<(Text, Text)> }
+pub data EntryIndexes {
+  flock: store.Index<Text>,
+  flock_and_author: store.Index<(Text, Text)>,
+  standing_delivery: store.Index<(Text, Day)>,  // by flock and date, for the rule on a flock's week
+}
 
 pub EntryIndexes is store.Indexes<Text, Private<Entry>> {
   fn add_keys(edit self, _id: Text, stored: Private<Entry>) {
-    Entry { flock, by, .. } = stored.read_for_index(@flock)
-    @flock.add(flock)
-    @flock_and_author.add((flock, by))
+    indexed = stored.read_for_index(@flock)
+    @flock.add(indexed.flock)
+    @flock_and_author.add((indexed.flock, indexed.by))
+    if indexed.is_standing_delivery() { @standing_delivery.add((indexed.flock, indexed.date)) }
   }
 }
 
@@ -117,6 +122,17 @@ pub State is saved_state.Stored {
     totals_add_up = Heading.all.all(heading => follows_entries(before, after, heading))
     tx.guard_rule("a flock's totals are those of its entries", totals_add_up)
 
+    weeks_are_right = flocks.all_changes(before.flocks, (id, was, now) => {
+      was.map(stored => opened(stored).week) == now.map(stored => opened(stored).week)
+        or has_right_week(after, id)
+    })
+      and entries.all_changes(before.entries, (_, _, now) => {
+        changed = opened(now else return true)
+        changed.record is not :delivery(_, _) or has_right_week(after, changed.flock)
+      })
+
+    tx.guard_rule("a flock's week is that of its last standing delivery", weeks_are_right)
+
     paid_is_locked = entries.all_changes(before.entries, (_, _, now) => {
       stored = now else return true
       not (before.flocks.get(opened(stored).flock) is some(earlier)
@@ -183,9 +199,9 @@ pub State is saved_state.Stored {
     kept_manager_sets_rates = tx.keeps_rule("only a manager sets rates", manager_sets_rates)
     proved require kept_manager_sets_rates
 
-    // These never run. Only state.tests skips the proof, to break the rules above on purpose.
+    // This never runs. Only state.tests skips the proof, to break the rules above on purpose.
     if not tx.skips_proof {
-      proved require if audit.totals_add_up(before) { audit.totals_add_up(after) }
+      proved require if audit.passes(before) { audit.passes(after) }
     }
   }
 }
@@ -211,6 +227,13 @@ fn is_voiding(tx: Tx, earlier: Entry, later: Entry) -> Bool {
   later.voided?.by == tx.user_id
     and earlier == Entry { ..later, voided: none }
     and (earlier.by == tx.user_id or tx.role == Role.manager.level)
+}
+
+fn has_right_week(state: State, flock_id: Str) -> Bool {
+  stored = state.flocks.get(flock_id) else return false
+  deliveries = state.entries.all_by(it => it.standing_delivery).under(flock_id)
+  last = deliveries.reversed().limit(1).values().first()
+  opened(stored).week == last.map(delivery => calendar.week_of(opened(delivery).date))
 }
 
 fn is_closing(tx: Tx, week: Week, closed: ClosedWeek) -> Bool {

@@ -122,6 +122,44 @@ test "an entry belongs to its flock's grower" {
   expect broken == "an entry belongs to its flock's grower"
 }
 
+test "a flock's week is that of its last standing delivery" {
+  rule = "a flock's week is that of its last standing delivery"
+  (last_week, next_week): (Day, Day) =
+    (time.Date { year: 2027, month: 2, day: 21 }, time.Date { year: 2027, month: 3, day: 1 })
+  load: Record = :delivery(5, 10)
+  var start = with_flock()
+  start.enter("first", "meg", load)
+
+  // A second load is dated `date`, but the flock is given the week of `counted_on`.
+  (date, counted_on) = (each(week, next_week), each(week, next_week))
+  broken = broken_rule(start, "meg", :manager, state => {
+    state.entries.put("second", Private("ann", Entry { ..new_entry("meg", load), date }))
+    state.edit_flock(edited => edited.add(counted_on, load))
+  })
+
+  expect broken == if date == counted_on { "" } else { rule }
+
+  // The flock is moved with no change to its entries.
+  elsewhere: Day? = each(none, some(last_week), some(next_week))
+  expect rule == broken_rule(start, "meg", :manager, state => {
+    state.edit_flock(edited => {
+      edited.add(week, :feed(1))
+      edited.remove(:feed(1), elsewhere)
+    })
+  })
+
+  // Its only load is voided, and it stays in that week.
+  voided = Entry {
+    ..new_entry("meg", load),
+    voided: Voiding { reason: "a slip", by: "meg", at: now },
+  }
+
+  expect rule == broken_rule(start, "meg", :manager, state => {
+    state.entries.put("first", Private("ann", voided))
+    state.edit_flock(edited => edited.remove(load, week))
+  })
+}
+
 const closed = ClosedWeek { by: "meg", at: now }
 
 // Ann's flock has been delivered, and its week is closed.
