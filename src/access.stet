@@ -157,6 +157,15 @@ pub fn last_delivery(state: State, viewer: Viewer, flock_id: Str, except: Str) -
 // Returns none unless the viewer is the grower who was paid, or a manager. An average that came
 // from just one other grower is that grower's own record, so only a manager sees it.
 pub fn read_payment(viewer: Viewer, stored: Private<Payment>) -> Payment? {
+  claim (result is not none)
+    == (viewer.role is :manager or (viewer.role is :grower and stored.owner == viewer.id))
+  claim if viewer.role is not :manager and result?.statement() is some(shown) {
+    shown.average is none or shown.other_growers >= 2
+  }
+
+  claim result is none
+    or result?.statement()?.other_growers == audit.inside(stored)?.statement()?.other_growers
+
   if viewer.role is :plant { return none }
   var shown = try open(viewer, stored)
   if viewer.role is :grower

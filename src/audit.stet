@@ -11,7 +11,7 @@ import ./flock { Flock }
 import ./state { State }
 import ./tally { Heading, Record }
 
-spec fn inside<T: Copy + Owned>(stored: Private<T>) -> T? { stored.read(read_as(stored.owner)) }
+pub spec fn inside<T: Copy + Owned>(stored: Private<T>) -> T? { stored.read(read_as(stored.owner)) }
 
 pub spec fn flock_at(state: State, id: Text) -> Flock? { inside(try state.flocks.row(id)) }
 pub spec fn entry_at(state: State, id: Text) -> Entry? { inside(try state.entries.row(id)) }

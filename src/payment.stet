@@ -27,3 +27,10 @@ pub type Cause =
   | reversal(Reason)  // all that a flock had been paid, taken back so that it can be corrected
 
 pub data Payment { flock: Text, week: Week, amount: Money, cause: Cause, by: Text, at: Moment }
+
+pub spec fn Payment.statement(self) -> Statement? {
+  match @cause {
+    :settlement(worked_out) | :adjustment(worked_out) => worked_out
+    :reversal(_) => none
+  }
+}

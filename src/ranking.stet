@@ -28,6 +28,38 @@ spec fn is_pool_of_rivals(pool: Pool, entrants: [Entrant], grower: Str) -> Bool 
       == entrants.sum(it => if is_rival(it, grower) { it.tally.live_weight_kg.units } else { 0 })
 }
 
+// The other growers who have a flock in this grower's average.
+spec fn rival_growers(entrants: [Entrant], grower: Str) -> SpecSet<Text> {
+  claim every name: Text {
+    result.has(name)
+      == any entrant in entrants { entrant.grower == name and is_rival(entrant, grower) }
+  }
+
+  last = entrants.last() else return SpecSet<Text>()
+  earlier = rival_growers(entrants[..entrants.size - 1], grower)
+  if is_rival(last, grower) { earlier.with_key(last.grower) } else { earlier }
+}
+
+// Whether this grower's average mixes the flocks of at least two others.
+pub spec fn has_two_rivals(entrants: [Entrant], grower: Str) -> Bool {
+  any a in entrants {
+    any b in entrants {
+      a.grower != b.grower and is_rival(a, grower) and is_rival(b, grower)
+    }
+  }
+}
+
+proof fn two_growers_are_two_rivals(entrants: [Entrant], grower: Str) {
+  claim if rival_growers(entrants, grower).size() >= 2 { has_two_rivals(entrants, grower) }
+
+  names = rival_growers(entrants, grower).keys()
+  if names.size >= 2 {
+    prove names[0] != names[1]
+    prove rival_growers(entrants, grower).has(names[0])
+      and rival_growers(entrants, grower).has(names[1])
+  }
+}
+
 fn add_to(edit pool: Pool, counts: Tally) {
   pool.feed += counts.feed_kg
   pool.weight += counts.live_weight_kg
@@ -47,11 +79,25 @@ fn Totals.growers_besides(self, grower: Str) -> Int {
 
 fn totals_of(entrants: [Entrant]) -> Totals {
   claim every grower: Text { is_pool_of_rivals(result.without(grower), entrants, grower) }
+  claim every grower: Text {
+    result.growers_besides(grower) == rival_growers(entrants, grower).size()
+  }
 
   var totals = Totals {}
   for at, entrant in entrants {
     invariant every grower: Text {
       is_pool_of_rivals(totals.without(grower), entrants[..at], grower)
+    }
+
+    invariant every grower: Text {
+      every name: Text {
+        rival_growers(entrants[..at], grower).has(name)
+          == (name != grower and totals.by_grower.has(name))
+      }
+    }
+
+    invariant every grower: Text {
+      totals.growers_besides(grower) == rival_growers(entrants[..at], grower).size()
     }
 
     if not entrant.is_in_averages() { continue }
@@ -73,6 +119,21 @@ pub fn outcomes(rates: Rates, entrants: [Entrant]) -> List<Outcome?> {
         and outcome.bonus
           == pay.bonus(rates, entrant.tally.feed_kg, entrant.tally.live_weight_kg, outcome.others)
     }
+  }
+
+  claim every i, entrant in entrants {
+    if result[i] is some(outcome) {
+      outcome.other_growers == rival_growers(entrants, entrant.grower).size()
+    }
+  }
+
+  // An average that's said to be from two growers or more is never just one neighbor's conversion.
+  claim every i, entrant in entrants {
+    if result[i] is some(outcome) and outcome.other_growers >= 2 {
+      has_two_rivals(entrants, entrant.grower)
+    }
+  } by {
+    two_growers_are_two_rivals(entrants, entrant.grower)
   }
 
   totals = totals_of(entrants)

@@ -66,3 +66,17 @@ test "another flock of my own never changes what a flock of mine earns" (
     if it.grower == extra.grower { expect beside[i + 1] == without[i] }
   }
 }
+
+test "other growers are counted once each, and only if they have a flock in the average" {
+  var short = reconciled("cy", 18_000, 10_000)
+  short.tally.birds_received -= 1
+  week = [
+    reconciled("ann", 17_000, 10_000),
+    reconciled("bo", 18_000, 10_000),
+    reconciled("bo", 19_000, 10_000),
+    short,
+    reconciled("di", 0, 10_000),
+  ]
+
+  expect outcomes(rates, week).map(it => it?.other_growers) == [1, 1, 1, none, 2]
+}
