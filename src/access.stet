@@ -29,7 +29,11 @@ pub fn writer_for(tx: Tx) -> Viewer {
   Viewer { id: tx.user_id, role: Role.of_level(tx.role) }
 }
 
+pub spec fn Viewer.is_manager(self) -> Bool { @role is :manager }
+
 pub fn Viewer.require_manager(self) {
+  claim succeeds == @is_manager()
+
   if @role is not :manager { fail error.forbidden(code: "not_allowed") }
 }
 
@@ -80,6 +84,11 @@ pub fn read_label(viewer: Viewer, stored: Private<Flock>) -> Label? {
 
 // A flock that has been opened, with its id and its grower's.
 pub data Found { id: Text, grower: Text, flock: Flock }
+
+// Whether it's just as it's stored, and under its real grower.
+pub spec fn Found.is_in(self, state: State) -> Bool {
+  state.flocks.row(@id)?.owner == @grower and identical(audit.flock_at(state, @id), some(@flock))
+}
 
 // Another grower's flock gets 404, as if it didn't exist.
 pub fn flock(state: State, viewer: Viewer, id: Str) -> Found {

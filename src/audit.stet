@@ -8,8 +8,11 @@ import server/private_rows { Private, read_as }
 import ./calendar { Day, Week }
 import ./entry { Entry }
 import ./flock { Flock }
+import ./pay { Rates }
+import ./payment { Statement }
+import ./ranking { Entrant, Outcome }
 import ./state { State }
-import ./tally { Heading, Record }
+import ./tally { Heading, Record, Tally }
 
 pub spec fn inside<T: Copy + Owned>(stored: Private<T>) -> T? { stored.read(read_as(stored.owner)) }
 
@@ -84,4 +87,62 @@ pub spec fn is_last_week(state: State, flock_id: Text, week: Week?) -> Bool {
 // A flock's week is that of its last delivery.
 pub spec fn weeks_follow_deliveries(state: State) -> Bool {
   every id: Text { is_last_week(state, id, flock_at(state, id)?.week) }
+}
+
+// ## Pay
+
+// Whether these were set for the latest week that isn't after this one, or else none were.
+pub spec fn are_rates_for(state: State, week: Week, rates: Rates?) -> Bool {
+  if rates is none {
+    every from: Week { from > week or state.rates.row(from) is none }
+  } else {
+    any from: Week {
+      is_latest_rated(state, week, from) and state.rates.row(from) == rates
+    }
+  }
+}
+
+pub spec fn is_latest_rated(state: State, week: Week, from: Week) -> Bool {
+  from <= week
+    and every later: Week { not (from < later <= week) or state.rates.row(later) is none }
+}
+
+// The ids of the flocks that were processed in a week.
+pub spec fn flocks_of(state: State, week: Week) -> [Text] {
+  opaque
+
+  claim every id: Text { result.has(id) == (flock_at(state, id)?.week == week) }
+  claim result.strictly_sorted((a, b) => a < b)
+
+  state.flocks.entries().map(row => row.0).filter(id => flock_at(state, id)?.week == week)
+}
+
+// Those flocks, each under its real grower.
+pub spec fn entrants_of(state: State, week: Week) -> [Entrant] {
+  flocks_of(state, week).map(id => entrant_at(state, id))
+}
+
+pub spec fn entrant_at(state: State, id: Text) -> Entrant {
+  Entrant {
+    grower: state.flocks.row(id)?.owner else "",
+    tally: flock_at(state, id)?.tally else Tally {},
+  }
+}
+
+// Whether this is what a flock has earned in that week, by the records and rates as they are.
+pub spec fn is_statement_for(state: State, week: Week, id: Text, statement: Statement) -> Bool {
+  opaque
+  are_rates_for(state, week, statement.rates) and any outcome: Outcome {
+    ranking.is_outcome(outcome, statement.rates, entrants_of(state, week), entrant_at(state, id))
+      and shows(statement, entrant_at(state, id).tally, outcome)
+  }
+}
+
+pub spec fn shows(statement: Statement, totals: Tally, outcome: Outcome) -> Bool {
+  statement.totals == totals
+    and tally.is_conversion(statement.conversion, totals.feed_kg, totals.live_weight_kg)
+    and tally.is_conversion(statement.average, outcome.others.feed, outcome.others.weight)
+    and statement.other_growers == outcome.other_growers
+    and statement.base == outcome.base
+    and statement.bonus == outcome.bonus
 }

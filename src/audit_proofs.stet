@@ -138,6 +138,16 @@ proof fn week_follows_voiding(
   weeks_follow_entry(before, after, flock_id, entry_id)
 }
 
+// ## Pay
+
+pub proof fn are_the_weeks_flocks(state: State, week: Week, ids: [Text]) {
+  require every id: Text { ids.has(id) == (flock_at(state, id)?.week == week) }
+  require ids.strictly_sorted((a, b) => a < b)
+  claim identical(ids, flocks_of(state, week))
+
+  same_members_sorted(ids, flocks_of(state, week), (a, b) => a < b)
+}
+
 // ## Each kind of change
 
 pub proof fn passes_after_entry(

@@ -13,7 +13,7 @@ pub data Outcome { others: Pool, other_growers: Int, base: Money, bonus: Money }
 // logged, would skew everyone else's average.
 fn Entrant.is_in_averages(self) -> Bool { @tally.is_reconciled() and @tally.feed_kg > 0 }
 
-spec fn reconciles(counts: Tally) -> Bool {
+pub spec fn reconciles(counts: Tally) -> Bool {
   counts.chicks_placed == counts.deaths + counts.birds_received + counts.approved_losses
 }
 
@@ -108,23 +108,26 @@ fn totals_of(entrants: [Entrant]) -> Totals {
   totals
 }
 
+// Whether this is what `entrant` earns, in a week whose flocks are `entrants`.
+pub spec fn is_outcome(
+  outcome: Outcome,
+  rates: Rates,
+  entrants: [Entrant],
+  entrant: Entrant,
+) -> Bool {
+  Entrant { grower, tally: counts } = entrant
+  is_pool_of_rivals(outcome.others, entrants, grower)
+    and outcome.other_growers == rival_growers(entrants, grower).size()
+    and outcome.base == pay.by_weight(rates.base_per_kg, counts.live_weight_kg)
+    and outcome.bonus == pay.bonus(rates, counts.feed_kg, counts.live_weight_kg, outcome.others)
+}
+
 // Returns what each entrant earns, in the same order, or none for one that can't be paid yet.
 pub fn outcomes(rates: Rates, entrants: [Entrant]) -> List<Outcome?> {
   claim result.size == entrants.size
   claim every i, entrant in entrants { (result[i] is not none) == reconciles(entrant.tally) }
   claim every i, entrant in entrants {
-    if result[i] is some(outcome) {
-      is_pool_of_rivals(outcome.others, entrants, entrant.grower)
-        and outcome.base == pay.by_weight(rates.base_per_kg, entrant.tally.live_weight_kg)
-        and outcome.bonus
-          == pay.bonus(rates, entrant.tally.feed_kg, entrant.tally.live_weight_kg, outcome.others)
-    }
-  }
-
-  claim every i, entrant in entrants {
-    if result[i] is some(outcome) {
-      outcome.other_growers == rival_growers(entrants, entrant.grower).size()
-    }
+    if result[i] is some(outcome) { is_outcome(outcome, rates, entrants, entrant) }
   }
 
   // An average that's said to be from two growers or more is never just one neighbor's conversion.

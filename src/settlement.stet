@@ -23,19 +23,42 @@ pub fn Line.due(self) -> Money? {
   if earned == paid { none } else { earned - paid }
 }
 
+// Whether it has that flock as it's stored, and a statement that's right for it if it reconciles.
+spec fn Line.is_for(self, state: State, week: Week, id: Text) -> Bool {
+  @found.id == id
+    and @found.is_in(state)
+    and if @statement is some(statement) {
+      ranking.reconciles(@found.flock.tally) and audit.is_statement_for(state, week, id, statement)
+    } else {
+      not ranking.reconciles(@found.flock.tally)
+    }
+}
+
 // Returns a line for each flock that was processed in the week, by the records as they are now.
 pub fn lines(state: State, viewer: Viewer, week: Week) -> List<Line> {
+  spec ids = audit.flocks_of(state, week)
+  claim succeeds == (viewer.is_manager() and state.rates_for(week) is not none)
+  claim if succeeds {
+    result.size == ids.size and every i, line in result { line.is_for(state, week, ids[i]) }
+  }
+
   viewer.require_manager()
   rates = state.rates_for(week)
     else fail error.conflict("No pay rates have been set for that week.", code: "no_rates")
-  flocks =
-    state.flocks.all_with_key(it => it.week, week).keys().map(id => access.flock(state, viewer, id))
-  outcomes =
-    ranking.outcomes(rates, flocks.map(it => Entrant { grower: it.grower, tally: it.flock.tally }))
+  flocks = state.flocks_in(week).map(id => access.flock(state, viewer, id))
+  prove flocks.size == ids.size
+    and every i, found in flocks { found.id == ids[i] and found.is_in(state) }
+  entrants = flocks.map(it => Entrant { grower: it.grower, tally: it.flock.tally })
+  prove every i, entrant in entrants { identical(entrant, audit.entrant_at(state, ids[i])) }
+  prove identical(entrants, audit.entrants_of(state, week))
+  outcomes = ranking.outcomes(rates, entrants)
 
   var result = List<Line>()
   for i, found in take flocks {
+    invariant result.size == i and every j, line in result { line.is_for(state, week, ids[j]) }
+
     statement = outcomes[i].map(outcome => statement_of(rates, found.flock.tally, outcome))
+    prove if statement is some(shown) { audit.is_statement_for(state, week, ids[i], shown) }
     result.push(Line { found, statement })
   }
 
@@ -43,6 +66,8 @@ pub fn lines(state: State, viewer: Viewer, week: Week) -> List<Line> {
 }
 
 fn statement_of(rates: Rates, totals: Tally, outcome: Outcome) -> Statement {
+  claim result.rates == rates and audit.shows(result, totals, outcome)
+
   Outcome { others, other_growers, base, bonus } = outcome
   Statement {
     totals,

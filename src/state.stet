@@ -73,7 +73,25 @@ pub const database = saved_state.Database<State>.new()
 
 // The rates that were set for this week, or else for the latest week before it.
 pub fn State.rates_for(self, week: Week) -> Rates? {
-  @rates.all().through(week).reversed().limit(1).values().first()
+  claim audit.are_rates_for(self, week, result)
+
+  earlier = @rates.all().keys().filter(from => from <= week)
+  prove every from: Week {
+    earlier.has(from) == (from <= week and @rates.row(from) is not none)
+  }
+
+  from = try earlier.max()
+  prove audit.is_latest_rated(self, week, from)
+  @rates.get(from)
+}
+
+// The ids of the flocks that were processed in the week.
+pub fn State.flocks_in(self, week: Week) -> List<Text> {
+  claim identical(result, audit.flocks_of(self, week))
+
+  ids = @flocks.all_with_key(it => it.week, week).keys()
+  proof audit.are_the_weeks_flocks(self, week, ids)
+  ids
 }
 
 pub State is saved_state.Stored {

@@ -88,8 +88,17 @@ pub fn Tally.is_reconciled(self) -> Bool {
 // Kilograms of feed for each kilogram of live weight. This is rounded, so it's only for showing.
 pub type Conversion = Decimal(3)
 
+// Whether `shown` is `feed / weight`, to the nearest thousandth. Totals are never negative.
+pub spec fn is_conversion(shown: Conversion?, feed: Kg, weight: Kg) -> Bool {
+  ratio = shown else return weight == 0
+  error = ratio.units * weight.units - 1_000 * feed.units
+  weight != 0 and if feed >= 0 and weight > 0 { -weight.units < 2 * error <= weight.units }
+}
+
 // Returns none until some weight has been delivered.
 pub fn conversion(feed: Kg, weight: Kg) -> Conversion? {
+  claim is_conversion(result, feed, weight)
+
   if weight == 0 { return none }
   Conversion.from_ratio(feed.units, weight.units, :half_up) else panic("a conversion fits its type")
 }
