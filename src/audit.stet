@@ -9,7 +9,7 @@ import ./calendar { Day, Week }
 import ./entry { Entry }
 import ./flock { Flock }
 import ./pay { Rates }
-import ./payment { Statement }
+import ./payment { Payment, Statement }
 import ./ranking { Entrant, Outcome }
 import ./state { State }
 import ./tally { Heading, Record, Tally }
@@ -18,11 +18,12 @@ pub spec fn inside<T: Copy + Owned>(stored: Private<T>) -> T? { stored.read(read
 
 pub spec fn flock_at(state: State, id: Text) -> Flock? { inside(try state.flocks.row(id)) }
 pub spec fn entry_at(state: State, id: Text) -> Entry? { inside(try state.entries.row(id)) }
+pub spec fn payment_at(state: State, id: Text) -> Payment? { inside(try state.payments.row(id)) }
 
 // A new server passes, and no change can take data that passes to data that doesn't.
 pub spec fn passes(state: State) -> Bool {
   opaque
-  totals_add_up(state) and weeks_follow_deliveries(state)
+  totals_add_up(state) and weeks_follow_deliveries(state) and payments_add_up(state)
 }
 
 pub proof fn new_state_passes() { claim passes(State {}) }
@@ -89,7 +90,25 @@ pub spec fn weeks_follow_deliveries(state: State) -> Bool {
   every id: Text { is_last_week(state, id, flock_at(state, id)?.week) }
 }
 
-// ## Pay
+// ## Payments
+
+// In cents.
+spec fn paid_to(stored: Private<Payment>, flock_id: Text) -> Int {
+  if inside(stored) is some(made) and made.flock == flock_id { made.amount.units } else { 0 }
+}
+
+pub spec fn settled_at(state: State, flock_id: Text) -> Int {
+  flock_at(state, flock_id)?.paid?.units else 0
+}
+
+// A flock's payments add up to what it was last settled at, so it's never paid twice.
+spec fn payments_add_up(state: State) -> Bool {
+  every id: Text {
+    settled_at(state, id) == state.payments.sum(stored => paid_to(stored, id))
+  }
+}
+
+// ## Statements
 
 // Whether these were set for the latest week that isn't after this one, or else none were.
 pub spec fn are_rates_for(state: State, week: Week, rates: Rates?) -> Bool {

@@ -13,6 +13,8 @@ pub spec fn changes_one_entry(before: State, after: State, flock_id: Text, entry
     and after.flocks.differs_only_at(before.flocks, flock_id)
     and entry_at(after, entry_id)?.flock == flock_id
     and (entry_at(before, entry_id)?.flock else flock_id) == flock_id
+    and identical(after.payments, before.payments)
+    and settled_at(after, flock_id) == settled_at(before, flock_id)
 }
 
 proof fn sum_follows_entry(
@@ -138,7 +140,49 @@ proof fn week_follows_voiding(
   weeks_follow_entry(before, after, flock_id, entry_id)
 }
 
-// ## Pay
+// ## Payments
+
+// Whether one payment has been added, and its flock has been put back with the same records.
+pub spec fn adds_payment(before: State, after: State, id: Text, made: Payment) -> Bool {
+  identical(after.entries, before.entries)
+    and after.payments.differs_only_at(before.payments, id)
+    and before.payments.row(id) is none
+    and identical(payment_at(after, id), some(made))
+    and after.flocks.differs_only_at(before.flocks, made.flock)
+    and flock_at(after, made.flock)?.tally == flock_at(before, made.flock)?.tally
+    and flock_at(after, made.flock)?.week == flock_at(before, made.flock)?.week
+    and settled_at(after, made.flock) == settled_at(before, made.flock) + made.amount.units
+}
+
+proof fn sum_follows_payment(before: State, after: State, id: Text, made: Payment, flock_id: Text) {
+  require adds_payment(before, after, id, made)
+  claim after.payments.sum(stored => paid_to(stored, flock_id))
+      - before.payments.sum(stored => paid_to(stored, flock_id))
+    == if flock_id == made.flock { made.amount.units } else { 0 }
+}
+
+proof fn pay_follows_payment(before: State, after: State, id: Text, made: Payment) {
+  require adds_payment(before, after, id, made)
+  claim if payments_add_up(before) { payments_add_up(after) }
+
+  if payments_add_up(before) {
+    prove every flock_id: Text {
+      settled_at(after, flock_id) == after.payments.sum(stored => paid_to(stored, flock_id))
+    } by {
+      sum_follows_payment(before, after, id, made, flock_id)
+      prove settled_at(before, flock_id) == before.payments.sum(stored => paid_to(stored, flock_id))
+    }
+  }
+}
+
+proof fn pay_ignores_entry(before: State, after: State, flock_id: Text, entry_id: Text) {
+  require changes_one_entry(before, after, flock_id, entry_id)
+  claim if payments_add_up(before) { payments_add_up(after) }
+
+  prove every id: Text { settled_at(after, id) == settled_at(before, id) }
+}
+
+// ## Statements
 
 pub proof fn are_the_weeks_flocks(state: State, week: Week, ids: [Text]) {
   require every id: Text { ids.has(id) == (flock_at(state, id)?.week == week) }
@@ -149,6 +193,32 @@ pub proof fn are_the_weeks_flocks(state: State, week: Week, ids: [Text]) {
 }
 
 // ## Each kind of change
+
+// Rates and closed weeks are no part of the audit.
+pub proof fn passes_with_same_rows(before: State, after: State) {
+  about passes(before), passes(after)
+  claim if identical(after.flocks, before.flocks)
+      and identical(after.entries, before.entries)
+      and identical(after.payments, before.payments)
+      and passes(before) {
+    passes(after)
+  }
+
+  if identical(after.flocks, before.flocks)
+      and identical(after.entries, before.entries)
+      and identical(after.payments, before.payments) {
+    prove every id: Text { identical(flock_at(after, id), flock_at(before, id)) }
+    prove every id: Text {
+      every other: Text {
+        delivered_in(after, other, id) == delivered_in(before, other, id)
+      }
+    }
+
+    prove if totals_add_up(before) { totals_add_up(after) }
+    prove if weeks_follow_deliveries(before) { weeks_follow_deliveries(after) }
+    prove if payments_add_up(before) { payments_add_up(after) }
+  }
+}
 
 pub proof fn passes_after_entry(
   before: State,
@@ -177,6 +247,7 @@ pub proof fn passes_after_entry(
 
   totals_follow_entry(before, after, flock_id, entry_id)
   week_follows_new_entry(before, after, flock_id, entry_id)
+  pay_ignores_entry(before, after, flock_id, entry_id)
 }
 
 pub proof fn passes_after_voiding(
@@ -202,15 +273,11 @@ pub proof fn passes_after_voiding(
 
   totals_follow_entry(before, after, standing.flock, entry_id)
   week_follows_voiding(before, after, standing.flock, entry_id, last)
+  pay_ignores_entry(before, after, standing.flock, entry_id)
 }
 
-pub proof fn passes_after_payment(before: State, after: State, flock_id: Text, now: Flock) {
-  require identical(after.entries, before.entries),
-    after.flocks.differs_only_at(before.flocks, flock_id)
-  require identical(flock_at(after, flock_id), some(now))
-  require flock_at(before, flock_id) is some(was)
-    and was.tally == now.tally
-    and was.week == now.week
+pub proof fn passes_after_payment(before: State, after: State, payment_id: Text, made: Payment) {
+  require adds_payment(before, after, payment_id, made)
   claim if passes(before) { passes(after) }
 
   prove every id: Text { flock_at(after, id)?.tally == flock_at(before, id)?.tally }
@@ -223,4 +290,6 @@ pub proof fn passes_after_payment(before: State, after: State, flock_id: Text, n
 
   prove if totals_add_up(before) { totals_add_up(after) }
   prove if weeks_follow_deliveries(before) { weeks_follow_deliveries(after) }
+
+  pay_follows_payment(before, after, payment_id, made)
 }

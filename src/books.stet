@@ -62,6 +62,7 @@ fn enter(
   }
 
   proved require audit.flock_at(state, found.id)?.week == found.flock.week
+  proved require audit.flock_at(state, found.id)?.paid == found.flock.paid
   claim if succeeds and audit.passes(old state) { audit.passes(state) }
 
   if calendar.is_in_future(date, tx.now) {

@@ -112,6 +112,8 @@ pub fn correct(edit state: State, edit tx: Tx, week: Week, reason: Reason) -> Su
 }
 
 fn pay_what_is_due(edit state: State, edit tx: Tx, week: Week) -> Summary {
+  claim if succeeds and audit.passes(old state) { audit.passes(state) }
+
   var summary = Summary {}
   for line in lines(state, access.writer_for(tx), week) {
     invariant if audit.passes(old state) { audit.passes(state) }
@@ -128,6 +130,8 @@ fn pay_what_is_due(edit state: State, edit tx: Tx, week: Week) -> Summary {
 
 // Returns the payment's amount.
 fn pay_flock(edit state: State, edit tx: Tx, id: Str, statement: Statement) -> Money {
+  claim if succeeds and audit.passes(old state) { audit.passes(state) }
+
   var found = access.flock(state, access.writer_for(tx), id)
   cause: Cause = if found.flock.paid is none {
     :settlement(statement)
@@ -155,10 +159,14 @@ fn save_payment(edit state: State, edit tx: Tx, found: Found, amount: Money, cau
   proved require audit.flock_at(state, found.id) is some(was)
     and was.tally == found.flock.tally
     and was.week == found.flock.week
+    and (found.flock.paid else 0) == (was.paid else 0) + amount
+  claim if audit.passes(old state) { audit.passes(state) }
 
   week = found.flock.week else panic("only a flock that was processed is paid")
+  id = tx.new_id()
   made = Payment { flock: found.id, week, amount, cause, by: tx.user_id, at: tx.now }
-  state.payments.insert(tx.new_id(), Private(found.grower, made))
+  spec saved = made
+  state.payments.insert(id, Private(found.grower, made))
   state.flocks.put(found.id, Private(found.grower, found.flock))
-  proof audit.passes_after_payment(old state, state, found.id, found.flock)
+  proof audit.passes_after_payment(old state, state, id, saved)
 }
