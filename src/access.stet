@@ -92,6 +92,8 @@ pub spec fn Found.is_in(self, state: State) -> Bool {
 
 // Another grower's flock gets 404, as if it didn't exist.
 pub fn flock(state: State, viewer: Viewer, id: Str) -> Found {
+  claim if succeeds { result.id == id and result.is_in(state) }
+
   stored = error.found(state.flocks.get(id))
   Found { id, grower: stored.owner, flock: error.found(read_flock(viewer, stored)) }
 }

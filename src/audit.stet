@@ -165,3 +165,70 @@ pub spec fn shows(statement: Statement, totals: Tally, outcome: Outcome) -> Bool
     and statement.base == outcome.base
     and statement.bonus == outcome.bonus
 }
+
+// ## What one change may pay
+
+// Whether this is what a flock's grower is owed, by the records and rates as they are.
+pub spec fn is_owed(state: State, grower: Text, made: Payment) -> Bool {
+  flock = flock_at(state, made.flock) else return false
+  is_right_amount = match made.cause {
+    :settlement(statement) => flock.paid is none and made.amount == statement.base + statement.bonus
+    :adjustment(statement) =>
+      flock.paid is some(paid) and paid + made.amount == statement.base + statement.bonus
+    :reversal(_) => flock.paid is some(paid) and paid + made.amount == 0
+  }
+
+  is_right_amount
+    and state.flocks.row(made.flock)?.owner == grower
+    and flock.week == made.week
+    and ranking.reconciles(flock.tally)
+    and if made.statement() is some(statement) {
+      is_statement_for(state, made.week, made.flock, statement)
+    }
+}
+
+// Whether the flock stands at what its statement says, or is unpaid if there's none.
+pub spec fn stands_at(state: State, flock_id: Text, statement: Statement?) -> Bool {
+  paid = flock_at(state, flock_id)?.paid
+  if statement is some(shown) {
+    paid is some(amount) and amount == shown.base + shown.bonus
+  } else {
+    paid is none
+  }
+}
+
+// The payment with this id, if the change added it.
+pub spec fn new_payment(before: State, after: State, id: Text) -> Private<Payment>? {
+  if before.payments.row(id) is none { after.payments.row(id) } else { none }
+}
+
+// Each new payment was owed before the change, and leaves its flock standing at its statement.
+pub spec fn pays_only_what_is_owed(before: State, after: State) -> Bool {
+  every id: Text {
+    if new_payment(before, after, id) is some(stored) and inside(stored) is some(made) {
+      is_owed(before, stored.owner, made) and stands_at(after, made.flock, made.statement())
+    }
+  }
+}
+
+// A change that closes or corrects a week pays all of it.
+pub spec fn pays_weeks_in_full(before: State, after: State) -> Bool {
+  every week: Week {
+    identical(after.weeks.row(week), before.weeks.row(week)) or pays_whole_week(before, after, week)
+  }
+}
+
+// Each of the week's flocks that reconciles now stands at what it has earned.
+pub spec fn pays_whole_week(before: State, after: State, week: Week) -> Bool {
+  every id: Text {
+    if flock_at(before, id)?.week == week { is_paid_in_full(before, after, week, id) }
+  }
+}
+
+spec fn is_paid_in_full(before: State, after: State, week: Week, flock_id: Text) -> Bool {
+  if flock_at(before, flock_id) is some(flock) and ranking.reconciles(flock.tally) {
+    any statement: Statement {
+      is_statement_for(before, week, flock_id, statement) and stands_at(after, flock_id, statement)
+    }
+  }
+}

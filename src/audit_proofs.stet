@@ -293,3 +293,146 @@ pub proof fn passes_after_payment(before: State, after: State, payment_id: Text,
 
   pay_follows_payment(before, after, payment_id, made)
 }
+
+// ## Settling a week
+
+// Whether a change has paid just this flock, up to its statement.
+pub spec fn pays_one_flock(
+  before: State,
+  after: State,
+  flock_id: Text,
+  statement: Statement,
+) -> Bool {
+  after.flocks.differs_only_at(before.flocks, flock_id)
+    and stands_at(after, flock_id, statement)
+    and every id: Text {
+      if new_payment(before, after, id) is some(stored) {
+        is_payment_for(before, stored, flock_id, statement)
+      } else {
+        identical(after.payments.row(id), before.payments.row(id))
+      }
+    }
+}
+
+spec fn is_payment_for(
+  state: State,
+  stored: Private<Payment>,
+  flock_id: Text,
+  statement: Statement,
+) -> Bool {
+  made = inside(stored) else return false
+  flock = flock_at(state, flock_id) else return false
+  made.flock == flock_id
+    and state.flocks.row(flock_id)?.owner == stored.owner
+    and flock.week == made.week
+    and made.amount == statement.base + statement.bonus - (flock.paid else 0)
+    and identical(made.statement(), some(statement))
+    and (made.cause is :settlement(_)) == (flock.paid is none)
+}
+
+// Whether a week is being settled as it should be, with the flocks from `ids[done]` on still to
+// come.
+pub spec fn is_settled_so_far(
+  start: State,
+  now: State,
+  week: Week,
+  ids: [Text],
+  done: Int,
+) -> Bool {
+  opaque
+  0 <= done <= ids.size
+    and pays_only_what_is_owed(start, now)
+    and (every id: Text {
+      if new_payment(start, now, id) is some(stored) and inside(stored) is some(made) {
+        ids[..done].has(made.flock)
+      }
+    })
+    and (every i in done..ids.size { identical(now.flocks.row(ids[i]), start.flocks.row(ids[i])) })
+    and every i in 0..done { is_paid_in_full(start, now, week, ids[i]) }
+}
+
+pub proof fn settling_starts(start: State, week: Week) {
+  claim is_settled_so_far(start, start, week, flocks_of(start, week), 0)
+}
+
+pub proof fn settling_skips(
+  start: State,
+  now: State,
+  week: Week,
+  ids: [Text],
+  done: Int,
+  statement: Statement?,
+) {
+  require is_settled_so_far(start, now, week, ids, done), 0 <= done < ids.size
+  require if statement is some(shown) {
+    is_statement_for(start, week, ids[done], shown) and stands_at(start, ids[done], shown)
+  } else {
+    flock_at(start, ids[done]) is some(flock) and not ranking.reconciles(flock.tally)
+  }
+
+  claim is_settled_so_far(start, now, week, ids, done + 1)
+
+  prove identical(now.flocks.row(ids[done]), start.flocks.row(ids[done]))
+  prove if statement is some(shown) { stands_at(now, ids[done], shown) }
+  prove is_paid_in_full(start, now, week, ids[done])
+}
+
+pub proof fn settling_pays(
+  start: State,
+  was: State,
+  now: State,
+  week: Week,
+  ids: [Text],
+  done: Int,
+  statement: Statement,
+) {
+  require identical(ids, flocks_of(start, week))
+  require is_settled_so_far(start, was, week, ids, done), 0 <= done < ids.size
+  require is_statement_for(start, week, ids[done], statement)
+  require flock_at(start, ids[done]) is some(flock) and ranking.reconciles(flock.tally)
+  require pays_one_flock(was, now, ids[done], statement)
+  claim is_settled_so_far(start, now, week, ids, done + 1)
+
+  flock_id = ids[done]
+  prove every i in 0..ids.size { i == done or ids[i] != flock_id }
+  prove not ids[..done].has(flock_id)
+  prove identical(was.flocks.row(flock_id), start.flocks.row(flock_id))
+  prove flock_at(start, flock_id)?.week == week
+  prove every other: Text {
+    other == flock_id or identical(flock_at(now, other), flock_at(was, other))
+  }
+
+  prove every id: Text {
+    if new_payment(start, now, id) is some(stored) and inside(stored) is some(made) {
+      is_owed(start, stored.owner, made)
+        and stands_at(now, made.flock, made.statement())
+        and ids[..done + 1].has(made.flock)
+    }
+  } by {
+    if new_payment(start, now, id) is some(stored) and inside(stored) is some(made) {
+      if was.payments.row(id) is none {
+        prove is_payment_for(was, stored, flock_id, statement)
+        prove is_owed(start, stored.owner, made)
+      } else {
+        prove identical(new_payment(start, was, id), some(stored))
+        prove ids[..done].has(made.flock)
+        prove is_owed(start, stored.owner, made) and stands_at(was, made.flock, made.statement())
+      }
+    }
+  }
+
+  prove is_paid_in_full(start, now, week, flock_id)
+  prove every i in 0..done { is_paid_in_full(start, now, week, ids[i]) } by {
+    prove is_paid_in_full(start, was, week, ids[i])
+      and identical(flock_at(now, ids[i]), flock_at(was, ids[i]))
+  }
+
+  prove every i in done + 1..ids.size {
+    identical(now.flocks.row(ids[i]), start.flocks.row(ids[i]))
+  }
+}
+
+pub proof fn settling_ends(start: State, now: State, week: Week, ids: [Text]) {
+  require identical(ids, flocks_of(start, week)), is_settled_so_far(start, now, week, ids, ids.size)
+  claim pays_only_what_is_owed(start, now) and pays_whole_week(start, now, week)
+}

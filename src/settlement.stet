@@ -95,41 +95,57 @@ pub fn close(edit state: State, edit tx: Tx, week: Week) -> Summary {
     fail error.conflict("That week isn't over yet.", code: "week_not_over")
   }
 
+  summary = pay_what_is_due(edit state, edit tx, week)
   state.weeks.insert(week, ClosedWeek { by: tx.user_id, at: tx.now })
-  pay_what_is_due(edit state, edit tx, week)
+  summary
 }
 
 // Settles a closed week again, by its records and rates as they are now. That pays the flocks that
 // were held, late or reopened, and adjusts any whose pay has moved with the average.
 pub fn correct(edit state: State, edit tx: Tx, week: Week, reason: Reason) -> Summary {
   access.writer_for(tx).require_manager()
-  correction = Correction { reason, by: tx.user_id, at: tx.now }
-  if not state.weeks.update(week, closed => closed.corrections.push(correction)) {
-    fail error.conflict("That week hasn't been closed.", code: "not_closed")
-  }
-
-  pay_what_is_due(edit state, edit tx, week)
+  var closed = state.weeks.get(week)
+    else fail error.conflict("That week hasn't been closed.", code: "not_closed")
+  summary = pay_what_is_due(edit state, edit tx, week)
+  closed.corrections.push(Correction { reason, by: tx.user_id, at: tx.now })
+  state.weeks.put(week, closed)
+  summary
 }
 
 fn pay_what_is_due(edit state: State, edit tx: Tx, week: Week) -> Summary {
   claim if succeeds and audit.passes(old state) { audit.passes(state) }
+  claim if succeeds {
+    audit.pays_only_what_is_owed(old state, state) and audit.pays_whole_week(old state, state, week)
+  }
+
+  spec start = state
+  spec ids = audit.flocks_of(state, week)
+  proof audit.settling_starts(start, week)
 
   var summary = Summary {}
-  for line in lines(state, access.writer_for(tx), week) {
-    invariant if audit.passes(old state) { audit.passes(state) }
+  for at, line in lines(state, access.writer_for(tx), week) {
+    invariant if audit.passes(start) { audit.passes(state) }
+    invariant audit.is_settled_so_far(start, state, week, ids, at)
 
+    prove line.is_for(start, week, ids[at])
+    spec was = state
     if line.statement is none { summary.held.push(line.found.id) }
     if line.statement is some(statement) and line.due() is not none {
       summary.total += pay_flock(edit state, edit tx, line.found.id, statement)
       summary.payments += 1
+      proof audit.settling_pays(start, was, state, week, ids, at, statement)
+    } else {
+      proof audit.settling_skips(start, state, week, ids, at, line.statement)
     }
   }
 
+  proof audit.settling_ends(start, state, week, ids)
   summary
 }
 
 // Returns the payment's amount.
 fn pay_flock(edit state: State, edit tx: Tx, id: Str, statement: Statement) -> Money {
+  claim if succeeds { audit.pays_one_flock(old state, state, id, statement) }
   claim if succeeds and audit.passes(old state) { audit.passes(state) }
 
   var found = access.flock(state, access.writer_for(tx), id)
@@ -161,6 +177,19 @@ fn save_payment(edit state: State, edit tx: Tx, found: Found, amount: Money, cau
     and was.week == found.flock.week
     and (found.flock.paid else 0) == (was.paid else 0) + amount
   claim if audit.passes(old state) { audit.passes(state) }
+  claim state.flocks.differs_only_at((old state).flocks, found.id) and found.is_in(state)
+  claim every id: Text {
+    if audit.new_payment(old state, state, id) is some(stored) {
+      stored.owner == found.grower
+        and audit.inside(stored) is some(made)
+        and made.flock == found.id
+        and made.week == found.flock.week
+        and made.amount == amount
+        and identical(made.cause, cause)
+    } else {
+      identical(state.payments.row(id), (old state).payments.row(id))
+    }
+  }
 
   week = found.flock.week else panic("only a flock that was processed is paid")
   id = tx.new_id()

@@ -217,9 +217,11 @@ pub State is saved_state.Stored {
     kept_manager_sets_rates = tx.keeps_rule("only a manager sets rates", manager_sets_rates)
     proved require kept_manager_sets_rates
 
-    // This never runs. Only state.tests skips the proof, to break the rules above on purpose.
+    // These never run. Only state.tests skips the proof, to break the rules above on purpose.
     if not tx.skips_proof {
       proved require if audit.passes(before) { audit.passes(after) }
+      proved require audit.pays_only_what_is_owed(before, after)
+      proved require audit.pays_weeks_in_full(before, after)
     }
   }
 }
