@@ -186,6 +186,8 @@ fn save_payment(edit state: State, edit tx: Tx, found: Found, amount: Money, cau
         and made.week == found.flock.week
         and made.amount == amount
         and identical(made.cause, cause)
+        and made.by == tx.user_id
+        and made.at == tx.now
     } else {
       identical(state.payments.row(id), (old state).payments.row(id))
     }

@@ -112,6 +112,24 @@ pub State is saved_state.Stored {
       tx.keeps_rule("a manager adds a flock, and it stays its grower's", flocks_stay)
     proved require kept_flocks_stay
 
+    placement_stays = flocks.all_changes(before.flocks, (_, was, now) => {
+      (earlier, later) = (opened(was else return true), opened(now else return true))
+      later.house == earlier.house and later.placed_on == earlier.placed_on
+    })
+
+    kept_placement_stays =
+      tx.keeps_rule("a flock's house and placement date never change", placement_stays)
+    proved require kept_placement_stays
+
+    // A payment of 0 moves no total, so the rules on payments wouldn't notice one that's missing.
+    manager_settles = is_manager or flocks.all_changes(before.flocks, (_, was, now) => {
+      opened(was else return true).paid == opened(now else return true).paid
+    })
+
+    kept_manager_settles =
+      tx.keeps_rule("only a manager settles or reopens a flock", manager_settles)
+    proved require kept_manager_settles
+
     entered_by_right = entries.all_changes(before.entries, (_, was, now) => {
       if was is none and now is some(added) { may_enter(tx, added) } else { true }
     })
@@ -164,6 +182,15 @@ pub State is saved_state.Stored {
     kept_payments_stay =
       tx.keeps_rule("a manager makes a payment, and it never changes", payments_stay)
     proved require kept_payments_stay
+
+    payments_are_signed = payments.all_changes(before.payments, (_, _, now) => {
+      Payment { by, at, .. } = opened(now else return true)
+      by == tx.user_id and at == tx.now
+    })
+
+    kept_payments_are_signed =
+      tx.keeps_rule("a payment says who made it, and when", payments_are_signed)
+    proved require kept_payments_are_signed
 
     paid_in_order = payments.all_changes(before.payments, (_, _, now) => {
       stored = now else return true
@@ -233,18 +260,22 @@ fn opened<T: Copy + Owned>(stored: Private<T>) -> T {
 
 // This is apart from the table in access.stet on purpose, so that each checks the other.
 fn may_enter(tx: Tx, stored: Private<Entry>) -> Bool {
-  Entry { record, by, .. } = opened(stored)
+  Entry { record, by, at, voided, .. } = opened(stored)
   is_their_job = match record {
     :feed(_) | :deaths(_) => tx.user_id == stored.owner
     :delivery(_, _) => tx.role == Role.plant.level
     :placement(_) | :loss(_) => false
   }
 
-  by == tx.user_id and (is_their_job or tx.role == Role.manager.level)
+  by == tx.user_id
+    and at == tx.now
+    and voided is none
+    and (is_their_job or tx.role == Role.manager.level)
 }
 
 fn is_voiding(tx: Tx, earlier: Entry, later: Entry) -> Bool {
   later.voided?.by == tx.user_id
+    and later.voided?.at == tx.now
     and earlier == Entry { ..later, voided: none }
     and (earlier.by == tx.user_id or tx.role == Role.manager.level)
 }

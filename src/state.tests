@@ -43,6 +43,18 @@ test "a manager adds a flock, and it stays its grower's" {
   expect broken_rule(start, "meg", :manager, state => state.flocks.remove("f")) == rule
 }
 
+test "a flock's house and placement date never change" {
+  moved =
+    each(Flock.new("south", week), Flock.new("north", time.Date { year: 2027, month: 1, day: 1 }))
+  broken = broken_rule(
+    with_flock(),
+    "meg",
+    :manager,
+    state => state.flocks.put("f", Private("ann", moved)),
+  )
+  expect broken == "a flock's house and placement date never change"
+}
+
 fn new_entry(by: Str, record: Record) -> Entry {
   Entry { flock: "f", date: week, record, note: "", by, at: now }
 }
@@ -80,6 +92,21 @@ test "an entry is made by someone who may, in their own name" {
     == rule
 }
 
+test "an entry isn't backdated, or voided in another's name as it's made" {
+  fair = new_entry("ann", :feed(1))
+  forged = each(
+    Entry { ..fair, at: now - 1s },
+    Entry { ..fair, voided: Voiding { reason: "a slip", by: "meg", at: now } },
+  )
+  broken = broken_rule(
+    with_flock(),
+    "ann",
+    :grower,
+    state => state.entries.put("e", Private("ann", forged)),
+  )
+  expect broken == "an entry is made by someone who may"
+}
+
 test "a flock's totals are those of its entries" {
   rule = "a flock's totals are those of its entries"
   record = each(one_of_each)
@@ -109,6 +136,14 @@ test "an entry can only be voided, by its author or a manager" {
       state.entries.put("e", Private("ann", voided))
       state.edit_flock(edited => edited.remove(voided.record, none))
     })
+  }
+
+  for voiding in [
+    Voiding { reason: "a slip", by: "plant", at: now },
+    Voiding { reason: "a slip", by: "meg", at: now - 1s },
+  ] {
+    forged = Private("ann", Entry { ..new_entry("plant", :delivery(5, 10)), voided: voiding })
+    expect broken_rule(start, "meg", :manager, state => state.entries.put("e", forged)) == rule
   }
 
   heavier = Private("ann", new_entry("plant", :delivery(5, 11)))
@@ -217,11 +252,38 @@ test "a paid flock's entries don't change" {
 test "a manager makes a payment, and it never changes" {
   rule = "a manager makes a payment, and it never changes"
   expect broken_rule(with_delivered_flock(5), "meg", :manager, state => state.pay("ann")) == ""
-  expect broken_rule(with_delivered_flock(5), "ann", :grower, state => state.pay("ann")) == rule
+  expect broken_rule(
+    with_delivered_flock(5),
+    "ann",
+    :grower,
+    state => state.put_payment("p", "ann", 2),
+  ) == rule
   expect broken_rule(with_paid_flock(), "meg", :manager, state => state.payments.remove("p"))
     == rule
   expect broken_rule(with_paid_flock(), "meg", :manager, state => state.put_payment("p", "ann", 3))
     == rule
+}
+
+test "only a manager settles or reopens a flock, even for nothing" {
+  rule = "only a manager settles or reopens a flock"
+  var state = with_delivered_flock(5)
+  expect broken_rule(state, "ann", :grower, it => it.pay("ann")) == rule
+  expect broken_rule(state, "ann", :grower, it => it.edit_flock(edited => _ = edited.settle(0)))
+    == rule
+
+  state.edit_flock(edited => _ = edited.settle(0))
+  expect broken_rule(state, "ann", :grower, it => it.edit_flock(edited => _ = edited.reopen()))
+    == rule
+}
+
+test "a payment says who made it, and when" {
+  rule = "a payment says who made it, and when"
+  expect broken_rule(with_delivered_flock(5), "max", :manager, state => state.pay("ann")) == rule
+  expect rule == broken_rule(with_delivered_flock(5), "meg", :manager, state => {
+    state.pay("ann")
+    made = opened(state.payments.get("p") else panic("it has just been made"))
+    state.payments.put("p", Private("ann", Payment { ..made, at: now - 1s }))
+  })
 }
 
 test "a payment is to the grower of a reconciled flock, for a closed week" {
