@@ -123,6 +123,7 @@ fn pay_what_is_due(edit state: State, edit tx: Tx, week: Week) -> Summary {
   proof audit.settling_starts(start, week)
 
   var summary = Summary {}
+  batch = tx.new_id()
   for at, line in lines(state, access.writer_for(tx), week) {
     invariant if audit.passes(start) { audit.passes(state) }
     invariant audit.is_settled_so_far(start, state, week, ids, at)
@@ -131,7 +132,7 @@ fn pay_what_is_due(edit state: State, edit tx: Tx, week: Week) -> Summary {
     spec was = state
     if line.statement is none { summary.held.push(line.found.id) }
     if line.statement is some(statement) and line.due() is not none {
-      summary.total += pay_flock(edit state, edit tx, line.found.id, statement)
+      summary.total += pay_flock(edit state, tx, batch, line.found.id, statement)
       summary.payments += 1
       proof audit.settling_pays(start, was, state, week, ids, at, statement)
     } else {
@@ -144,7 +145,7 @@ fn pay_what_is_due(edit state: State, edit tx: Tx, week: Week) -> Summary {
 }
 
 // Returns the payment's amount.
-fn pay_flock(edit state: State, edit tx: Tx, id: Str, statement: Statement) -> Money {
+fn pay_flock(edit state: State, tx: Tx, batch: Str, id: Str, statement: Statement) -> Money {
   claim if succeeds { audit.pays_one_flock(old state, state, id, statement) }
   claim if succeeds and audit.passes(old state) { audit.passes(state) }
 
@@ -156,7 +157,7 @@ fn pay_flock(edit state: State, edit tx: Tx, id: Str, statement: Statement) -> M
   }
 
   amount = found.flock.settle(statement.earned())
-  save_payment(edit state, edit tx, found, amount, cause)
+  save_payment(edit state, tx, batch, found, amount, cause)
   amount
 }
 
@@ -167,11 +168,20 @@ pub fn reopen(edit state: State, edit tx: Tx, id: Str, reason: Reason) {
   viewer.require_manager()
   var found = access.flock(state, viewer, id)
   amount = found.flock.reopen()
-  save_payment(edit state, edit tx, found, amount, :reversal(reason))
+  batch = tx.new_id()
+  save_payment(edit state, tx, batch, found, amount, :reversal(reason))
+}
+
+// A change pays each flock at most once, so it takes one new id, `batch`, for all of its payments.
+// An id for each would count upward, and tell a grower how many other flocks were paid before
+// theirs. The first 14 digits of an id say when it was made, so these sort by time and then by
+// flock.
+fn payment_id(batch: Str, flock_id: Str) -> Text {
+  "{batch.first_bytes(14)}{flock_id.first_bytes(18)}"
 }
 
 // Saves a payment along with the flock that it has changed.
-fn save_payment(edit state: State, edit tx: Tx, found: Found, amount: Money, cause: Cause) {
+fn save_payment(edit state: State, tx: Tx, batch: Str, found: Found, amount: Money, cause: Cause) {
   proved require audit.flock_at(state, found.id) is some(was)
     and was.tally == found.flock.tally
     and was.week == found.flock.week
@@ -194,7 +204,7 @@ fn save_payment(edit state: State, edit tx: Tx, found: Found, amount: Money, cau
   }
 
   week = found.flock.week else panic("only a flock that was processed is paid")
-  id = tx.new_id()
+  id = payment_id(batch, found.id)
   made = Payment { flock: found.id, week, amount, cause, by: tx.user_id, at: tx.now }
   spec saved = made
   state.payments.insert(id, Private(found.grower, made))
