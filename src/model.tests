@@ -1,0 +1,288 @@
+// Takes generated steps on both the server and a plain model, and compares what each grower is
+// shown. It covers what the proofs leave out: that each route does the job that it's named for,
+// accepts what it should, and replies with what was saved.
+//
+// The model is written from README.md, in whole kilograms and cents, and calls none of the code.
+import json
+import server/scenarios { Reply, kill, start }
+import ./scenes {
+  Company, Person, add_account, close_week, company, correct_week, deliver, log_birds, log_feed,
+  place, reopen_flock, void_entry, with_server,
+}
+
+with scenarios
+
+type Grower = ann | bo | cy
+
+// A load comes on the last day of the first week, or the first day of the second.
+table Week | monday: Str  | load_date: Str {
+  first    | "2027-02-15" | "2027-02-21"
+  second   | "2027-02-22" | "2027-02-22"
+}
+
+table Feed | kg: Int {
+  nothing  | 0
+  little   | 9_000
+  usual    | 17_003
+  more     | 18_000
+}
+
+// In cents for each kilogram.
+table Tariff | base: Int | bonus: Int | ceiling: Int {
+  low        | 20        | 10         | 5
+  high       | 21        | 13         | 4
+}
+
+// A step picks a flock by counting back from the newest, and an entry from that flock's newest.
+type Pick = Int where 0 <= it <= 3
+
+type Step =
+  | raise(Grower, Week, Feed)
+  | feed(Pick)
+  | death(Pick)
+  | chick(Pick)
+  | loss(Pick)
+  | load(Pick, Week)
+  | void(Pick, Pick)
+  | reopen(Pick)
+  | rates(Week, Tariff)
+  | close(Week)
+  | correct(Week)
+  | crash
+
+type Steps = List<Step> where it.size <= 24
+
+// `birds` is how many it adds to those that are unaccounted for.
+data Line { made: Reply, birds: Int = 0, feed: Int = 0, weight: Int = 0, week: Week? = none }
+
+data Batch { path: Text, grower: Grower, lines: List<Line> = [], paid: Int? = none }
+
+fn Batch.unaccounted(self) -> Int { 5_000 + @lines.sum(it => it.birds) }
+fn Batch.feed(self) -> Int { @lines.sum(it => it.feed) }
+fn Batch.weight(self) -> Int { @lines.sum(it => it.weight) }
+fn Batch.week(self) -> Week? { @lines.filter_map(it => it.week).max_by(it => Int(it)) }
+
+// `average` is in thousandths.
+data Slip {
+  grower: Grower,
+  flock: Text,
+  kind: Text,
+  cents: Int,
+  others: Int? = none,
+  average: Int? = none,
+}
+
+data Model {
+  people: Company,
+  growers: List<Person>,
+  flocks: List<Batch> = [],
+  tariffs: List<Tariff?> = [none, none],
+  closed: List<Week> = [],
+  slips: List<Slip> = [],
+}
+
+fn rounded(numerator: Int, denominator: Int) -> Int {
+  (2 * numerator + denominator) / (2 * denominator)
+}
+
+fn Model.tariff(self, week: Week) -> Tariff? { @tariffs[Int(week)] else @tariffs[0] }
+
+fn Model.settle(edit self, week: Week, tariff: Tariff) {
+  ready = @flocks.filter(it => it.week() == week and it.unaccounted() == 0)
+  for edit flock in @flocks {
+    if not ready.any(it => it.path == flock.path) { continue }
+    rivals = ready.filter(it => it.grower != flock.grower and it.feed() > 0)
+    (feed, weight) = (rivals.sum(it => it.feed()), rivals.sum(it => it.weight()))
+    saved = feed * flock.weight() - flock.feed() * weight
+    bonus = if flock.feed() > 0 and saved > 0 { rounded(saved * tariff.bonus, weight) } else { 0 }
+    earned = flock.weight() * tariff.base + min(bonus, flock.weight() * tariff.ceiling)
+    if flock.paid == earned { continue }
+
+    others = Grower.all.count(grower => rivals.any(it => it.grower == grower))
+    @slips.push(Slip {
+      grower: flock.grower,
+      flock: flock.path,
+      kind: if flock.paid is none { "settlement" } else { "adjustment" },
+      cents: earned - (flock.paid else 0),
+      others,
+      average: if others >= 2 { some(rounded(1_000 * feed, weight)) } else { none },
+    })
+
+    flock.paid = earned
+  }
+}
+
+// The server has to have accepted the entry, unless its flock is paid.
+fn Model.record(edit self, at: Int, take line: Line) {
+  is_paid = @flocks[at].paid is not none
+  expect line.made.status() == if is_paid { 409 } else { 201 }
+  if not is_paid { @flocks[at].lines.push(line) }
+}
+
+fn Model.pick(self, pick: Pick) -> Int { @flocks.size - 1 - pick % @flocks.size }
+
+fn Model.owner(self, at: Int) -> scenarios.TestClient { @growers[Int(@flocks[at].grower)].client }
+
+fn Model.take_step(edit self, step: Step) {
+  (meg, plant) = (copy @people.meg, copy @people.plant.client)
+  match step {
+    :raise(grower, week, feed) => {
+      path = place(meg, @growers[Int(grower)], 5_000)
+      @flocks.push(Batch { path, grower })
+      at = @pick(0)
+      if feed.kg > 0 {
+        @record(at, Line { made: log_feed(@owner(at), path, feed.kg), feed: feed.kg })
+      }
+
+      made = deliver(plant, path, 5_000, 10_000, week.load_date)
+      @record(at, Line { made, birds: -5_000, weight: 10_000, week })
+    }
+    :feed(pick) => {
+      at = @pick(pick)
+      @record(at, Line { made: log_feed(@owner(at), @flocks[at].path, 701), feed: 701 })
+    }
+    :death(pick) => {
+      at = @pick(pick)
+      @record(at, Line { made: log_birds(@owner(at), @flocks[at].path, "deaths", 1), birds: -1 })
+    }
+    :chick(pick) => {
+      at = @pick(pick)
+      @record(at, Line { made: log_birds(meg, @flocks[at].path, "placements", 1), birds: 1 })
+    }
+    :loss(pick) => {
+      at = @pick(pick)
+      @record(at, Line { made: log_birds(meg, @flocks[at].path, "losses", 1), birds: -1 })
+    }
+    :load(pick, week) => {
+      at = @pick(pick)
+      made = deliver(plant, @flocks[at].path, 1, 3, week.load_date)
+      @record(at, Line { made, birds: -1, weight: 3, week })
+    }
+    :void(pick, back) => {
+      edit flock = @flocks[@pick(pick)]
+      if flock.lines.is_empty() { return }
+      at = flock.lines.size - 1 - back % flock.lines.size
+      expect void_entry(meg, flock.lines[at].made).status()
+        == if flock.paid is none { 200 } else { 409 }
+      if flock.paid is none { _ = flock.lines.remove(at) }
+    }
+    :reopen(pick) => {
+      edit flock = @flocks[@pick(pick)]
+      expect reopen_flock(meg, flock.path).status() == if flock.paid is none { 409 } else { 200 }
+      paid = flock.paid.take() else return
+      @slips.push(Slip { grower: flock.grower, flock: flock.path, kind: "reversal", cents: -paid })
+    }
+    :rates(week, tariff) => {
+      rates = "\{\"base_per_kg\":{decimal(tariff.base, 2)},\"bonus_per_kg_saved\":{decimal(tariff.bonus, 2)},\"max_bonus_per_kg\":{decimal(tariff.ceiling, 2)}}"
+      expect meg.put("/rates/{week.monday}", rates).status() == 200
+      @tariffs[Int(week)] = tariff
+    }
+    :close(week) | :correct(week) => {
+      is_close = step is :close(_)
+      reply = if is_close { close_week(meg, week.monday) } else { correct_week(meg, week.monday) }
+      if is_close != @closed.has(week) and @tariff(week) is some(tariff) {
+        earlier = @slips.size
+        @settle(week, tariff)
+        @closed.push(week)
+        expect reply.int_at("payments") == @slips.size - earlier
+        expect reply.json_at("total") == decimal(@slips[earlier..].sum(it => it.cents), 2)
+        expect reply.int_at("held.size")
+          == @flocks.count(it => it.week() == week and it.unaccounted() != 0)
+      } else {
+        expect reply.status() == 409
+      }
+    }
+    :crash => {
+      kill()
+      start([])
+    }
+  }
+}
+
+// As it's written in JSON.
+fn decimal(units: Int?, places: Int) -> Text {
+  number = units else return "null"
+  scale = Int(10).pow(places)
+  "{if number < 0 { "-" } else { "" }}{number.abs() / scale}.{(number.abs() % scale).zero_pad(places)}"
+}
+
+fn Model.expect_same_books(self, grower: Grower) {
+  client = @growers[Int(grower)].client
+  flocks = client.get("/flocks?limit=200")
+  own = @flocks.filter(it => it.grower == grower).reversed()
+  expect flocks.int_at("items.size") == own.size
+  for i, flock in own {
+    expect flocks.int_at("items.{i}.birds_unaccounted") == flock.unaccounted()
+    expect flocks.json_at("items.{i}.week")
+      == (flock.week().map(it => json.quote(it.monday)) else "null")
+    expect flocks.json_at("items.{i}.paid") == decimal(flock.paid, 2)
+  }
+
+  payments = client.get("/payments?limit=200")
+  slips = @slips.filter(it => it.grower == grower).reversed()
+  expect payments.int_at("items.size") == slips.size
+  for i, slip in slips {
+    expect "/flocks/{payments.text_at("items.{i}.flock")}" == slip.flock
+    expect payments.text_at("items.{i}.kind") == slip.kind
+    expect payments.json_at("items.{i}.amount") == decimal(slip.cents, 2)
+    if slip.others is some(others) {
+      expect payments.int_at("items.{i}.statement.other_growers") == others
+      expect payments.json_at("items.{i}.statement.average") == decimal(slip.average, 3)
+    }
+  }
+}
+
+// Every run ends by settling both weeks, so that each of its steps shows in someone's pay.
+fn run_both(steps: [Step]) {
+  with_server(() => {
+    people = company()
+    growers = [people.ann, people.bo, add_account(people.meg, "cy", "grower")]
+    var model = Model { people, growers }
+    opening: List<Step> = [
+      :raise(:ann, :second, :usual),
+      :raise(:bo, :second, :more),
+      :rates(:second, :low),
+    ]
+    ending: List<Step> = [
+      :rates(:first, :low),
+      :close(:first),
+      :close(:second),
+      :correct(:first),
+      :correct(:second),
+    ]
+    for step in opening + steps + ending {
+      model.take_step(step)
+      for grower in Grower.all { model.expect_same_books(grower) }
+    }
+  })
+}
+
+test "the server agrees with a plain model" (steps: Steps) {
+  set_time_limit(5m)
+  run_both(steps)
+}
+
+test "the server agrees with the model as a paid flock is reopened, moved and paid again" {
+  run_both([
+    :raise(:cy, :second, :little),
+    :raise(:cy, :second, :nothing),
+    :close(:second),
+    :feed(1),
+    :void(1, 0),
+    :reopen(1),
+    :load(1, :first),
+    :correct(:second),
+    :void(1, 1),
+    :crash,
+    :raise(:ann, :first, :more),
+    :load(0, :second),
+    :chick(0),
+    :rates(:second, :high),
+    :correct(:second),
+    :reopen(0),
+    :void(0, 1),
+    :death(0),
+    :chick(0),
+    :loss(0),
+  ])
+}
