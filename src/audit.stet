@@ -1,7 +1,8 @@
-// What an auditor would check of the stored data as a whole. None of this runs: the end of
-// `State.rules` has it proved for every change, and audit_proofs.stet has the lemmas for that.
+// What an auditor would check of the stored data, and of what each change pays. None of this runs:
+// the end of `State.rules` has it proved for every change, and audit_proofs.stet has the lemmas.
 //
-// It's written from SPEC.md and README.md, and stays apart from the code that it judges.
+// It's written from SPEC.md and README.md. Keep it apart from the code that it judges, however
+// alike they look. The few functions that it does share with the code have claims of their own.
 part audit_proofs
 
 import server/private_rows { Private, read_as }
@@ -121,7 +122,7 @@ pub spec fn are_rates_for(state: State, week: Week, rates: Rates?) -> Bool {
   }
 }
 
-pub spec fn is_latest_rated(state: State, week: Week, from: Week) -> Bool {
+spec fn is_latest_rated(state: State, week: Week, from: Week) -> Bool {
   from <= week
     and every later: Week { not (from < later <= week) or state.rates.row(later) is none }
 }

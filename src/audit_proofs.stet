@@ -17,19 +17,6 @@ pub spec fn changes_one_entry(before: State, after: State, flock_id: Text, entry
     and settled_at(after, flock_id) == settled_at(before, flock_id)
 }
 
-proof fn sum_follows_entry(
-  before: State,
-  after: State,
-  entry_id: Text,
-  id: Text,
-  heading: Heading,
-) {
-  require after.entries.differs_only_at(before.entries, entry_id)
-  claim after.entries.sum(stored => share(stored, id, heading))
-      - before.entries.sum(stored => share(stored, id, heading))
-    == share_at(after, entry_id, id, heading) - share_at(before, entry_id, id, heading)
-}
-
 proof fn totals_follow_entry(before: State, after: State, flock_id: Text, entry_id: Text) {
   require changes_one_entry(before, after, flock_id, entry_id)
   require every heading: Heading {
@@ -39,17 +26,6 @@ proof fn totals_follow_entry(before: State, after: State, flock_id: Text, entry_
   }
 
   claim if totals_add_up(before) { totals_add_up(after) }
-
-  if totals_add_up(before) {
-    prove every id: Text {
-      every heading: Heading {
-        total(after, id, heading) == after.entries.sum(stored => share(stored, id, heading))
-      }
-    } by {
-      sum_follows_entry(before, after, entry_id, id, heading)
-      prove total(before, id, heading) == before.entries.sum(stored => share(stored, id, heading))
-    }
-  }
 }
 
 // ## Weeks
@@ -63,14 +39,7 @@ proof fn weeks_follow_entry(before: State, after: State, flock_id: Text, entry_i
   claim if weeks_follow_deliveries(before) { weeks_follow_deliveries(after) }
 
   if weeks_follow_deliveries(before) {
-    prove every id: Text { is_last_week(after, id, flock_at(after, id)?.week) } by {
-      if id != flock_id {
-        prove is_last_week(before, id, flock_at(before, id)?.week)
-        prove every other: Text {
-          delivered_in(after, other, id) == delivered_in(before, other, id)
-        }
-      }
-    }
+    prove every id: Text { is_last_week(after, id, flock_at(after, id)?.week) }
   }
 }
 
@@ -81,13 +50,11 @@ proof fn week_follows_new_entry(before: State, after: State, flock_id: Text, ent
   claim if weeks_follow_deliveries(before) { weeks_follow_deliveries(after) }
 
   if weeks_follow_deliveries(before) {
-    prove is_last_week(before, flock_id, flock_at(before, flock_id)?.week)
     prove every other: Text {
       other == entry_id
         or delivered_in(after, other, flock_id) == delivered_in(before, other, flock_id)
     }
 
-    prove delivered_in(before, entry_id, flock_id) is none
     weeks_follow_entry(before, after, flock_id, entry_id)
   }
 }
@@ -127,16 +94,6 @@ proof fn week_follows_voiding(
       or delivered_on(after, other, flock_id) == delivered_on(before, other, flock_id)
   }
 
-  prove every other: Text {
-    if delivered_in(after, other, flock_id) is some(week) {
-      last is some(day) and week <= calendar.week_of(day)
-    }
-  } by {
-    if delivered_on(after, other, flock_id) is some(date) and last is some(day) {
-      calendar.weeks_keep_order(date, day)
-    }
-  }
-
   weeks_follow_entry(before, after, flock_id, entry_id)
 }
 
@@ -154,32 +111,9 @@ pub spec fn adds_payment(before: State, after: State, id: Text, made: Payment) -
     and settled_at(after, made.flock) == settled_at(before, made.flock) + made.amount.units
 }
 
-proof fn sum_follows_payment(before: State, after: State, id: Text, made: Payment, flock_id: Text) {
-  require adds_payment(before, after, id, made)
-  claim after.payments.sum(stored => paid_to(stored, flock_id))
-      - before.payments.sum(stored => paid_to(stored, flock_id))
-    == if flock_id == made.flock { made.amount.units } else { 0 }
-}
-
 proof fn pay_follows_payment(before: State, after: State, id: Text, made: Payment) {
   require adds_payment(before, after, id, made)
   claim if payments_add_up(before) { payments_add_up(after) }
-
-  if payments_add_up(before) {
-    prove every flock_id: Text {
-      settled_at(after, flock_id) == after.payments.sum(stored => paid_to(stored, flock_id))
-    } by {
-      sum_follows_payment(before, after, id, made, flock_id)
-      prove settled_at(before, flock_id) == before.payments.sum(stored => paid_to(stored, flock_id))
-    }
-  }
-}
-
-proof fn pay_ignores_entry(before: State, after: State, flock_id: Text, entry_id: Text) {
-  require changes_one_entry(before, after, flock_id, entry_id)
-  claim if payments_add_up(before) { payments_add_up(after) }
-
-  prove every id: Text { settled_at(after, id) == settled_at(before, id) }
 }
 
 // ## Statements
@@ -202,21 +136,6 @@ pub proof fn passes_with_same_rows(before: State, after: State) {
       and identical(after.payments, before.payments)
       and passes(before) {
     passes(after)
-  }
-
-  if identical(after.flocks, before.flocks)
-      and identical(after.entries, before.entries)
-      and identical(after.payments, before.payments) {
-    prove every id: Text { identical(flock_at(after, id), flock_at(before, id)) }
-    prove every id: Text {
-      every other: Text {
-        delivered_in(after, other, id) == delivered_in(before, other, id)
-      }
-    }
-
-    prove if totals_add_up(before) { totals_add_up(after) }
-    prove if weeks_follow_deliveries(before) { weeks_follow_deliveries(after) }
-    prove if payments_add_up(before) { payments_add_up(after) }
   }
 }
 
@@ -247,7 +166,6 @@ pub proof fn passes_after_entry(
 
   totals_follow_entry(before, after, flock_id, entry_id)
   week_follows_new_entry(before, after, flock_id, entry_id)
-  pay_ignores_entry(before, after, flock_id, entry_id)
 }
 
 pub proof fn passes_after_voiding(
@@ -273,15 +191,12 @@ pub proof fn passes_after_voiding(
 
   totals_follow_entry(before, after, standing.flock, entry_id)
   week_follows_voiding(before, after, standing.flock, entry_id, last)
-  pay_ignores_entry(before, after, standing.flock, entry_id)
 }
 
 pub proof fn passes_after_payment(before: State, after: State, payment_id: Text, made: Payment) {
   require adds_payment(before, after, payment_id, made)
   claim if passes(before) { passes(after) }
 
-  prove every id: Text { flock_at(after, id)?.tally == flock_at(before, id)?.tally }
-  prove every id: Text { flock_at(after, id)?.week == flock_at(before, id)?.week }
   prove every id: Text {
     every other: Text {
       delivered_in(after, other, id) == delivered_in(before, other, id)
@@ -371,10 +286,6 @@ pub proof fn settling_skips(
   }
 
   claim is_settled_so_far(start, now, week, ids, done + 1)
-
-  prove identical(now.flocks.row(ids[done]), start.flocks.row(ids[done]))
-  prove if statement is some(shown) { stands_at(now, ids[done], shown) }
-  prove is_paid_in_full(start, now, week, ids[done])
 }
 
 pub proof fn settling_pays(
@@ -394,8 +305,9 @@ pub proof fn settling_pays(
   claim is_settled_so_far(start, now, week, ids, done + 1)
 
   flock_id = ids[done]
+
+  // No flock comes twice, so this one is still as it was when its statement was worked out.
   prove every i in 0..ids.size { i == done or ids[i] != flock_id }
-  prove not ids[..done].has(flock_id)
   prove identical(was.flocks.row(flock_id), start.flocks.row(flock_id))
   prove flock_at(start, flock_id)?.week == week
   prove every other: Text {
@@ -410,25 +322,12 @@ pub proof fn settling_pays(
     }
   } by {
     if new_payment(start, now, id) is some(stored) and inside(stored) is some(made) {
-      if was.payments.row(id) is none {
-        prove is_payment_for(was, stored, flock_id, statement)
-        prove is_owed(start, stored.owner, made)
-      } else {
-        prove identical(new_payment(start, was, id), some(stored))
+      // An earlier payment was for another flock, which still stands where it left it.
+      if was.payments.row(id) is not none {
         prove ids[..done].has(made.flock)
         prove is_owed(start, stored.owner, made) and stands_at(was, made.flock, made.statement())
       }
     }
-  }
-
-  prove is_paid_in_full(start, now, week, flock_id)
-  prove every i in 0..done { is_paid_in_full(start, now, week, ids[i]) } by {
-    prove is_paid_in_full(start, was, week, ids[i])
-      and identical(flock_at(now, ids[i]), flock_at(was, ids[i]))
-  }
-
-  prove every i in done + 1..ids.size {
-    identical(now.flocks.row(ids[i]), start.flocks.row(ids[i]))
   }
 }
 

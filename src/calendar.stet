@@ -16,14 +16,11 @@ pub fn week_of(day: Day) -> Week {
   day.monday()
 }
 
+// The later of two weeks, either of which may be missing.
 pub spec fn later(a: Week?, b: Week?) -> Week? {
   first = a else return b
   second = b else return a
   if first > second { a } else { b }
-}
-
-pub proof fn weeks_keep_order(a: Day, b: Day) {
-  claim if a <= b { week_of(a) <= week_of(b) }
 }
 
 // Whether its Sunday is over in UTC.

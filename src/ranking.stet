@@ -53,11 +53,7 @@ proof fn two_growers_are_two_rivals(entrants: [Entrant], grower: Str) {
   claim if rival_growers(entrants, grower).size() >= 2 { has_two_rivals(entrants, grower) }
 
   names = rival_growers(entrants, grower).keys()
-  if names.size >= 2 {
-    prove names[0] != names[1]
-    prove rival_growers(entrants, grower).has(names[0])
-      and rival_growers(entrants, grower).has(names[1])
-  }
+  if names.size >= 2 { prove names[0] != names[1] }
 }
 
 fn add_to(edit pool: Pool, counts: Tally) {

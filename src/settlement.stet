@@ -46,8 +46,6 @@ pub fn lines(state: State, viewer: Viewer, week: Week) -> List<Line> {
   rates = state.rates_for(week)
     else fail error.conflict("No pay rates have been set for that week.", code: "no_rates")
   flocks = state.flocks_in(week).map(id => access.flock(state, viewer, id))
-  prove flocks.size == ids.size
-    and every i, found in flocks { found.id == ids[i] and found.is_in(state) }
   entrants = flocks.map(it => Entrant { grower: it.grower, tally: it.flock.tally })
   prove every i, entrant in entrants { identical(entrant, audit.entrant_at(state, ids[i])) }
   prove identical(entrants, audit.entrants_of(state, week))
@@ -58,7 +56,6 @@ pub fn lines(state: State, viewer: Viewer, week: Week) -> List<Line> {
     invariant result.size == i and every j, line in result { line.is_for(state, week, ids[j]) }
 
     statement = outcomes[i].map(outcome => statement_of(rates, found.flock.tally, outcome))
-    prove if statement is some(shown) { audit.is_statement_for(state, week, ids[i], shown) }
     result.push(Line { found, statement })
   }
 

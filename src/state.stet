@@ -81,7 +81,6 @@ pub fn State.rates_for(self, week: Week) -> Rates? {
   }
 
   from = try earlier.max()
-  prove audit.is_latest_rated(self, week, from)
   @rates.get(from)
 }
 
