@@ -31,6 +31,10 @@ pub fn writer_for(tx: Tx) -> Viewer {
 
 pub spec fn Viewer.is_manager(self) -> Bool { @role is :manager }
 
+spec fn Viewer.is_grower_or_manager(self, grower: Str) -> Bool {
+  @role is :manager or (@role is :grower and @id == grower)
+}
+
 pub fn Viewer.require_manager(self) {
   claim succeeds == @is_manager()
 
@@ -67,6 +71,8 @@ pub fn Viewer.listed_grower(self, asked_for: Text?) -> Text {
 
 // Returns none unless the viewer is the flock's grower or a manager.
 pub fn read_flock(viewer: Viewer, stored: Private<Flock>) -> Flock? {
+  claim (result is not none) == viewer.is_grower_or_manager(stored.owner)
+
   if viewer.role is :plant { none } else { open(viewer, stored) }
 }
 
@@ -120,6 +126,11 @@ pub fn permit_listing_entries(state: State, viewer: Viewer, flock_id: Str) {
 
 // A grower sees every entry for their own flocks, and a plant sees only those that it made.
 pub fn read_entry(viewer: Viewer, stored: Private<Entry>) -> Entry? {
+  claim (result is not none)
+    == (viewer.is_grower_or_manager(stored.owner)
+      or (viewer.role is :plant and audit.inside(stored)?.by == viewer.id))
+  claim result is none or identical(result, audit.inside(stored))
+
   opened = try open(viewer, stored)
   if viewer.role is :plant and opened.by != viewer.id { none } else { opened }
 }
@@ -127,6 +138,13 @@ pub fn read_entry(viewer: Viewer, stored: Private<Entry>) -> Entry? {
 // An entry can be voided by whoever made it, or by a manager. As with `flock_to_record`, don't
 // reply with the flock.
 pub fn entry_to_void(state: State, viewer: Viewer, id: Str) -> (Entry, Found) {
+  claim if succeeds {
+    identical(audit.entry_at(state, id), some(result.0))
+      and (result.0.by == viewer.id or viewer.is_manager())
+      and result.1.id == result.0.flock
+      and result.1.is_in(state)
+  }
+
   opened = error.found(read_entry(viewer, error.found(state.entries.get(id))))
   if opened.by != viewer.id { viewer.require_manager() }
   found = flock_to_record(state, viewer, opened.flock, opened.record)
@@ -168,8 +186,7 @@ pub fn last_delivery(state: State, viewer: Viewer, flock_id: Str, except: Str) -
 // Returns none unless the viewer is the grower who was paid, or a manager. An average that came
 // from just one other grower is that grower's own record, so only a manager sees it.
 pub fn read_payment(viewer: Viewer, stored: Private<Payment>) -> Payment? {
-  claim (result is not none)
-    == (viewer.role is :manager or (viewer.role is :grower and stored.owner == viewer.id))
+  claim (result is not none) == viewer.is_grower_or_manager(stored.owner)
   claim if viewer.role is not :manager and result?.statement() is some(shown) {
     shown.average is none or shown.other_growers >= 2
   }

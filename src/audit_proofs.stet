@@ -168,6 +168,22 @@ pub proof fn passes_after_entry(
   week_follows_new_entry(before, after, flock_id, entry_id)
 }
 
+// Whether one entry has been voided, and its unpaid flock has changed only in its totals and week.
+pub spec fn voids_one_entry(before: State, after: State, id: Text, voided: Entry) -> Bool {
+  grower = before.flocks.row(voided.flock)?.owner
+  changes_one_entry(before, after, voided.flock, id)
+    and identical(entry_at(before, id), some(Entry { ..voided, voided: none }))
+    and identical(entry_at(after, id), some(voided))
+    and after.entries.row(id)?.owner == grower
+    and after.flocks.row(voided.flock)?.owner == grower
+    and flock_at(before, voided.flock) is some(was)
+    and flock_at(after, voided.flock) is some(now)
+    and was.paid is none
+    and now.paid is none
+    and now.house == was.house
+    and now.placed_on == was.placed_on
+}
+
 pub proof fn passes_after_voiding(
   before: State,
   after: State,

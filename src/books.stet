@@ -86,6 +86,13 @@ fn enter(
 
 // Marks an entry as a mistake. It stays in the flock's records, but no longer counts.
 pub fn void_entry(edit state: State, tx: Tx, id: Str, reason: Reason) -> Entry {
+  claim if succeeds and audit.passes(old state) { audit.passes(state) }
+  claim if succeeds {
+    audit.voids_one_entry(old state, state, id, result)
+      and result.voided == Voiding { reason, by: tx.user_id, at: tx.now }
+      and (result.by == tx.user_id or tx.role == Role.manager.level)
+  }
+
   viewer = access.writer_for(tx)
   (standing, found) = access.entry_to_void(state, viewer, id)
   if standing.voided is not none {
@@ -100,6 +107,12 @@ pub fn void_entry(edit state: State, tx: Tx, id: Str, reason: Reason) -> Entry {
   spec now = corrected
   state.entries.put(id, Private(found.grower, voided))
   state.flocks.put(found.id, Private(found.grower, corrected))
+
+  // What has just been saved.
+  prove identical(audit.entry_at(state, id), some(voided))
+    and identical(Entry { ..voided, voided: none }, was)
+  prove identical(audit.flock_at(state, voided.flock), some(now)) and now.paid is none
+  prove audit.changes_one_entry(old state, state, voided.flock, id)
   proof audit.passes_after_voiding(old state, state, id, was, now, last_delivery)
   voided
 }

@@ -24,4 +24,8 @@ pub spec fn later(a: Week?, b: Week?) -> Week? {
 }
 
 // Whether its Sunday is over in UTC.
-pub fn has_ended(week: Week, now: Moment) -> Bool { now - week.start_of_day() >= 7 * 24h }
+pub fn has_ended(week: Week, now: Moment) -> Bool {
+  claim result == (now.ms() >= (week.day_number() + 7) * 86_400_000)
+
+  now - week.start_of_day() >= 7 * 24h
+}
