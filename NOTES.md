@@ -10,6 +10,10 @@
   and sets a ceiling on the bonus. Should the feed mill's tickets be recorded too?
 - **A correction can lower the pay of a grower who made no mistake,** since it moves the week's
   average. Should the company bear that instead?
+- **A determined plant can work out what other plants delivered from a flock,** by posting huge loads
+  until the limit on a flock's totals refuses one. Each load that's accepted stays in the flock's
+  records under its name, even if it's voided. The spec only keeps growers apart. Should plants be
+  kept apart as strictly?
 
 ## Rules that must always hold
 1. No flock is paid until chicks placed equal deaths plus birds received plus approved losses.
@@ -17,10 +21,13 @@
 3. No other grower sees my records.
 4. I get base pay for every kilogram that I delivered, and a bonus only for beating the average.
 5. No flock is paid twice: its payments add up to what it was last settled at.
-6. Nobody rewrites the past. A payment never changes, a mistaken entry is voided in plain view, and
-   a flock's records stay as they are for as long as it's paid.
+6. Nobody rewrites the past. A payment never changes, a mistaken entry is voided in plain view, a
+   flock's records stay as they are for as long as it's paid, and a closed week's record only gains
+   corrections.
 7. Only a manager places chicks, approves losses, sets rates and pays. A grower logs only for their
    own flocks, and can't report their own deliveries.
+8. My flock's totals are those of its standing entries, and its week is that of its last standing
+   delivery.
 
 ## Other rules
 - A week can be closed once its Sunday is over in UTC, and once it has rates. Weeks may be closed in

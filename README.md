@@ -82,25 +82,42 @@ Send an `Idempotency-Key` header with an entry or a new flock, so that a retry i
 | `GET /healthz` | anyone | |
 
 ## What's proved, checked and tested
-**Proved,** trusting the server library's sign-in and store:
-- A flock is never marked paid unless its chicks equal its deaths, birds received and approved losses.
-- Given a week's flocks and rates, every flock that reconciles earns the base pay and bonus above,
-  against an average that has none of its grower's flocks in it. A bonus is never negative, and
-  never over its ceiling. Finding those flocks and rates, and turning the amounts into payments, is
-  only tested.
-- A grower's request can't open another grower's flock, entry or payment. That nothing else gives one
-  away, such as a list or an average, is only tested.
-- Whichever route is called, only a manager places chicks, approves losses, sets rates, closes a week
-  or makes a payment. Feed and deaths come from the flock's grower, and deliveries from a plant, or
-  either from a manager.
+**Proved of what's saved, whichever route saves it.** This trusts the server library's sign-in and
+store.
+- A flock is never paid unless its chicks equal its deaths, birds received and approved losses.
+- Each payment goes to its flock's grower. Its statement has the base pay and bonus above, by that
+  week's rates, against the average of just that week's other growers. Its amount is what the flock
+  had earned and not yet been paid, or for a reversal, all that it had been paid. A bonus is never
+  negative, and never over its ceiling.
+- A statement's count of other growers counts each grower once, and only if they have a flock in the
+  average.
+- Closing or correcting a week leaves each of its flocks that reconciles paid at what it has earned.
+- A flock's totals are the sums of its entries that aren't voided, its week is that of the last such
+  delivery, and its payments add up to what it was last settled at. These three are proved of a new
+  server and of each change after that. Nothing reads older data through to check them.
+- Only a manager places chicks, approves losses, sets rates, closes a week, pays or reopens a flock.
+  Feed and deaths come from the flock's grower, and deliveries from a plant, or either from a manager.
 - No payment is changed or removed. An entry can only be voided, by its author or a manager. No entry
-  is added or voided while its flock is paid.
+  is added or voided while its flock is paid. A flock's grower, house and placement date never change.
+- A week is closed only once it's over, and its record can then only gain corrections. Each entry,
+  voiding, payment, close and correction is saved with who made it and when.
 
-**Checked on every change,** which isn't saved if one fails: a flock's totals are those of its
-entries, its payments add up to what it was settled at, and each payment is to the grower of a
-reconciled flock in a closed week.
+**Proved of what's read:** a grower's request can't open another grower's flock, entry or payment.
+The functions that read those for a reply give a plant only its own entries, and give a grower the
+average only if its statement counts two or more other growers.
 
-**Only tested:** everything else, including which week a flock is in, corrections, what a plant may
-see, requests that race, and crashes. test/run.py settles and corrects a week of 5,000 flocks on the
-built server, and compares their pay with a model in exact fractions. With 30,000, closing the week
-took half a second.
+**Where the proofs stop.** They don't say that a route saves what it was sent, accepts a valid
+request, or replies with what was saved. Nor do they say that a reply gives nothing away by a count,
+an id or a refusal, or that a plant's request goes through those functions.
+
+**Checked on every change,** which isn't saved if a check fails: that a payment's week is closed,
+which isn't proved. The totals, the week and the sum of the payments are checked again there too.
+
+**Only tested:** everything else, including accounts, requests that race, and crashes.
+- src/model.tests takes generated steps on the server and on a plain model, through closes, reversals
+  and corrections, and compares what each grower is shown.
+- src/privacy.tests plays each scene with different records for one grower, and compares all that
+  another grower or a plant is sent. In its shared weeks the outsider earns no bonus, since a bonus
+  does say something about the others (see NOTES.md).
+- test/run.py settles and corrects a week of 5,000 flocks on the built server, and compares their pay
+  with a model in exact fractions. With 30,000, closing the week took half a second.

@@ -4,11 +4,13 @@
 //
 // What must never happen, and what stops it:
 // - A flock is paid before its birds reconcile. The claim on `Flock` rules that out.
-// - A grower is measured against their own flocks. See the claims on `ranking.outcomes`.
-// - A flock earns the wrong amount. See the claims in pay.stet.
-// - A grower sees another's records. See the claim below, and the one on `access.open`.
-// - A flock is paid twice, the past is rewritten, or someone records what isn't theirs to record.
-//   `State.rules` refuses each of those, whichever route tries.
+// - A flock's totals or its week differ from its entries, or it's paid twice. See `audit.passes`.
+// - A flock is paid the wrong amount, or measured against its grower's own flocks. See
+//   `audit.pays_only_what_is_owed`, which rests on the claims in ranking.stet and pay.stet.
+// - A flock that reconciles is left out of its week's pay. See `audit.pays_weeks_in_full`.
+// - A grower sees another's records. See the claim below, those in access.stet, and privacy.tests.
+// - The past is rewritten, or someone records what isn't theirs to record. `State.rules` refuses
+//   each of those, whichever route tries.
 
 import cores
 import settings
