@@ -1,6 +1,6 @@
 import server/scenarios
 import /src/scenes {
-  Company, close_week, company, deliver, log_birds, set_rates, try_place, with_server,
+  Company, close_week, company, deliver, log_birds, set_rates, try_place, void_entry, with_server,
 }
 
 with scenarios
@@ -95,5 +95,31 @@ test "a flock whose birds all died earns nothing, and plants aren't offered it" 
     expect close_week(meg).int_at("payments") == 0
     expect meg.get(flock).text_at("status") == "empty"
     expect plant.client.get("/open-flocks").int_at("items.size") == 0
+  })
+}
+
+test "a flock whose placement was voided isn't offered to plants, whatever was logged for it" {
+  with_server(() => {
+    Company { meg, ann, plant, .. } = company()
+    mistake = scenes.place(meg, ann, 100)
+    _ = log_birds(ann.client, mistake, "deaths", 7)
+    load = deliver(plant.client, mistake, 40, 100)
+    placement = meg.get("{mistake}/entries").text_at("items.0.id")
+    expect meg.post("/entries/{placement}/void", `{"reason":"the wrong date"}`).status() == 200
+    again = try_place(meg, ann, 100, "2027-01-12").text_at("id")
+
+    listed = plant.client.get("/open-flocks")
+    expect listed.int_at("items.size") == 1 and listed.text_at("items.0.id") == again
+
+    // The manager still has a load to put right.
+    expect meg.get(mistake).text_at("status") == "unreconciled"
+    _ = void_entry(plant.client, load)
+    expect meg.get(mistake).text_at("status") == "empty"
+    expect plant.client.get("/open-flocks").body == listed.body
+
+    // A manager may also void a placement just to enter the right count.
+    _ = log_birds(meg, mistake, "placements", 90)
+    expect meg.get(mistake).text_at("status") == "undelivered"
+    expect plant.client.get("/open-flocks").int_at("items.size") == 2
   })
 }
