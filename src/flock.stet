@@ -26,12 +26,26 @@ pub fn Flock.new(house: House, placed_on: Day) -> Flock { Flock { house, placed_
 pub type Status = undelivered | empty | unreconciled | ready | paid
 
 pub fn Flock.status(self) -> Status {
+  // Nobody waits for birds that were never placed, or overlooks a flock that has a delivery.
+  claim if result is :undelivered { @tally.chicks_placed > 0 }
+  claim if result is :empty { @week is none }
+
   if @paid is not none { return :paid }
   if @week is none {
     return if @tally.is_reconciled() { :empty } else { :undelivered }
   }
 
   if @tally.is_reconciled() { :ready } else { :unreconciled }
+}
+
+// Whether plants are offered it, as a flock that a load may have come from.
+pub fn Flock.is_open(self) -> Bool {
+  claim if result { @paid is none and @tally.chicks_placed > 0 }
+
+  // A flock that's hidden too soon can't be delivered, and so is never paid.
+  claim if @tally.chicks_placed > 0 and not @tally.is_reconciled() { result }
+
+  @status() is not (:paid | :empty)
 }
 
 fn Flock.require_unpaid(self) {

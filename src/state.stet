@@ -24,7 +24,7 @@ pub FlockIndexes is store.Indexes<Text, Private<Flock>> {
     @grower.add(every_grower)
     indexed = stored.read_for_index(@week)
     if indexed.week is some(week) { @week.add(week) }
-    if indexed.status() is not (:paid | :empty) { @open.add(indexed.placed_on) }
+    if indexed.is_open() { @open.add(indexed.placed_on) }
   }
 }
 
