@@ -37,6 +37,8 @@
 - A count that takes a flock past its chicks is accepted, and the flock is held until it's put right.
 - A flock whose birds all died has no week, and earns nothing.
 - A flock's grower, house and placement date can't be changed. Void its placement and place it again.
+- A flock with no chicks placed isn't offered to plants. It's held until any deliveries are voided,
+  and is then empty, whatever else was logged for it.
 - Any plant may post a delivery for any unpaid flock, even one in a closed week.
 - If a week is corrected while a reopened flock doesn't reconcile, that flock is held like any other,
   and is out of the average until a later correction.

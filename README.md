@@ -65,7 +65,7 @@ Send an `Idempotency-Key` header with an entry or a new flock, so that a retry i
 | `GET /rates` | grower, manager | |
 | `POST /flocks` | manager | `grower` (an id), `house`, `placed_on`, `chicks` |
 | `GET /flocks`, `GET /flocks/:id` | its grower, manager | Totals, birds unaccounted for and pay. Filter by `grower`, or by `status`: undelivered, empty, unreconciled, ready or paid |
-| `GET /open-flocks` | plant, manager | The id, grower's name, house and placement date of each flock that isn't paid or empty |
+| `GET /open-flocks` | plant, manager | The id, grower's name, house and placement date of each flock that has chicks placed, and isn't paid or empty |
 | `POST /flocks/:id/feed` | its grower, manager | `date`, `kg`, and like every entry, an optional `note` |
 | `POST /flocks/:id/deaths` | its grower, manager | `date`, `birds` |
 | `POST /flocks/:id/deliveries` | plant, manager | `date`, `birds`, `kg` |

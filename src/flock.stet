@@ -32,7 +32,7 @@ pub fn Flock.status(self) -> Status {
 
   if @paid is not none { return :paid }
   if @week is none {
-    return if @tally.is_reconciled() { :empty } else { :undelivered }
+    return if @tally.chicks_placed == 0 or @tally.is_reconciled() { :empty } else { :undelivered }
   }
 
   if @tally.is_reconciled() { :ready } else { :unreconciled }
@@ -45,7 +45,7 @@ pub fn Flock.is_open(self) -> Bool {
   // A flock that's hidden too soon can't be delivered, and so is never paid.
   claim if @tally.chicks_placed > 0 and not @tally.is_reconciled() { result }
 
-  @status() is not (:paid | :empty)
+  @tally.chicks_placed > 0 and @status() is not (:paid | :empty)
 }
 
 fn Flock.require_unpaid(self) {
