@@ -35,6 +35,9 @@ spec fn Viewer.is_grower_or_manager(self, grower: Str) -> Bool {
   @role is :manager or (@role is :grower and @id == grower)
 }
 
+// Whether the viewer is a grower, but not this one.
+spec fn Viewer.is_rival_of(self, grower: Str) -> Bool { @role is :grower and @id != grower }
+
 pub fn Viewer.require_manager(self) {
   claim succeeds == @is_manager()
 
@@ -51,9 +54,10 @@ pub fn Viewer.permit_disabling(self, account_id: Str) -> members.Permission {
   members.allowed_by_app()
 }
 
-// The only way to look inside a stored row.
+// The only way to look inside a stored row. Any function here could make up a Viewer to pass it, so
+// each that returns part of a row needs its own claim about who gets that.
 fn open<T: Copy + Owned>(viewer: Viewer, stored: Private<T>) -> T? {
-  claim (result is not none) == (viewer.role is not :grower or stored.owner == viewer.id)
+  claim (result is not none) == not viewer.is_rival_of(stored.owner)
 
   owner = if viewer.role is :grower { viewer.id } else { stored.owner }
   stored.read(private_rows.read_as(owner))
@@ -84,6 +88,8 @@ pub fn Viewer.permit_seeing_labels(self) {
 }
 
 pub fn read_label(viewer: Viewer, stored: Private<Flock>) -> Label? {
+  claim (result is not none) == not viewer.is_rival_of(stored.owner)
+
   opened = try open(viewer, stored)
   Label { house: opened.house, placed_on: opened.placed_on }
 }
@@ -98,6 +104,7 @@ pub spec fn Found.is_in(self, state: State) -> Bool {
 
 // Another grower's flock gets 404, as if it didn't exist.
 pub fn flock(state: State, viewer: Viewer, id: Str) -> Found {
+  claim succeeds == (state.flocks.row(id) is some(row) and viewer.is_grower_or_manager(row.owner))
   claim if succeeds { result.id == id and result.is_in(state) }
 
   stored = error.found(state.flocks.get(id))
@@ -115,12 +122,20 @@ table may_record(role: Role, record: Record) -> Bool {
 // Opens a flock to add `record` to it. A plant may do that but not see the flock, so don't reply
 // with what this returns.
 pub fn flock_to_record(state: State, viewer: Viewer, id: Str, record: Record) -> Found {
+  claim if succeeds {
+    may_record(viewer.role, record) and not viewer.is_rival_of(result.grower)
+  }
+
+  claim if succeeds { result.id == id and result.is_in(state) }
+
   if not may_record(viewer.role, record) { fail error.forbidden(code: "not_allowed") }
   stored = error.found(state.flocks.get(id))
   Found { id, grower: stored.owner, flock: error.found(open(viewer, stored)) }
 }
 
 pub fn permit_listing_entries(state: State, viewer: Viewer, flock_id: Str) {
+  claim succeeds == (state.flocks.row(flock_id) is some(row) and not viewer.is_rival_of(row.owner))
+
   _ = error.found(open(viewer, error.found(state.flocks.get(flock_id))))
 }
 
@@ -143,6 +158,7 @@ pub fn entry_to_void(state: State, viewer: Viewer, id: Str) -> (Entry, Found) {
       and (result.0.by == viewer.id or viewer.is_manager())
       and result.1.id == result.0.flock
       and result.1.is_in(state)
+      and not viewer.is_rival_of(result.1.grower)
   }
 
   opened = error.found(read_entry(viewer, error.found(state.entries.get(id))))
@@ -155,6 +171,13 @@ pub fn entry_to_void(state: State, viewer: Viewer, id: Str) -> (Entry, Found) {
 // see.
 pub fn last_delivery(state: State, viewer: Viewer, flock_id: Str, except: Str) -> Day? {
   claim if succeeds { audit.is_last_day(state, flock_id, except, result) }
+  claim if succeeds {
+    every id: Text {
+      if audit.entry_at(state, id)?.flock == flock_id and state.entries.row(id) is some(row) {
+        not viewer.is_rival_of(row.owner)
+      }
+    }
+  }
 
   ids = state.entries.all_with_key(it => it.flock, flock_id).keys()
   prove every id: Text {
@@ -171,6 +194,10 @@ pub fn last_delivery(state: State, viewer: Viewer, flock_id: Str, except: Str) -
       if other != except and audit.delivered_on(state, other, flock_id) is some(date) {
         last is some(day) and date <= day
       }
+    }
+
+    invariant every other in ids[..at] {
+      state.entries.row(other) is some(row) and not viewer.is_rival_of(row.owner)
     }
 
     opened = error.found(open(viewer, error.found(state.entries.get(id))))

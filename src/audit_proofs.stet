@@ -139,6 +139,28 @@ pub proof fn passes_with_same_rows(before: State, after: State) {
   }
 }
 
+// Whether one entry has been added, and the grower's unpaid flock, which was `was`, has changed
+// only in its totals and week.
+pub spec fn adds_one_entry(
+  before: State,
+  after: State,
+  id: Text,
+  added: Entry,
+  grower: Text,
+  was: Flock,
+) -> Bool {
+  changes_one_entry(before, after, added.flock, id)
+    and before.entries.row(id) is none
+    and identical(entry_at(after, id), some(added))
+    and after.entries.row(id)?.owner == grower
+    and after.flocks.row(added.flock)?.owner == grower
+    and flock_at(after, added.flock) is some(now)
+    and was.paid is none
+    and now.paid is none
+    and now.house == was.house
+    and now.placed_on == was.placed_on
+}
+
 pub proof fn passes_after_entry(
   before: State,
   after: State,

@@ -64,6 +64,17 @@ fn enter(
   proved require audit.flock_at(state, found.id)?.week == found.flock.week
   proved require audit.flock_at(state, found.id)?.paid == found.flock.paid
   claim if succeeds and audit.passes(old state) { audit.passes(state) }
+  claim if succeeds {
+    audit.adds_one_entry(old state, state, result.0, result.1, old found.grower, old found.flock)
+      and identical(result.1, Entry {
+        flock: old found.id,
+        date,
+        record,
+        note,
+        by: tx.user_id,
+        at: tx.now,
+      })
+  }
 
   if calendar.is_in_future(date, tx.now) {
     fail error.bad_request("That date is still to come.", code: "future_date")
