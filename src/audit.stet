@@ -212,6 +212,19 @@ pub spec fn pays_only_what_is_owed(before: State, after: State) -> Bool {
   }
 }
 
+// Apart from a reversal, a payment comes with the close or a correction of its week. So no flock is
+// paid early, or off the record, or by an average that the rest of its week isn't held to.
+pub spec fn pays_only_on_record(before: State, after: State) -> Bool {
+  every id: Text {
+    if new_payment(before, after, id) is some(stored)
+        and inside(stored) is some(made)
+        and made.cause is not :reversal(_) {
+      after.weeks.row(made.week) is some(closed)
+        and before.weeks.row(made.week)?.corrections.size != closed.corrections.size
+    }
+  }
+}
+
 // A change that closes or corrects a week pays all of it.
 pub spec fn pays_weeks_in_full(before: State, after: State) -> Bool {
   every week: Week {

@@ -283,6 +283,15 @@ spec fn is_payment_for(
     and (made.cause is :settlement(_)) == (flock.paid is none)
 }
 
+// Whether every payment that a change has made is for this week.
+pub spec fn pays_just_one_week(before: State, after: State, week: Week) -> Bool {
+  every id: Text {
+    if new_payment(before, after, id) is some(stored) and inside(stored) is some(made) {
+      made.week == week
+    }
+  }
+}
+
 // Whether a week is being settled as it should be, with the flocks from `ids[done]` on still to
 // come.
 pub spec fn is_settled_so_far(
@@ -372,4 +381,5 @@ pub proof fn settling_pays(
 pub proof fn settling_ends(start: State, now: State, week: Week, ids: [Text]) {
   require identical(ids, flocks_of(start, week)), is_settled_so_far(start, now, week, ids, ids.size)
   claim pays_only_what_is_owed(start, now) and pays_whole_week(start, now, week)
+  claim pays_just_one_week(start, now, week)
 }

@@ -8,6 +8,7 @@
 // - A flock is paid the wrong amount, or measured against its grower's own flocks. See
 //   `audit.pays_only_what_is_owed`, which rests on the claims in ranking.stet and pay.stet.
 // - A flock that reconciles is left out of its week's pay. See `audit.pays_weeks_in_full`.
+// - A flock is paid with no close or correction to show for it. See `audit.pays_only_on_record`.
 // - A grower sees another's records. See the claim below, those in access.stet, and privacy.tests.
 // - The past is rewritten, or someone records what isn't theirs to record. `State.rules` refuses
 //   each of those, whichever route tries.

@@ -115,6 +115,8 @@ fn pay_what_is_due(edit state: State, edit tx: Tx, week: Week) -> Summary {
     audit.pays_only_what_is_owed(old state, state) and audit.pays_whole_week(old state, state, week)
   }
 
+  claim if succeeds { audit.pays_just_one_week(old state, state, week) }
+
   spec start = state
   spec ids = audit.flocks_of(state, week)
   proof audit.settling_starts(start, week)

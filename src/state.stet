@@ -247,6 +247,7 @@ pub State is saved_state.Stored {
     if not tx.skips_proof {
       proved require if audit.passes(before) { audit.passes(after) }
       proved require audit.pays_only_what_is_owed(before, after)
+      proved require audit.pays_only_on_record(before, after)
       proved require audit.pays_weeks_in_full(before, after)
     }
   }
