@@ -235,6 +235,7 @@ pub proof fn passes_after_payment(before: State, after: State, payment_id: Text,
   require adds_payment(before, after, payment_id, made)
   claim if passes(before) { passes(after) }
 
+  // A payment touches no entry, so the totals and the weeks are as they were.
   prove every id: Text {
     every other: Text {
       delivered_in(after, other, id) == delivered_in(before, other, id)

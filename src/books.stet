@@ -123,7 +123,6 @@ pub fn void_entry(edit state: State, tx: Tx, id: Str, reason: Reason) -> Entry {
   prove identical(audit.entry_at(state, id), some(voided))
     and identical(Entry { ..voided, voided: none }, was)
   prove identical(audit.flock_at(state, voided.flock), some(now)) and now.paid is none
-  prove audit.changes_one_entry(old state, state, voided.flock, id)
   proof audit.passes_after_voiding(old state, state, id, was, now, last_delivery)
   voided
 }

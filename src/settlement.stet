@@ -117,6 +117,7 @@ fn pay_what_is_due(edit state: State, edit tx: Tx, week: Week) -> Summary {
 
   claim if succeeds { audit.pays_just_one_week(old state, state, week) }
 
+  // The proof goes a flock at a time: none is settled at the start, and each is paid or skipped.
   spec start = state
   spec ids = audit.flocks_of(state, week)
   proof audit.settling_starts(start, week)
