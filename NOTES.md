@@ -3,17 +3,32 @@
 ## Open questions
 - **A bonus says something about other growers.** If just one other grower delivered in a week, the
   average is that grower's conversion. A statement then leaves the average out, but a grower who
-  earned a bonus can work it out from the amount. Only withholding the bonus would stop that, and
-  the spec says to pay it. Is that acceptable?
+  earned a bonus can work it out from the amount, to four places. Only withholding the bonus would
+  stop that. The spec says both to pay it and that growers never see one another's records. Should a
+  bonus need at least two other growers?
 - **Growers report the feed that their own bonus depends on,** and the spec has nothing to check it
-  against. For now the manager sees every conversion before closing a week, can correct the feed,
-  and sets a ceiling on the bonus. Should the feed mill's tickets be recorded too?
+  against. A grower who logs 1 kg gets the ceiling, and can wipe out the others' bonuses. The manager
+  can read every conversion first, but a close or a correction pays by the records as they are then,
+  even if a grower has just changed them. Should the feed mill's tickets be recorded too, or a close
+  be refused if the week has changed since the manager read it?
+- **A grower can clear a shortfall without the manager,** by logging the missing birds as deaths, even
+  with a date after the last delivery. Should deaths that are logged after a delivery need approval?
 - **A correction can lower the pay of a grower who made no mistake,** since it moves the week's
   average. Should the company bear that instead?
 - **A determined plant can work out what other plants delivered from a flock,** by posting huge loads
   until the limit on a flock's totals refuses one. Each load that's accepted stays in the flock's
   records under its name, even if it's voided. The spec only keeps growers apart. Should plants be
   kept apart as strictly?
+- **A plant's account can fill the server for good.** Its quota is for each flock, it can post to
+  every unpaid one, and no entry is ever removed. With the longest notes that's 14 MB of memory a
+  flock. Once memory is full, growers can't log anything, though a manager can still disable the
+  plant. What's the most that a real plant would post in a day, so that a limit can be set?
+- **A manager knows the passwords that they chose,** and nobody has to change one. So a manager can
+  sign in as a grower or a plant, and one who's disabled can still use any account that they added,
+  even another manager's. Should people choose their own passwords, from an invitation?
+- **Rates are replaced in place,** even for a closed week, whose next correction then pays everyone by
+  the new ones. Statements keep the rates that they used, but the data doesn't say who changed them.
+  Should a closed week's rates be fixed, or each change be kept?
 
 ## Rules that must always hold
 1. No flock is paid until chicks placed equal deaths plus birds received plus approved losses.
@@ -48,7 +63,6 @@
 - A grower sees why their own flock was reopened, but not why a week was corrected.
 - Accounts are disabled and never removed, and a disabled grower's flocks are still paid. A manager
   can't disable their own account, or reset another manager's password.
-- A manager chooses each first password and can reset it, so could sign in as a grower or a plant.
 - Weights are kilograms with up to three decimal places. Rates have up to four, and are at most 1,000.
 - Each of a flock's totals is at most ten million, and one account may make 5,000 entries for it.
   A house's name has at most 80 characters, and a note or a reason 500.

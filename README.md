@@ -51,7 +51,8 @@ curl -s 127.0.0.1:8080/payments -H "Authorization: Bearer $ann"
 ## Routes
 Send the token from `/login` as `Authorization: Bearer TOKEN`. Bodies are JSON, and an error is
 `{error, message}`. A list is `{items, next}`: pass `next` as `?from=`, and up to 200 as `limit`.
-Send an `Idempotency-Key` header with an entry or a new flock, so that a retry isn't counted twice.
+Send an `Idempotency-Key` header with an entry or a new flock, so that a retry within a day isn't
+counted twice.
 
 | Route | Who | Body, or what it shows |
 |-|-|-|
@@ -92,6 +93,7 @@ store.
 - A statement's count of other growers counts each grower once, and only if they have a flock in the
   average.
 - Closing or correcting a week leaves each of its flocks that reconciles paid at what it has earned.
+  Apart from a reversal, no payment is made without a close or a correction of its week on record.
 - A flock's totals are the sums of its entries that aren't voided, its week is that of the last such
   delivery, and its payments add up to what it was last settled at. These three are proved of a new
   server and of each change after that. Nothing reads older data through to check them.
@@ -104,13 +106,14 @@ store.
 
 **Proved of what's read:** a grower's request can't open another grower's flock, entry or payment.
 The functions that read those for a reply give a plant only its own entries, and give a grower the
-average only if its statement counts two or more other growers.
+average only if its statement counts two or more other growers. Each function in src/access.stet that
+hands out a row has its own claim for this, so a new one there needs one too.
 
 **Where the proofs stop.** They don't say that a route saves what it was sent, accepts a valid
 request, or replies with what was saved. Nor do they say that a reply gives nothing away by a count,
 an id or a refusal, or that a plant's request goes through those functions.
 
-**Checked on every change,** which isn't saved if a check fails: that a payment's week is closed,
+**Checked on every change,** which isn't saved if a check fails: that a reversal's week is closed,
 which isn't proved. The totals, the week and the sum of the payments are checked again there too.
 
 **Only tested:** everything else, including accounts, requests that race, and crashes.
