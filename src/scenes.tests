@@ -62,8 +62,14 @@ pub fn log_feed(by: TestClient, flock: Str, kg: Int) -> Reply {
 }
 
 // `kind` is "placements", "deaths" or "losses".
-pub fn log_birds(by: TestClient, flock: Str, kind: Str, birds: Int) -> Reply {
-  count = json.object().put("date", "2027-02-01").put("birds", birds).put("note", "heat")
+pub fn log_birds(
+  by: TestClient,
+  flock: Str,
+  kind: Str,
+  birds: Int,
+  date: Str = "2027-02-01",
+) -> Reply {
+  count = json.object().put("date", date).put("birds", birds).put("note", "heat")
   by.post("{flock}/{kind}", count.finish())
 }
 
@@ -91,6 +97,15 @@ pub fn close_week(by: TestClient, week: Str = "2027-02-22") -> Reply {
 
 pub fn correct_week(by: TestClient, week: Str = "2027-02-22") -> Reply {
   by.post("/weeks/{week}/corrections", `{"reason":"a recount"}`)
+}
+
+pub fn close_as_read(by: TestClient, week: Str, version: Str) -> Reply {
+  by.post("/weeks/{week}/close", json.object().put("version", version).finish())
+}
+
+pub fn correct_as_read(by: TestClient, week: Str, version: Str) -> Reply {
+  correction = json.object().put("reason", "a recount").put("version", version)
+  by.post("/weeks/{week}/corrections", correction.finish())
 }
 
 pub fn reopen_flock(by: TestClient, flock: Str) -> Reply {

@@ -1,8 +1,9 @@
 import tasks
-import server/scenarios
+import server/scenarios { kill, start }
+import /src/december
 import /src/scenes {
-  Company, close_week, company, correct_week, deliver, log_birds, log_feed, place, set_rates,
-  void_entry, with_server,
+  Company, add_account, close_as_read, close_week, company, correct_as_read, correct_week,
+  payments_to, deliver, log_birds, log_feed, place, set_rates, void_entry, with_server,
 }
 
 with scenarios
@@ -147,5 +148,95 @@ test "the list of closed weeks says which need a correction" {
     _ = correct_week(meg)
     expect meg.get("/weeks").json_at("items.0.needs_correction") == "false"
     expect ann.client.get("/weeks").status() == 403
+  })
+}
+
+test "a close with a version is refused if a grower has changed the week since it was read" {
+  with_server(() => {
+    (Company { meg, bo, .. }, _, bos) = december.set_up()
+    seen = december.read_week(meg)
+    expect seen.json_at("flocks.0.due") == "10500.00" and seen.json_at("flocks.1.due") == "10000.00"
+
+    _ = void_entry(bo.client, bos.feed)
+    one_kg = log_feed(bo.client, bos.path, 1)
+    for version in ["nonsense", ""] {
+      expect close_as_read(meg, december.week, version).text_at("error") == "week_changed"
+    }
+
+    refused = close_as_read(meg, december.week, seen.text_at("version"))
+    expect refused.status() == 409 and refused.text_at("error") == "week_changed"
+    expect december.read_week(meg).json_at("closed") == "null"
+    expect meg.get("/payments").int_at("items.size") == 0
+
+    _ = void_entry(meg, one_kg)
+    _ = log_feed(meg, bos.path, 90_000)
+    summary = close_as_read(meg, december.week, december.read_week(meg).text_at("version"))
+    expect summary.int_at("payments") == 2 and summary.json_at("total") == "20500.00"
+  })
+}
+
+test "a version outlasts a restart, and an entry that isn't for its week" {
+  with_server(() => {
+    (Company { meg, bo, .. }, _, _) = december.set_up()
+    version = december.read_week(meg).text_at("version")
+    expect log_feed(bo.client, place(meg, bo, 100), 400).status() == 201
+    kill()
+    start([])
+
+    summary = close_as_read(meg, december.week, version)
+    expect summary.int_at("payments") == 2 and summary.json_at("total") == "20500.00"
+    expect close_as_read(meg, december.week, version).text_at("error") == "already_closed"
+  })
+}
+
+test "a correction with a version is refused if the rates have changed since the week was read" {
+  with_server(() => {
+    (Company { meg, ann, bo, .. }, _, _) = december.set_up()
+    expect close_week(meg, december.week).status() == 200
+    version = december.read_week(meg).text_at("version")
+    _ = december.set_base_rate(add_account(meg, "max", "manager").client, "0.10")
+
+    refused = correct_as_read(meg, december.week, version)
+    expect refused.status() == 409 and refused.text_at("error") == "week_changed"
+    again = december.read_week(meg)
+    expect again.int_at("closed.corrections.size") == 0
+
+    expect correct_as_read(meg, december.week, again.text_at("version")).int_at("payments") == 2
+    expect payments_to(ann) == ["settlement 10500.00", "adjustment -5000.00"]
+    expect payments_to(bo) == ["settlement 10000.00", "adjustment -5000.00"]
+  })
+}
+
+test "a wrong version is the last reason to refuse a close or a correction" {
+  with_server(() => {
+    Company { meg, ann, .. } = company()
+    expect close_as_read(ann.client, "2027-02-22", "nonsense").status() == 403
+    expect close_as_read(meg, "2027-02-22", "nonsense").text_at("error") == "no_rates"
+    _ = set_rates(meg, "2027-01-04")
+    expect close_as_read(meg, "2027-03-01", "nonsense").text_at("error") == "week_not_over"
+    expect correct_as_read(meg, "2027-02-22", "nonsense").text_at("error") == "not_closed"
+    expect close_as_read(meg, "2027-02-22", "nonsense").text_at("error") == "week_changed"
+  })
+}
+
+test "if feed is logged during a close with a version, it pays what was read or nothing" {
+  with_server(() => {
+    (Company { meg, ann, bo, .. }, _, bos) = december.set_up()
+    version = december.read_week(meg).text_at("version")
+    statuses = simulate(only: [], () => tasks.map_index(2, i => {
+      reply = if i == 0 {
+        log_feed(bo.client, bos.path, 5_000)
+      } else {
+        close_as_read(meg, december.week, version)
+      }
+
+      Int(reply.status())
+    }))
+
+    if statuses[0] == 201 {
+      expect statuses[1] == 409 and payments_to(ann).is_empty()
+    } else {
+      expect statuses == [409, 200] and payments_to(ann) == ["settlement 10500.00"]
+    }
   })
 }
