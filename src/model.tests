@@ -6,8 +6,8 @@
 import json
 import server/scenarios { Reply, kill, start }
 import ./scenes {
-  Company, Person, add_account, close_week, company, correct_week, deliver, log_birds, log_feed,
-  place, reopen_flock, void_entry, with_server,
+  Company, Person, add_account, close_as_read, close_week, company, correct_as_read, correct_week,
+  deliver, log_birds, log_feed, place, reopen_flock, void_entry, with_server,
 }
 
 with scenarios
@@ -34,6 +34,7 @@ table Tariff | base: Int | bonus: Int | ceiling: Int {
 }
 
 // A step picks a flock by counting back from the newest, and an entry from that flock's newest.
+// It picks one of the manager's readings in the same way.
 type Pick = Int where 0 <= it <= 3
 
 type Step =
@@ -48,6 +49,8 @@ type Step =
   | rates(Week, Tariff)
   | close(Week)
   | correct(Week)
+  | read(Week)
+  | settle_as_read(Week, Pick)  // a close, or else a correction, with that reading's version
   | crash
 
 type Steps = List<Step> where it.size <= 24
@@ -72,6 +75,20 @@ data Slip {
   average: Int? = none,
 }
 
+// What the manager was shown of a week, apart from its version.
+fn shown(reading: Reply) -> List<Text> {
+  ["week", "closed", "flocks"].map(field => reading.json_at(field))
+}
+
+// Each flock that a reading shows as due a payment, and how much.
+fn dues(reading: Reply) -> List<(Text, Text)> {
+  all = List.filled_by(reading.int_at("flocks.size"), i => {
+    ("/flocks/{reading.text_at("flocks.{i}.flock")}", reading.json_at("flocks.{i}.due"))
+  })
+
+  all.filter(it => it.1 != "null")
+}
+
 data Model {
   people: Company,
   growers: List<Person>,
@@ -79,6 +96,7 @@ data Model {
   tariffs: List<Tariff?> = [none, none],
   closed: List<Week> = [],
   slips: List<Slip> = [],
+  readings: List<Reply> = [],
 }
 
 fn rounded(numerator: Int, denominator: Int) -> Int {
@@ -110,6 +128,18 @@ fn Model.settle(edit self, week: Week, tariff: Tariff) {
 
     flock.paid = earned
   }
+}
+
+// The server has to have settled the week. Returns the payments that this made.
+fn Model.expect_settled(edit self, week: Week, tariff: Tariff, reply: Reply) -> List<Slip> {
+  earlier = @slips.size
+  @settle(week, tariff)
+  @closed.push(week)
+  expect reply.int_at("payments") == @slips.size - earlier
+  expect reply.json_at("total") == decimal(@slips[earlier..].sum(it => it.cents), 2)
+  expect reply.int_at("held.size")
+    == @flocks.count(it => it.week() == week and it.unaccounted() != 0)
+  copy @slips[earlier..]
 }
 
 // The server has to have accepted the entry, unless its flock is paid.
@@ -181,15 +211,28 @@ fn Model.take_step(edit self, step: Step) {
       is_close = step is :close(_)
       reply = if is_close { close_week(meg, week.monday) } else { correct_week(meg, week.monday) }
       if is_close != @closed.has(week) and @tariff(week) is some(tariff) {
-        earlier = @slips.size
-        @settle(week, tariff)
-        @closed.push(week)
-        expect reply.int_at("payments") == @slips.size - earlier
-        expect reply.json_at("total") == decimal(@slips[earlier..].sum(it => it.cents), 2)
-        expect reply.int_at("held.size")
-          == @flocks.count(it => it.week() == week and it.unaccounted() != 0)
+        _ = @expect_settled(week, tariff, reply)
       } else {
         expect reply.status() == 409
+      }
+    }
+    :read(week) => if @tariff(week) is not none { @readings.push(meg.get("/weeks/{week.monday}")) }
+    :settle_as_read(week, back) => {
+      seen = copy @readings[@readings.size - 1 - back % @readings.size]
+      now = meg.get("/weeks/{week.monday}")
+      reply = if @closed.has(week) {
+        correct_as_read(meg, week.monday, seen.text_at("version"))
+      } else {
+        close_as_read(meg, week.monday, seen.text_at("version"))
+      }
+
+      match @tariff(week) {
+        none => expect reply.text_at("error") == "no_rates"
+        some(_) if shown(now) != shown(seen) => expect reply.text_at("error") == "week_changed"
+        some(tariff) => {
+          paid = @expect_settled(week, tariff, reply)
+          expect paid.map(it => (copy it.flock, decimal(it.cents, 2))) == dues(seen)
+        }
       }
     }
     :crash => {
@@ -242,8 +285,10 @@ fn run_both(steps: [Step]) {
       :raise(:ann, :second, :usual),
       :raise(:bo, :second, :more),
       :rates(:second, :low),
+      :read(:second),
     ]
     ending: List<Step> = [
+      :settle_as_read(:second, 0),
       :rates(:first, :low),
       :close(:first),
       :close(:second),
@@ -285,4 +330,33 @@ test "the server agrees with the model as a paid flock is reopened, moved and pa
     :chick(0),
     :loss(0),
   ])
+}
+
+// These follow a reading. Some change what it shows, some don't, and some change it and put it
+// back.
+const after_reading: List<List<Step>> = [
+  [:feed(0)],
+  [:feed(1)],
+  [:feed(1), :void(1, 0)],
+  [:void(1, 0)],
+  [:chick(1)],
+  [:chick(1), :loss(1)],
+  [:load(0, :second)],
+  [:raise(:cy, :second, :nothing)],
+  [:reopen(2)],
+  [:rates(:first, :high)],
+  [:rates(:second, :high)],
+  [:rates(:second, :high), :rates(:second, :low)],
+  [:close(:second)],
+  [:correct(:second)],
+  [:settle_as_read(:second, 0)],
+  [:rates(:first, :low), :read(:first)],
+]
+
+test "whatever follows a reading, its version pays what it showed as due, or nothing" {
+  set_time_limit(5m)
+  reopened: List<Step> = [:close(:second), :reopen(0)]
+  reading: List<Step> = [:raise(:cy, :first, :usual), :read(:second)]
+  steps = reading + each(after_reading)
+  run_both(if each(false, true) { reopened + steps } else { steps })
 }
