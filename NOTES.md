@@ -7,10 +7,8 @@
   stop that. The spec says both to pay it and that growers never see one another's records. Should a
   bonus need at least two other growers?
 - **Growers report the feed that their own bonus depends on,** and the spec has nothing to check it
-  against. A grower who logs 1 kg gets the ceiling, and can wipe out the others' bonuses. The manager
-  can read every conversion first, but a close or a correction pays by the records as they are then,
-  even if a grower has just changed them. Should the feed mill's tickets be recorded too, or a close
-  be refused if the week has changed since the manager read it?
+  against. A grower who logs 1 kg gets the ceiling, and can wipe out the others' bonuses. Should the
+  feed mill's tickets be recorded too?
 - **A grower can clear a shortfall without the manager,** by logging the missing birds as deaths, even
   with a date after the last delivery. Should deaths that are logged after a delivery need approval?
 - **A correction can lower the pay of a grower who made no mistake,** since it moves the week's
@@ -43,11 +41,17 @@
    own flocks, and can't report their own deliveries.
 8. My flock's totals are those of its standing entries, and its week is that of its last standing
    delivery.
+9. A close or a correction that carries a version pays exactly what that reading showed as due, or
+   nothing.
 
 ## Other rules
 - A week can be closed once its Sunday is over in UTC, and once it has rates. Weeks may be closed in
   any order.
-- A date can't be before 2000, or still to come in every time zone. Only feed may be dated before the
+- A version is good again if its week is changed and then put back as it read. A `version` of null
+  counts as none.
+- A close ignores any other field of its body, even a misspelled `version`. It gets 400 for a body
+  that isn't a JSON object, which might hide a version.
+ be before 2000, or still to come in every time zone. Only feed may be dated before the
   flock's placement.
 - A count that takes a flock past its chicks is accepted, and the flock is held until it's put right.
 - A flock whose birds all died has no week, and earns nothing.

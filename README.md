@@ -27,7 +27,9 @@ send $ann POST /flocks/$flock/feed '{"date":"2026-12-14","kg":85000}'
 send $ann POST /flocks/$flock/deaths '{"date":"2026-12-14","birds":600}'
 send $(log_in eastside) POST /flocks/$flock/deliveries '{"date":"2026-12-16","birds":19400,"kg":50000}'
 
-send $meg POST /weeks/2026-12-14/close ''
+week=$(curl -s 127.0.0.1:8080/weeks/2026-12-14 -H "Authorization: Bearer $meg")
+echo "$week"
+send $meg POST /weeks/2026-12-14/close '{"version":"'$(echo "$week" | field version)'"}'
 curl -s 127.0.0.1:8080/payments -H "Authorization: Bearer $ann"
 ```
 
@@ -43,6 +45,9 @@ curl -s 127.0.0.1:8080/payments -H "Authorization: Bearer $ann"
   rounded once, to the cent, with halves going up.
 - **If nobody else delivered,** or the flock has no feed logged, it gets base pay alone.
 - **A flock that doesn't reconcile is held,** and the rest of the week is paid without it.
+- **To pay just what you read,** send the week's `version` back with the close or the correction. It
+  goes ahead only if the week would read just the same now. Otherwise it gets 409 `week_changed`, and
+  saves nothing. Without a version, it pays by the records as they are then, seen or not.
 - **Corrections add payments, and never edit one.** A paid flock is locked. To correct it, a manager
   reopens it, which reverses its pay, and its entries can then be voided or added to. The manager
   then corrects the week, which settles it again by the records and rates as they are now. That pays
@@ -74,10 +79,10 @@ counted twice.
 | `POST /flocks/:id/placements` | manager | `date`, `birds`, for more chicks or a corrected count |
 | `GET /flocks/:id/entries` | its grower, manager, plant | A plant sees only its own |
 | `POST /entries/:id/void` | its author, manager | `reason` |
-| `GET /weeks/:week` | manager | What each flock has earned, been paid and is due. Read it before a close or a correction |
-| `POST /weeks/:week/close` | manager | It replies with the count and total of the payments, and the flocks that were held |
+| `GET /weeks/:week` | manager | What each flock has earned, been paid and is due, and the `version` of this reading. Read it before a close or a correction |
+| `POST /weeks/:week/close` | manager | An optional `version`. It replies with the count and total of the payments, and the flocks that were held |
 | `POST /flocks/:id/reopen` | manager | `reason` |
-| `POST /weeks/:week/corrections` | manager | `reason` |
+| `POST /weeks/:week/corrections` | manager | `reason`, and an optional `version` |
 | `GET /weeks` | manager | The closed weeks, and whether each `needs_correction` |
 | `GET /payments` | its grower, manager | Each settlement, adjustment and reversal. Filter by `grower`, `flock` or `week` |
 | `GET /healthz` | anyone | |

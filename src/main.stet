@@ -9,6 +9,8 @@
 //   `audit.pays_only_what_is_owed`, which rests on the claims in ranking.stet and pay.stet.
 // - A flock that reconciles is left out of its week's pay. See `audit.pays_weeks_in_full`.
 // - A flock is paid with no close or correction to show for it. See `audit.pays_only_on_record`.
+// - A close or a correction with a version pays what the manager didn't read. `pay_what_is_due` in
+//   settlement.stet compares the version with the very lines that it pays.
 // - A grower sees another's records. See the claim below, those in access.stet, and privacy.tests.
 // - The past is rewritten, or someone records what isn't theirs to record. `State.rules` refuses
 //   each of those, whichever route tries.

@@ -7,8 +7,8 @@ import server/scenarios { anonymous }
 import server/two_worlds
 import ./samples
 import ./scenes {
-  Company, Person, add_account, close_week, company, correct_week, deliver, log_birds, log_feed,
-  logged_in, place, reopen_flock, set_rates, void_entry, with_server,
+  Company, Person, add_account, close_week, company, correct_as_read, correct_week, deliver,
+  log_birds, log_feed, logged_in, place, reopen_flock, set_rates, void_entry, with_server,
 }
 
 with scenarios
@@ -40,7 +40,11 @@ fn set_up_grower(name: Str) -> Customer {
     if is_paid {
       _ = correct_week(meg)
       _ = reopen_flock(meg, flock)
-      _ = correct_week(meg)
+      _ = correct_as_read(
+        meg,
+        "{samples.week}",
+        meg.get("/weeks/{samples.week}").text_at("version"),
+      )
     }
   }
 

@@ -10,6 +10,7 @@ import ./entry { Reason }
 import ./pay { Money, Rates }
 import ./payment { Cause, Payment, Statement }
 import ./ranking { Entrant, Outcome }
+import ./report { Report }
 import ./state { ClosedWeek, Correction, State }
 import ./tally { Tally }
 
@@ -82,7 +83,7 @@ pub data Summary is Json { payments: Int = 0, total: Money = 0, held: List<Text>
 
 // Pays each of the week's flocks that reconciles. The others are held, so that one grower's dispute
 // doesn't keep everyone waiting.
-pub fn close(edit state: State, edit tx: Tx, week: Week) -> Summary {
+pub fn close(edit state: State, edit tx: Tx, week: Week, version: Text?) -> Summary {
   access.writer_for(tx).require_manager()
   if state.weeks.has(week) {
     fail error.conflict("That week is closed.", code: "already_closed")
@@ -92,30 +93,45 @@ pub fn close(edit state: State, edit tx: Tx, week: Week) -> Summary {
     fail error.conflict("That week isn't over yet.", code: "week_not_over")
   }
 
-  summary = pay_what_is_due(edit state, edit tx, week)
+  summary = pay_what_is_due(edit state, edit tx, week, version)
   state.weeks.insert(week, ClosedWeek { by: tx.user_id, at: tx.now })
   summary
 }
 
 // Settles a closed week again, by its records and rates as they are now. That pays the flocks that
 // were held, late or reopened, and adjusts any whose pay has moved with the average.
-pub fn correct(edit state: State, edit tx: Tx, week: Week, reason: Reason) -> Summary {
+pub fn correct(
+  edit state: State,
+  edit tx: Tx,
+  week: Week,
+  reason: Reason,
+  version: Text?,
+) -> Summary {
   access.writer_for(tx).require_manager()
   var closed = state.weeks.get(week)
     else fail error.conflict("That week hasn't been closed.", code: "not_closed")
-  summary = pay_what_is_due(edit state, edit tx, week)
+  summary = pay_what_is_due(edit state, edit tx, week, version)
   closed.corrections.push(Correction { reason, by: tx.user_id, at: tx.now })
   state.weeks.put(week, closed)
   summary
 }
 
-fn pay_what_is_due(edit state: State, edit tx: Tx, week: Week) -> Summary {
+// `version` is that of the report which the manager read, if they sent it.
+fn pay_what_is_due(edit state: State, edit tx: Tx, week: Week, version: Text?) -> Summary {
   claim if succeeds and audit.passes(old state) { audit.passes(state) }
   claim if succeeds {
     audit.pays_only_what_is_owed(old state, state) and audit.pays_whole_week(old state, state, week)
   }
 
   claim if succeeds { audit.pays_just_one_week(old state, state, week) }
+
+  current = lines(state, access.writer_for(tx), week)
+  if version is some(seen) and seen != Report(state, week, current).version() {
+    fail error.conflict(
+      "That week has changed since it was read. Read it again.",
+      code: "week_changed",
+    )
+  }
 
   // The proof goes a flock at a time: none is settled at the start, and each is paid or skipped.
   spec start = state
@@ -124,7 +140,7 @@ fn pay_what_is_due(edit state: State, edit tx: Tx, week: Week) -> Summary {
 
   var summary = Summary {}
   batch = tx.new_id()
-  for at, line in lines(state, access.writer_for(tx), week) {
+  for at, line in current {
     invariant if audit.passes(start) { audit.passes(state) }
     invariant audit.is_settled_so_far(start, state, week, ids, at)
 

@@ -1,22 +1,24 @@
 // A manager's view of each week.
+import format
 import json { Json }
 import time { Date }
 import server/http { Request, Response, SignedIn, Staff }
 import server/verbs { Verbs }
 import /src/access
 import /src/calendar { Week }
-import /src/entry { Why }
+import /src/entry { Reason }
 import /src/paging { Listing, Paging }
-import /src/pay { Money }
-import /src/payment { Statement }
-import /src/settlement { Line }
-import /src/state { ClosedWeek, database }
+import /src/report { Report }
+import /src/settlement
+import /src/state { database }
 
 pub fn add_routes(edit router: http.Router<Text>) {
   router.read("GET /weeks", list)
   router.read("GET /weeks/:week", show)
-  router.write("POST /weeks/:week/close", close)
   router.write("POST /weeks/:week/corrections", correct)
+  router.with(http.Options { ignores_unknown_names: true }, group => {
+    group.write("POST /weeks/:week/close", close)
+  })
 }
 
 data ClosedWeekView is Json { week: Date, flocks: Int, held: Int, needs_correction: Bool }
@@ -38,49 +40,35 @@ fn list(caller: SignedIn<Text>, request: Request, wanted: Paging) -> Listing<Clo
   })
 }
 
-data LineView {
-  flock: Text,
-  grower: Text,
-  house: Text,
-  birds_unaccounted: Int,
-  statement: Statement?,
-  paid: Money?,
-  due: Money?,
-}
-
-LineView is Json { writes_null = true }
-
-data WeekView { week: Date, closed: ClosedWeek?, flocks: List<LineView> }
-WeekView is Json { writes_null = true }
-
-fn line_view(line: Line) -> LineView {
-  Line { found, statement } = line
-  LineView {
-    flock: found.id,
-    grower: found.grower,
-    house: found.flock.house,
-    birds_unaccounted: found.flock.tally.birds_unaccounted(),
-    statement,
-    paid: found.flock.paid,
-    due: line.due(),
-  }
-}
+data WeekView is Json { report: format.Flat<Report>, version: Text }
 
 fn show(caller: SignedIn<Text>, request: Request, week: Week) -> WeekView {
   database.read(request, state => {
-    lines = settlement.lines(state, access.viewer_for(caller), week)
-    WeekView { week, closed: state.weeks.get(week), flocks: lines.map(line_view) }
+    shown = Report(state, week, settlement.lines(state, access.viewer_for(caller), week))
+    WeekView { version: shown.version(), report: format.Flat(shown) }
   })
 }
 
-fn close(caller: Staff<Text>, request: Request, week: Week) -> Response {
+data Closing is Json { version: Text? }
+
+// A close needs no body. It refuses one that can't be read, which may have held a version.
+fn close(
+  caller: Staff<Text>,
+  request: Request,
+  week: Week,
+  body: http.Body,
+  closing: http.Later<Closing>,
+) -> Response {
+  version = if body.bytes.trim().is_empty() { none } else { closing.read().version }
   database.write(request, caller, (state, tx) => {
-    http.json_of(200, settlement.close(edit state, edit tx, week))
+    http.json_of(200, settlement.close(edit state, edit tx, week, version))
   })
 }
 
-fn correct(caller: Staff<Text>, request: Request, week: Week, why: Why) -> Response {
+data NewCorrection is Json { reason: Reason, version: Text? }
+
+fn correct(caller: Staff<Text>, request: Request, week: Week, new: NewCorrection) -> Response {
   database.write(request, caller, (state, tx) => {
-    http.json_of(200, settlement.correct(edit state, edit tx, week, why.reason))
+    http.json_of(200, settlement.correct(edit state, edit tx, week, new.reason, new.version))
   })
 }

@@ -240,3 +240,19 @@ test "if feed is logged during a close with a version, it pays what was read or 
     }
   })
 }
+
+test "a close refuses a body that may hide a version, and ignores other fields" {
+  with_server(() => {
+    meg = company().meg
+    _ = set_rates(meg, "2027-01-04")
+    path = "/weeks/2027-02-22/close"
+    for body in [`{"version":"abc`, `{"version":7}`, `"abc"`, `{"version":"abc","version":null}`] {
+      expect meg.post(path, body).status() == 400
+    }
+
+    expect meg.post(path, "version=abc", :form).status() == 400
+    expect meg.post(path, `{"version":"abc"}`, :form).text_at("error") == "week_changed"
+    expect meg.post(path, each(" ", "\{}", `{"version":null}`, `{"reason":"pay day"}`)).status()
+      == 200
+  })
+}
