@@ -40,13 +40,13 @@ fn set_up_grower(name: Str) -> Customer {
     if is_paid {
       _ = correct_week(meg)
       _ = reopen_flock(meg, flock)
-      _ = correct_as_read(
-        meg,
-        "{samples.week}",
-        meg.get("/weeks/{samples.week}").text_at("version"),
-      )
+      _ = correct_week(meg)
     }
   }
+
+  // A version only works once, so the access test needs this to follow the plant's last request.
+  version = meg.get("/weeks/{samples.week}").text_at("version")
+  _ = correct_as_read(meg, "{samples.week}", version)
 
   // A week only closes once, so each set-up closes an earlier one.
   closed = meg.get("/weeks").int_at("items.size")
