@@ -1,7 +1,9 @@
 import tasks
 import server/scenarios
+import /src/december
 import /src/scenes {
-  Company, add_account, company, deliver, log_birds, log_feed, place, void_entry, with_server,
+  Company, add_account, close_week, company, reopen_flock, deliver, log_birds, log_feed, place,
+  void_entry, with_server,
 }
 
 with scenarios
@@ -153,5 +155,92 @@ test "voiding a flock's last delivery moves it back to the week of the one befor
 
     _ = void_entry(meg, first)
     expect meg.get(flock).json_at("week") == "null"
+  })
+}
+
+test "only a manager logs or voids deaths while a delivery stands, whatever their date" {
+  with_server(() => {
+    (Company { meg, ann, bo, .. }, anns, _) = december.set_up(anns_shortfall: 300)
+    for (grower, status, code) in [(ann, 409, "needs_manager"), (bo, 404, "not_found")] {
+      for refused in [
+        log_birds(grower.client, anns.path, "deaths", 300, "2026-12-20"),
+        log_birds(grower.client, anns.path, "deaths", 300, "2026-12-01"),
+        void_entry(grower.client, anns.deaths),
+      ] {
+        expect refused.status() == status and refused.text_at("error") == code
+      }
+    }
+
+    shown = meg.get(anns.path)
+    expect shown.text_at("status") == "unreconciled" and shown.int_at("birds_unaccounted") == 300
+    expect log_feed(ann.client, anns.path, 100).status() == 201
+    expect void_entry(ann.client, anns.feed).status() == 200
+
+    _ = log_birds(meg, anns.path, "deaths", 300)
+    expect meg.get(anns.path).text_at("status") == "ready"
+    expect void_entry(meg, anns.deaths).status() == 200
+  })
+}
+
+test "a grower can log and void deaths again once no delivery stands" {
+  with_server(() => {
+    (Company { meg, ann, bo, plant }, anns, bos) = december.set_up()
+    _ = void_entry(plant.client, anns.load)
+    expect log_birds(ann.client, anns.path, "deaths", 1).status() == 201
+    expect void_entry(ann.client, anns.deaths).status() == 200
+
+    summary = close_week(meg, december.week)
+    expect summary.int_at("payments") == 1 and summary.json_at("total") == "10000.00"
+    expect log_birds(bo.client, bos.path, "deaths", 1).text_at("error") == "flock_paid"
+    expect void_entry(bo.client, bos.deaths).text_at("error") == "flock_paid"
+
+    _ = reopen_flock(meg, bos.path)
+    expect log_birds(bo.client, bos.path, "deaths", 1).text_at("error") == "needs_manager"
+  })
+}
+
+test "a partly collected flock's deaths need a manager too, but other refusals come first" {
+  with_server(() => {
+    Company { meg, ann, plant, .. } = company()
+    flock = place(meg, ann, 1_000)
+    (voided, megs) = (log_birds(ann.client, flock, "deaths", 1), log_birds(meg, flock, "deaths", 1))
+    _ = void_entry(ann.client, voided)
+    _ = deliver(plant.client, flock, 1, 2)
+
+    for (refused, code) in [
+      (log_birds(ann.client, flock, "deaths", 1), "needs_manager"),
+      (log_birds(ann.client, flock, "deaths", 1, "2028-01-01"), "future_date"),
+      (log_birds(ann.client, flock, "deaths", 1, "2027-01-10"), "before_placement"),
+      (log_birds(ann.client, flock, "deaths", 10_000_000), "too_large"),
+      (log_birds(plant.client, flock, "deaths", 1), "not_allowed"),
+      (void_entry(ann.client, voided), "already_voided"),
+      (void_entry(ann.client, megs), "not_allowed"),
+    ] {
+      expect refused.text_at("error") == code
+    }
+
+    expect log_birds(ann.client, flock, "deaths", 1).text_at("message").contains("has a delivery")
+  })
+}
+
+test "deaths that are logged as a load arrives are saved before it, or refused" {
+  with_server(() => {
+    Company { meg, ann, plant, .. } = company()
+    flock = place(meg, ann, 100)
+    statuses = simulate(only: [], () => tasks.map_index(3, i => {
+      reply = if i == 0 {
+        deliver(plant.client, flock, 90, 200)
+      } else {
+        log_birds(ann.client, flock, "deaths", 5)
+      }
+
+      Int(reply.status())
+    }))
+
+    accepted = statuses[1..].count(status => status == 201)
+    expect statuses[0] == 201 and statuses.count(status => status == 409) == 2 - accepted
+    listed = meg.get("{flock}/entries")
+    expect listed.int_at("items.size") == accepted + 2
+    expect listed.text_at("items.{accepted + 1}.kind") == "delivery"
   })
 }
