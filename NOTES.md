@@ -43,6 +43,7 @@
    delivery.
 9. A close or a correction that carries a version pays exactly what that reading showed as due, or
    nothing.
+10. Once a delivery stands, nothing that the grower does changes how many birds are unaccounted for.
 
 ## Other rules
 - A week can be closed once its Sunday is over in UTC, and once it has rates. Weeks may be closed in

@@ -91,6 +91,20 @@ pub spec fn weeks_follow_deliveries(state: State) -> Bool {
   every id: Text { is_last_week(state, id, flock_at(state, id)?.week) }
 }
 
+// Each flock that had a week, and so a standing delivery, has just as many birds unaccounted for.
+pub spec fn keeps_shortfalls(before: State, after: State) -> Bool {
+  every id: Text {
+    if flock_at(before, id)?.week is not none { shortfall(after, id) == shortfall(before, id) }
+  }
+}
+
+spec fn shortfall(state: State, id: Text) -> Int {
+  total(state, id, :chicks_placed)
+    - total(state, id, :deaths)
+    - total(state, id, :birds_received)
+    - total(state, id, :approved_losses)
+}
+
 // ## Payments
 
 // In cents.

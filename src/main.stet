@@ -11,6 +11,7 @@
 // - A flock is paid with no close or correction to show for it. See `audit.pays_only_on_record`.
 // - A close or a correction with a version pays what the manager didn't read. `pay_what_is_due` in
 //   settlement.stet compares the version with the very lines that it pays.
+// - A grower clears a delivered flock's shortfall. See `audit.keeps_shortfalls`.
 // - A grower sees another's records. See the claim below, those in access.stet, and privacy.tests.
 // - The past is rewritten, or someone records what isn't theirs to record. `State.rules` refuses
 //   each of those, whichever route tries.

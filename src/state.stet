@@ -177,6 +177,16 @@ pub State is saved_state.Stored {
     kept_paid_is_locked = tx.keeps_rule("a paid flock's entries don't change", paid_is_locked)
     proved require kept_paid_is_locked
 
+    deaths_need_manager = is_manager or entries.all_changes(before.entries, (_, _, now) => {
+      changed = opened(now else return true)
+      changed.record is not :deaths(_)
+        or opened(before.flocks.get(changed.flock) else return true).week is none
+    })
+
+    kept_deaths_need_manager =
+      tx.keeps_rule("only a manager changes a delivered flock's deaths", deaths_need_manager)
+    proved require kept_deaths_need_manager
+
     payments_stay = payments.all_changes(before.payments, (_, was, _) => was is none and is_manager)
     kept_payments_stay =
       tx.keeps_rule("a manager makes a payment, and it never changes", payments_stay)
@@ -249,6 +259,7 @@ pub State is saved_state.Stored {
       proved require audit.pays_only_what_is_owed(before, after)
       proved require audit.pays_only_on_record(before, after)
       proved require audit.pays_weeks_in_full(before, after)
+      proved require if tx.role == Role.grower.level { audit.keeps_shortfalls(before, after) }
     }
   }
 }

@@ -206,6 +206,26 @@ fn with_delivered_flock(birds_received: tally.SomeBirds) -> State {
   state
 }
 
+test "only a manager changes a delivered flock's deaths" {
+  var start = with_flock()
+  start.enter("early", "ann", :deaths(1))
+  is_delivered = each(false, true)
+  if is_delivered { start.enter("load", "plant", :delivery(4, 10)) }
+
+  (name, role) = each(("meg", Role.manager), ("ann", Role.grower))
+  rule = "only a manager changes a delivered flock's deaths"
+  expected = if is_delivered and role is :grower { rule } else { "" }
+  expect expected == broken_rule(start, name, role, state => state.enter("late", name, :deaths(1)))
+
+  voiding = Voiding { reason: "a slip", by: name, at: now }
+  voided = Entry { ..new_entry("ann", :deaths(1)), voided: voiding }
+  last_delivery: Day? = if is_delivered { some(week) } else { none }
+  expect expected == broken_rule(start, name, role, state => {
+    state.entries.put("early", Private("ann", voided))
+    state.edit_flock(edited => edited.remove(voided.record, last_delivery))
+  })
+}
+
 fn State.put_payment(edit self, id: Str, grower: Str, amount: Money) {
   statement = Statement {
     totals: Tally {},
