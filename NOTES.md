@@ -9,8 +9,6 @@
 - **Growers report the feed that their own bonus depends on,** and the spec has nothing to check it
   against. A grower who logs 1 kg gets the ceiling, and can wipe out the others' bonuses. Should the
   feed mill's tickets be recorded too?
-- **A grower can clear a shortfall without the manager,** by logging the missing birds as deaths, even
-  with a date after the last delivery. Should deaths that are logged after a delivery need approval?
 - **A correction can lower the pay of a grower who made no mistake,** since it moves the week's
   average. Should the company bear that instead?
 - **A determined plant can work out what other plants delivered from a flock,** by posting huge loads

@@ -45,6 +45,9 @@ curl -s 127.0.0.1:8080/payments -H "Authorization: Bearer $ann"
   rounded once, to the cent, with halves going up.
 - **If nobody else delivered,** or the flock has no feed logged, it gets base pay alone.
 - **A flock that doesn't reconcile is held,** and the rest of the week is paid without it.
+- **While a flock has a delivery that isn't voided, only a manager can log or void its deaths,**
+  whatever their date. Its grower gets 409 `needs_manager`, but can still log feed. That covers a
+  flock that's only partly collected, too, so a manager logs any deaths after its first load.
 - **To pay just what you read,** send the week's `version` back with the close or the correction. It
   goes ahead only if the week would read just the same now. Otherwise it gets 409 `week_changed`, and
   saves nothing. Without a version, it pays by the records as they are then, seen or not.
@@ -73,7 +76,7 @@ counted twice.
 | `GET /flocks`, `GET /flocks/:id` | its grower, manager | Totals, birds unaccounted for and pay. Filter by `grower`, or by `status`: undelivered, empty, unreconciled, ready or paid |
 | `GET /open-flocks` | plant, manager | The id, grower's name, house and placement date of each flock that has chicks placed, and isn't paid or empty |
 | `POST /flocks/:id/feed` | its grower, manager | `date`, `kg`, and like every entry, an optional `note` |
-| `POST /flocks/:id/deaths` | its grower, manager | `date`, `birds` |
+| `POST /flocks/:id/deaths` | its grower, manager | `date`, `birds`. Only a manager, while a delivery stands |
 | `POST /flocks/:id/deliveries` | plant, manager | `date`, `birds`, `kg` |
 | `POST /flocks/:id/losses` | manager | `date`, `birds`, and a `note` that says why it's approved |
 | `POST /flocks/:id/placements` | manager | `date`, `birds`, for more chicks or a corrected count |

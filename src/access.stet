@@ -133,6 +133,17 @@ pub fn flock_to_record(state: State, viewer: Viewer, id: Str, record: Record) ->
   Found { id, grower: stored.owner, flock: error.found(open(viewer, stored)) }
 }
 
+// Fails unless the viewer may add or void this record now. Once a load stands, its count shows
+// the grower any shortfall, which they could then pass off as deaths.
+pub fn Viewer.permit_changing(self, changed: Flock, record: Record) {
+  if record is :deaths(_) and changed.week is not none and @role is not :manager {
+    fail error.conflict(
+      "That flock has a delivery, so only a manager can log or void its deaths.",
+      code: "needs_manager",
+    )
+  }
+}
+
 pub fn permit_listing_entries(state: State, viewer: Viewer, flock_id: Str) {
   claim succeeds == (state.flocks.row(flock_id) is some(row) and not viewer.is_rival_of(row.owner))
 

@@ -86,6 +86,7 @@ fn enter(
   }
 
   found.flock.add(date, record)
+  access.writer_for(tx).permit_changing(found.flock, record)
   spec counted = found.flock
   id = tx.new_id()
   added = Entry { flock: found.id, date, record, note, by: tx.user_id, at: tx.now }
@@ -115,6 +116,7 @@ pub fn void_entry(edit state: State, tx: Tx, id: Str, reason: Reason) -> Entry {
   var corrected = found.flock
   last_delivery = access.last_delivery(state, viewer, found.id, except: id)
   corrected.remove(standing.record, last_delivery)
+  viewer.permit_changing(found.flock, standing.record)
   spec now = corrected
   state.entries.put(id, Private(found.grower, voided))
   state.flocks.put(found.id, Private(found.grower, corrected))

@@ -91,8 +91,11 @@ test "nobody else can tell that Ann has a flock, or what she has logged" {
       owner: people.ann.client,
       outsiders: [people.bo.client, anonymous()],
       () => {
-        flock = people.raise(people.ann, 17_000)
-        log_birds(people.ann.client, flock, "deaths", 3)
+        flock = place(people.meg, people.ann, 5_000)
+        _ = log_feed(people.ann.client, flock, 17_000)
+        deaths = log_birds(people.ann.client, flock, "deaths", 3)
+        _ = deliver(people.plant.client, flock, 5_000, 10_000)
+        deaths
       },
     )
   })

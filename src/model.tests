@@ -37,14 +37,16 @@ table Tariff | base: Int | bonus: Int | ceiling: Int {
 // It picks one of the manager's readings in the same way.
 type Pick = Int where 0 <= it <= 3
 
+type Actor = manager | owner
+
 type Step =
   | raise(Grower, Week, Feed)
   | feed(Pick)
-  | death(Pick)
+  | death(Pick, Actor)
   | chick(Pick)
   | loss(Pick)
   | load(Pick, Week)
-  | void(Pick, Pick)
+  | void(Pick, Pick, Actor)
   | reopen(Pick)
   | rates(Week, Tariff)
   | close(Week)
@@ -56,7 +58,14 @@ type Step =
 type Steps = List<Step> where it.size <= 24
 
 // `birds` is how many it adds to those that are unaccounted for.
-data Line { made: Reply, birds: Int = 0, feed: Int = 0, weight: Int = 0, week: Week? = none }
+data Line {
+  made: Reply,
+  birds: Int = 0,
+  feed: Int = 0,
+  weight: Int = 0,
+  week: Week? = none,
+  is_owners: Bool = false,
+}
 
 data Batch { path: Text, grower: Grower, lines: List<Line> = [], paid: Int? = none }
 
@@ -64,6 +73,14 @@ fn Batch.unaccounted(self) -> Int { 5_000 + @lines.sum(it => it.birds) }
 fn Batch.feed(self) -> Int { @lines.sum(it => it.feed) }
 fn Batch.weight(self) -> Int { @lines.sum(it => it.weight) }
 fn Batch.week(self) -> Week? { @lines.filter_map(it => it.week).max_by(it => Int(it)) }
+
+// The error for adding or voiding a line, if there should be one.
+fn Batch.refusal(self, line: Line, by_owner: Bool) -> Text? {
+  if by_owner and not line.is_owners { return "not_allowed" }
+  if @paid is not none { return "flock_paid" }
+  if by_owner and line.birds != 0 and @week() is not none { return "needs_manager" }
+  none
+}
 
 // `average` is in thousandths.
 data Slip {
@@ -142,16 +159,23 @@ fn Model.expect_settled(edit self, week: Week, tariff: Tariff, reply: Reply) -> 
   copy @slips[earlier..]
 }
 
-// The server has to have accepted the entry, unless its flock is paid.
+// The server has to have accepted the entry, unless the model refuses it.
 fn Model.record(edit self, at: Int, take line: Line) {
-  is_paid = @flocks[at].paid is not none
-  expect line.made.status() == if is_paid { 409 } else { 201 }
-  if not is_paid { @flocks[at].lines.push(line) }
+  if @flocks[at].refusal(line, line.is_owners) is some(code) {
+    expect line.made.status() == 409 and line.made.text_at("error") == code
+  } else {
+    expect line.made.status() == 201
+    @flocks[at].lines.push(line)
+  }
 }
 
 fn Model.pick(self, pick: Pick) -> Int { @flocks.size - 1 - pick % @flocks.size }
 
 fn Model.owner(self, at: Int) -> scenarios.TestClient { @growers[Int(@flocks[at].grower)].client }
+
+fn Model.client(self, actor: Actor, at: Int) -> scenarios.TestClient {
+  if actor is :owner { @owner(at) } else { @people.meg }
+}
 
 fn Model.take_step(edit self, step: Step) {
   (meg, plant) = (copy @people.meg, copy @people.plant.client)
@@ -161,7 +185,11 @@ fn Model.take_step(edit self, step: Step) {
       @flocks.push(Batch { path, grower })
       at = @pick(0)
       if feed.kg > 0 {
-        @record(at, Line { made: log_feed(@owner(at), path, feed.kg), feed: feed.kg })
+        @record(at, Line {
+          made: log_feed(@owner(at), path, feed.kg),
+          feed: feed.kg,
+          is_owners: true,
+        })
       }
 
       made = deliver(plant, path, 5_000, 10_000, week.load_date)
@@ -169,11 +197,16 @@ fn Model.take_step(edit self, step: Step) {
     }
     :feed(pick) => {
       at = @pick(pick)
-      @record(at, Line { made: log_feed(@owner(at), @flocks[at].path, 701), feed: 701 })
+      @record(at, Line {
+        made: log_feed(@owner(at), @flocks[at].path, 701),
+        feed: 701,
+        is_owners: true,
+      })
     }
-    :death(pick) => {
+    :death(pick, actor) => {
       at = @pick(pick)
-      @record(at, Line { made: log_birds(@owner(at), @flocks[at].path, "deaths", 1), birds: -1 })
+      made = log_birds(@client(actor, at), @flocks[at].path, "deaths", 1)
+      @record(at, Line { made, birds: -1, is_owners: actor is :owner })
     }
     :chick(pick) => {
       at = @pick(pick)
@@ -188,13 +221,19 @@ fn Model.take_step(edit self, step: Step) {
       made = deliver(plant, @flocks[at].path, 1, 3, week.load_date)
       @record(at, Line { made, birds: -1, weight: 3, week })
     }
-    :void(pick, back) => {
+    :void(pick, back, actor) => {
+      by = @client(actor, @pick(pick))
       edit flock = @flocks[@pick(pick)]
       if flock.lines.is_empty() { return }
       at = flock.lines.size - 1 - back % flock.lines.size
-      expect void_entry(meg, flock.lines[at].made).status()
-        == if flock.paid is none { 200 } else { 409 }
-      if flock.paid is none { _ = flock.lines.remove(at) }
+      reply = void_entry(by, flock.lines[at].made)
+      if flock.refusal(flock.lines[at], actor is :owner) is some(code) {
+        expect reply.status() == if code == "not_allowed" { 403 } else { 409 }
+        expect reply.text_at("error") == code
+      } else {
+        expect reply.status() == 200
+        _ = flock.lines.remove(at)
+      }
     }
     :reopen(pick) => {
       edit flock = @flocks[@pick(pick)]
@@ -313,11 +352,11 @@ test "the server agrees with the model as a paid flock is reopened, moved and pa
     :raise(:cy, :second, :nothing),
     :close(:second),
     :feed(1),
-    :void(1, 0),
+    :void(1, 0, :manager),
     :reopen(1),
     :load(1, :first),
     :correct(:second),
-    :void(1, 1),
+    :void(1, 1, :manager),
     :crash,
     :raise(:ann, :first, :more),
     :load(0, :second),
@@ -325,10 +364,23 @@ test "the server agrees with the model as a paid flock is reopened, moved and pa
     :rates(:second, :high),
     :correct(:second),
     :reopen(0),
-    :void(0, 1),
-    :death(0),
+    :void(0, 1, :manager),
+    :death(0, :manager),
     :chick(0),
     :loss(0),
+  ])
+}
+
+test "the server agrees with the model as a grower's deaths are locked and unlocked by loads" {
+  run_both([
+    :death(0, :owner),
+    :void(0, 0, :owner),
+    :void(0, 0, :manager),
+    :death(0, :owner),
+    :load(0, :first),
+    :void(0, 1, :owner),
+    :void(0, 0, :manager),
+    :void(0, 0, :owner),
   ])
 }
 
@@ -337,8 +389,8 @@ test "the server agrees with the model as a paid flock is reopened, moved and pa
 const after_reading: List<List<Step>> = [
   [:feed(0)],
   [:feed(1)],
-  [:feed(1), :void(1, 0)],
-  [:void(1, 0)],
+  [:feed(1), :void(1, 0, :manager)],
+  [:void(1, 0, :manager)],
   [:chick(1)],
   [:chick(1), :loss(1)],
   [:load(0, :second)],

@@ -32,7 +32,7 @@ test "a grower and a plant can't tell what the week's only other grower fed or e
 
     // These two are out of the average, so it's still Ann's alone.
     cy = add_account(meg, "cy", "grower")
-    _ = log_birds(cy.client, people.raise(cy, 18_000), "deaths", 1)
+    _ = log_birds(meg, people.raise(cy, 18_000), "deaths", 1)
     _ = deliver(plant.client, place(meg, cy, 100), 100, 200)
 
     secret = worlds.secretly_either(

@@ -33,13 +33,13 @@ test "a flock's entries add up to its totals" {
 test "each role enters only its own kinds of record" {
   with_server(() => {
     Company { meg, ann, bo, plant } = company()
-    flock = place(meg, ann, 1_000)
     for (by, expected) in [
       (meg, [201, 201, 201, 201, 201]),
       (ann.client, [201, 201, 403, 403, 403]),
       (bo.client, [404, 404, 403, 403, 403]),
       (plant.client, [403, 403, 201, 403, 403]),
     ] {
+      flock = place(meg, ann, 1_000)
       replies = [
         log_feed(by, flock, 1),
         log_birds(by, flock, "deaths", 1),
@@ -104,7 +104,7 @@ test "entries that are made at the same time are all counted" {
     flock = place(meg, ann, 100)
     _ = simulate(only: [], () => tasks.map_index(4, i => {
       if i % 2 == 0 {
-        log_birds(ann.client, flock, "deaths", 5)
+        log_birds(meg, flock, "deaths", 5)
       } else {
         deliver(plant.client, flock, 45, 100)
       }

@@ -15,7 +15,7 @@ test "a week's report shows what each of its flocks would earn" {
     _ = set_rates(meg, "2027-01-04")
     _ = people.raise(ann, 17_000)
     _ = people.raise(bo, 18_000, "2027-02-28")
-    _ = log_birds(bo.client, people.raise(bo, 30_000), "deaths", 1)
+    _ = log_birds(meg, people.raise(bo, 30_000), "deaths", 1)
 
     // These three weren't processed in that week.
     _ = people.raise(bo, 30_000, "2027-02-21")
@@ -118,7 +118,7 @@ test "if deaths are logged as two managers close the week, the flock is either h
     flock = people.raise(people.ann, 17_000)
     statuses = simulate(only: [], () => tasks.map_index(3, i => {
       reply = if i == 0 {
-        log_birds(people.ann.client, flock, "deaths", 1)
+        log_birds(people.meg, flock, "deaths", 1)
       } else {
         close_week(people.meg)
       }
