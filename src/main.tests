@@ -29,6 +29,10 @@ fn with_plant(scene: fn()) {
 fn set_up_grower(name: Str) -> Customer {
   (meg, plant) = (logged_in("meg"), logged_in("plant"))
   grower = add_account(meg, name, "grower")
+
+  // The access test needs a flock with no delivery, where the grower can still log deaths.
+  _ = log_birds(grower.client, place(meg, grower, 100), "deaths", 1)
+
   for is_paid in [true, false] {
     flock = place(meg, grower, if is_paid { 3 } else { 4 })
     _ = log_birds(meg, flock, "placements", 1)

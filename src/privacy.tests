@@ -103,6 +103,7 @@ test "a plant can't tell what else has been recorded for a flock that it deliver
     })
 
     _ = void_entry(plant.client, secret)
+    _ = log_birds(plant.client, flock, "deaths", 1)
     _ = void_entry(plant.client, deliver(plant.client, flock, 700, 1_700))
     worlds.also_get(["{flock}/entries?limit=1"])
   })
