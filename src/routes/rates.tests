@@ -1,5 +1,6 @@
-import server/scenarios { anonymous }
-import /src/scenes { Company, company, logged_in, set_rates, with_server }
+import server/scenarios { anonymous, kill, start, wait }
+import /src/december
+import /src/scenes { Company, add_account, close_week, company, logged_in, set_rates, with_server }
 
 with scenarios
 
@@ -22,5 +23,34 @@ test "growers see the rates, and plants don't" {
     listed = ann.client.get("/rates")
     expect listed.int_at("items.size") == 2 and listed.text_at("items.0.from_week") == "2027-02-22"
     expect plant.client.get("/rates").status() == 403
+  })
+}
+
+test "replaced rates stay in their week's history, with who set them and when" {
+  with_server(() => {
+    (Company { meg, ann, plant, .. }, _, _) = december.set_up()
+    megs_id = scenes.try_log_in("meg", "meg password").text_at("id")
+    second = add_account(meg, "max", "manager")
+    if each(false, true) { expect close_week(meg, december.week).status() == 200 }
+    wait(1m)
+    expect december.set_base_rate(second.client, "0.10").status() == 200
+    kill()
+    start([])
+
+    kept = meg.get("/rates/{december.week}/history")
+    expect kept.int_at("items.size") == 2
+    for (i, base, by, minute) in [(0, "0.1000", second.id, 1), (1, "0.2000", megs_id, 0)] {
+      expect kept.json_at("items.{i}.rates.base_per_kg") == base
+      expect kept.text_at("items.{i}.by") == by
+      expect kept.text_at("items.{i}.at").starts_with("2027-03-01T09:0{minute}:")
+    }
+
+    listed = meg.get("/rates")
+    expect listed.int_at("items.size") == 1
+    expect listed.json_at("items.0.rates.base_per_kg") == "0.1000"
+    expect meg.get("/rates/2026-12-21/history").body == `{"items":[],"next":null}`
+    for other in [ann, plant] {
+      expect other.client.get("/rates/{december.week}/history").status() == 403
+    }
   })
 }
