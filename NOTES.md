@@ -42,6 +42,7 @@
 9. A close or a correction that carries a version pays exactly what that reading showed as due, or
    nothing.
 10. Once a delivery stands, nothing that the grower does changes how many birds are unaccounted for.
+11. A setting of rates is never altered or lost from its history.
 
 ## Other rules
 - A week can be closed once its Sunday is over in UTC, and once it has rates. Weeks may be closed in

@@ -253,6 +253,10 @@ pub State is saved_state.Stored {
     kept_manager_sets_rates = tx.keeps_rule("only a manager sets rates", manager_sets_rates)
     proved require kept_manager_sets_rates
 
+    settings_stay = rates.all_changes(before.rates, (_, was, _) => was is none)
+    kept_settings_stay = tx.keeps_rule("a setting of rates is never altered or lost", settings_stay)
+    proved require kept_settings_stay
+
     // These never run. Only state.tests skips the proof, to break the rules above on purpose.
     if not tx.skips_proof {
       proved require if audit.passes(before) { audit.passes(after) }

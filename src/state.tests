@@ -24,6 +24,15 @@ test "only a manager sets rates" {
   expect broken == if role is :manager { "" } else { "only a manager sets rates" }
 }
 
+test "a setting of rates is never altered or lost" {
+  rule = "a setting of rates is never altered or lost"
+  var start = State {}
+  start.rates.put(week, rates)
+  lower = Rates { ..rates, base_per_kg: 0.1 }
+  expect broken_rule(start, "meg", :manager, state => state.rates.put(week, lower)) == rule
+  expect broken_rule(start, "meg", :manager, state => state.rates.remove(week)) == rule
+}
+
 fn new_flock(grower: Str) -> Private<Flock> { Private(grower, Flock.new("north", week)) }
 
 // Ann has one flock, whose id is "f".
