@@ -22,9 +22,6 @@
 - **A manager knows the passwords that they chose,** and nobody has to change one. So a manager can
   sign in as a grower or a plant, and one who's disabled can still use any account that they added,
   even another manager's. Should people choose their own passwords, from an invitation?
-- **Rates are replaced in place,** even for a closed week, whose next correction then pays everyone by
-  the new ones. Statements keep the rates that they used, but the data doesn't say who changed them.
-  Should a closed week's rates be fixed, or each change be kept?
 
 ## Rules that must always hold
 1. No flock is paid until chicks placed equal deaths plus birds received plus approved losses.

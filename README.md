@@ -70,8 +70,9 @@ counted twice.
 | `POST /accounts`, `GET /accounts` | manager | `name`, `password`, `role`: grower, plant or manager |
 | `PUT /accounts/:id/password` | manager | `password`, for a grower or a plant |
 | `POST /accounts/:id/disable`, `/enable` | manager | |
-| `PUT /rates/:week` | manager | The three rates, for that week and on until the next that has its own |
-| `GET /rates` | grower, manager | |
+| `PUT /rates/:week` | manager | The three rates, for that week and on until the next that has its own. They can be replaced, even for a closed week |
+| `GET /rates` | grower, manager | The last rates that were set for each week |
+| `GET /rates/:week/history` | manager | Every setting for just that week, newest first: `rates`, `by` and `at`. One from before these were kept has no `by` or `at` |
 | `POST /flocks` | manager | `grower` (an id), `house`, `placed_on`, `chicks` |
 | `GET /flocks`, `GET /flocks/:id` | its grower, manager | Totals, birds unaccounted for and pay. Filter by `grower`, or by `status`: undelivered, empty, unreconciled, ready or paid |
 | `GET /open-flocks` | plant, manager | The id, grower's name, house and placement date of each flock that has chicks placed, and isn't paid or empty |

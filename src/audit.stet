@@ -125,20 +125,21 @@ spec fn payments_add_up(state: State) -> Bool {
 
 // ## Statements
 
-// Whether these were set for the latest week that isn't after this one, or else none were.
+// Whether these were set last for the latest week that isn't after this one, or else none were.
 pub spec fn are_rates_for(state: State, week: Week, rates: Rates?) -> Bool {
   if rates is none {
-    every from: Week { from > week or state.rates.row(from) is none }
+    every key: (Week, Int) { key.0 > week or state.rates.row(key) is none }
   } else {
-    any from: Week {
-      is_latest_rated(state, week, from) and state.rates.row(from) == rates
+    any key: (Week, Int) {
+      is_latest_setting(state, week, key) and state.rates.row(key)?.rates == rates
     }
   }
 }
 
-spec fn is_latest_rated(state: State, week: Week, from: Week) -> Bool {
-  from <= week
-    and every later: Week { not (from < later <= week) or state.rates.row(later) is none }
+spec fn is_latest_setting(state: State, week: Week, key: (Week, Int)) -> Bool {
+  key.0 <= week and every later: (Week, Int) {
+    not (key < later and later.0 <= week) or state.rates.row(later) is none
+  }
 }
 
 // The ids of the flocks that were processed in a week.

@@ -61,8 +61,8 @@ fn set_up_grower(name: Str) -> Customer {
     people: [grower.client],
     staff: [meg, plant],
     staff_only: [
-      "/accounts/*", "/weeks/*", "/open-flocks", "PUT /rates/:week", "POST /flocks",
-      "/flocks/:id/placements", "/flocks/:id/deliveries", "/flocks/:id/losses",
+      "/accounts/*", "/weeks/*", "/open-flocks", "PUT /rates/:week", "/rates/:week/history",
+      "POST /flocks", "/flocks/:id/placements", "/flocks/:id/deliveries", "/flocks/:id/losses",
       "/flocks/:id/reopen",
     ],
     refused: [

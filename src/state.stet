@@ -56,6 +56,14 @@ pub PaymentIndexes is store.Indexes<Text, Private<Payment>> {
 pub data Correction { reason: Reason, by: Text, at: Moment }
 pub data ClosedWeek is Json { by: Text, at: Moment, corrections: List<Correction> = [] }
 
+// Rates as a manager set them. Those from before their history was kept have no `by` or `at`.
+pub data Setting is Json { rates: Rates, by: Text?, at: Moment? }
+
+pub Setting is store.Row {
+  version = 2
+  fn upgrade(take rates: Rates) -> Setting { Setting { rates, by: none, at: none } }
+}
+
 // The owner of each Private row is the flock's grower. Only access.stet and the rules can open one.
 pub type State {
   pub flocks: store.Table<Text, Private<Flock>, store.InMemory, FlockIndexes> = store.Table(),
@@ -63,25 +71,27 @@ pub type State {
   pub payments: store.Table<Text, Private<Payment>, store.InMemory, PaymentIndexes> = store.Table(),
   pub weeks: store.Table<Week, ClosedWeek> = store.Table(),
 
-  // By the first week that they apply to.
-  pub rates: store.Table<Week, Rates> = store.Table(),
+  // By the first week that they apply to, and then by how many that week had before them.
+  pub rates: store.Table<(Week, Int), Setting> = store.Table(),
 }
 
-pub State is store.Tables
+pub State is store.Tables { rates as store.key_version(2, by: as_first_setting) }
+
+fn as_first_setting(week: Week) -> (Week, Int)? { (week, 0) }
 
 pub const database = saved_state.Database<State>.new()
 
-// The rates that were set for this week, or else for the latest week before it.
+// The rates that were last set for this week, or else for the latest week before it.
 pub fn State.rates_for(self, week: Week) -> Rates? {
   claim audit.are_rates_for(self, week, result)
 
-  earlier = @rates.all().keys().filter(from => from <= week)
-  prove every from: Week {
-    earlier.has(from) == (from <= week and @rates.row(from) is not none)
+  earlier = @rates.all().keys().filter(key => key.0 <= week)
+  prove every key: (Week, Int) {
+    earlier.has(key) == (key.0 <= week and @rates.row(key) is not none)
   }
 
-  from = try earlier.max()
-  @rates.get(from)
+  latest = try earlier.max()
+  @rates.get(latest)?.rates
 }
 
 // The ids of the flocks that were processed in the week.
@@ -256,6 +266,15 @@ pub State is saved_state.Stored {
     settings_stay = rates.all_changes(before.rates, (_, was, _) => was is none)
     kept_settings_stay = tx.keeps_rule("a setting of rates is never altered or lost", settings_stay)
     proved require kept_settings_stay
+
+    set_in_order = rates.all_changes(before.rates, (key, _, now) => {
+      Setting { by, at, .. } = now else return true
+      by == tx.user_id and at == tx.now and key.1 == before.rates.count_under(key.0)
+    })
+
+    kept_set_in_order =
+      tx.keeps_rule("a new setting comes next in its week, in its author's name", set_in_order)
+    proved require kept_set_in_order
 
     // These never run. Only state.tests skips the proof, to break the rules above on purpose.
     if not tx.skips_proof {

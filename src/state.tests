@@ -18,19 +18,42 @@ fn broken_rule(before: State, user_id: Str, role: Role, make_edit: fn(edit State
   tx.broken_rule?.text() else ""
 }
 
+const setting = Setting { rates, by: "meg", at: now }
+
 test "only a manager sets rates" {
   role = each(Role.all)
-  broken = broken_rule(State {}, "someone", role, state => state.rates.put(week, rates))
+  broken = broken_rule(State {}, "meg", role, state => state.rates.put((week, 0), setting))
   expect broken == if role is :manager { "" } else { "only a manager sets rates" }
+}
+
+fn with_rates() -> State {
+  var state = State {}
+  state.rates.put((week, 0), setting)
+  state
 }
 
 test "a setting of rates is never altered or lost" {
   rule = "a setting of rates is never altered or lost"
-  var start = State {}
-  start.rates.put(week, rates)
-  lower = Rates { ..rates, base_per_kg: 0.1 }
-  expect broken_rule(start, "meg", :manager, state => state.rates.put(week, lower)) == rule
-  expect broken_rule(start, "meg", :manager, state => state.rates.remove(week)) == rule
+  start = with_rates()
+  lower = Setting { ..setting, rates: Rates { ..rates, base_per_kg: 0.1 } }
+  expect broken_rule(start, "meg", :manager, state => state.rates.put((week, 0), lower)) == rule
+  expect broken_rule(start, "meg", :manager, state => state.rates.remove((week, 0))) == rule
+}
+
+test "a new setting comes next in its week, in its author's name" {
+  rule = "a new setting comes next in its week, in its author's name"
+  for (number, added, expected) in [
+    (1, setting, ""),
+    (2, setting, rule),
+    (-1, setting, rule),
+    (1, Setting { ..setting, by: "max" }, rule),
+    (1, Setting { ..setting, by: none }, rule),
+    (1, Setting { ..setting, at: now - 1s }, rule),
+  ] {
+    expect expected == broken_rule(with_rates(), "meg", :manager, state => {
+      state.rates.put((week, number), added)
+    })
+  }
 }
 
 fn new_flock(grower: Str) -> Private<Flock> { Private(grower, Flock.new("north", week)) }

@@ -1,11 +1,13 @@
 #!/usr/bin/env python3
 # Settles a very large week on the built server, and compares each payment with a slow model in exact
-# fractions. It starts in an empty folder, with the program's path in PROGRAM and a free port in PORT.
+# fractions. Then it opens data that an older build saved. It starts in an empty folder, with the
+# program's path in PROGRAM and a free port in PORT.
 import http.client
 import json
 import math
 import os
 import random
+import shutil
 import socket
 import subprocess
 import threading
@@ -14,6 +16,7 @@ from collections import Counter
 from concurrent.futures import ThreadPoolExecutor
 from fractions import Fraction
 from functools import cache
+from pathlib import Path
 
 PORT = int(os.environ["PORT"])
 FLOCKS = int(os.environ.get("FLOCKS", 5_000))
@@ -24,10 +27,10 @@ RATES = {"base_per_kg": 0.1875, "bonus_per_kg_saved": 0.1125, "max_bonus_per_kg"
 connections = threading.local()
 
 
-def start():
-    manager = {"MANAGER_NAME": "meg", "MANAGER_PASSWORD": "meg password"}
+def start(data="data"):
+    settings = {"DATA": data, "MANAGER_NAME": "meg", "MANAGER_PASSWORD": "meg password"}
     with open("server.log", "a") as log:
-        server = subprocess.Popen([os.environ["PROGRAM"]], env={**os.environ, **manager}, stderr=log)
+        server = subprocess.Popen([os.environ["PROGRAM"]], env={**os.environ, **settings}, stderr=log)
     while server.poll() is None:
         try:
             socket.create_connection(("127.0.0.1", PORT)).close()
@@ -137,6 +140,30 @@ def fill_quota():
     timed(plant, "POST", f"/entries/{load['id']}/void", {"reason": "the scale was off"})
 
 
+def check_old_data():
+    """old-data.zip is from the last build that kept no history of rates. Bob has been paid for the
+    week of 2026-12-07. In the next, Ann's load was 300 birds short, and she then logged 300 deaths."""
+    vars(connections).clear()
+    manager = log_in("meg")
+    token, week = manager["token"], "2026-12-14"
+    flocks = call(token, "GET", "/flocks")["items"]
+    assert [(it["status"], it["totals"]["deaths"], it["paid"]) for it in flocks] == [
+        ("paid", 600, 9_500), ("ready", 600, None), ("ready", 900, None),
+    ]
+    assert call(token, "GET", "/payments")["items"][0]["statement"]["rates"]["base_per_kg"] == Fraction("0.19")
+
+    [old] = call(token, "GET", f"/rates/{week}/history")["items"]
+    assert list(old) == ["rates"] and old["rates"]["base_per_kg"] == Fraction("0.2")
+    rates = {"base_per_kg": 0.25, "bonus_per_kg_saved": 0.1, "max_bonus_per_kg": 0.05}
+    call(token, "PUT", f"/rates/{week}", rates)
+    [new, replaced] = call(token, "GET", f"/rates/{week}/history")["items"]
+    assert new["rates"]["base_per_kg"] == 0.25 and new["by"] == manager["id"] and replaced == old
+
+    call(token, "POST", f"/weeks/{week}/close")
+    assert [it["paid"] for it in call(token, "GET", "/flocks")["items"]] == [9_500, 12_500, 13_000]
+    assert not any(it["needs_correction"] for it in call(token, "GET", "/weeks")["items"])
+
+
 server = start()
 try:
     meg = log_in("meg")["token"]
@@ -169,5 +196,9 @@ try:
 
     server.terminate()
     assert server.wait(30) == 0
+
+    shutil.unpack_archive(Path(__file__).with_name("old-data.zip"), "old-data")
+    server = start("old-data")
+    check_old_data()
 finally:
     server.kill()

@@ -1,3 +1,4 @@
+import tasks
 import server/scenarios { anonymous, kill, start, wait }
 import /src/december
 import /src/scenes { Company, add_account, close_week, company, logged_in, set_rates, with_server }
@@ -52,5 +53,43 @@ test "replaced rates stay in their week's history, with who set them and when" {
     for other in [ann, plant] {
       expect other.client.get("/rates/{december.week}/history").status() == 403
     }
+  })
+}
+
+// The field of each item, read from pages of one item each.
+fn paged(by: scenarios.TestClient, path: Str, field: Str) -> List<Text> {
+  var found = List<Text>(), cursor = ""
+  loop {
+    page = by.get("{path}?limit=1&from={cursor}")
+    found.push(page.json_at("items.0.{field}"))
+    if page.json_at("next") == "null" { return found }
+    cursor = page.text_at("next")
+  }
+}
+
+test "a history has every setting of just its week, and the list of rates only each week's last" {
+  with_server(() => {
+    meg = logged_in("meg")
+    bases = ["1", "2", "2", "3", "4", "5", "6", "7", "8", "9", "10", "1"]
+    for base in bases {
+      _ = december.set_base_rate(meg, base)
+      for week in ["2026-12-07", "2026-12-21"] { _ = set_rates(meg, week) }
+    }
+
+    expect paged(meg, "/rates/{december.week}/history", "rates.base_per_kg")
+      == bases.map(base => "{base}.0000").reversed()
+    expect paged(meg, "/rates", "rates.base_per_kg") == ["0.2000", "1.0000", "0.2000"]
+  })
+}
+
+test "rates that are set at the same time are all kept, and the newest of them apply" {
+  with_server(() => {
+    meg = logged_in("meg")
+    bases: List<Text> = ["0.1000", "0.2000", "0.3000"]
+    _ = simulate(only: [], () => tasks.map_index(3, i => december.set_base_rate(meg, bases[i])))
+
+    kept = paged(meg, "/rates/{december.week}/history", "rates.base_per_kg")
+    expect kept.sorted() == bases
+    expect meg.get("/rates").json_at("items.0.rates.base_per_kg") == kept[0]
   })
 }
