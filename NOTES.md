@@ -40,6 +40,7 @@
    nothing.
 10. Once a delivery stands, nothing that the grower does changes how many birds are unaccounted for.
 11. A setting of rates is never altered or lost from its history.
+12. No grower's or plant's account makes more than 1,000 entries in one UTC day.
 
 ## Other rules
 - A week can be closed once its Sunday is over in UTC, and once it has rates. Weeks may be closed in

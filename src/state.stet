@@ -1,5 +1,6 @@
 // The stored data, and the rules that every change to it follows.
 import json { Json }
+import time { Date }
 import server/private_rows { Private, read_as }
 import server/saved_state { Tx }
 import server/store
@@ -31,6 +32,7 @@ pub FlockIndexes is store.Indexes<Text, Private<Flock>> {
 pub data EntryIndexes {
   flock: store.Index<Text>,
   flock_and_author: store.Index<(Text, Text)>,
+  author_and_day: store.Index<(Text, Date)>,    // by the day in UTC that it was saved on
   standing_delivery: store.Index<(Text, Day)>,  // by flock and date, for the rule on a flock's week
 }
 
@@ -39,6 +41,7 @@ pub EntryIndexes is store.Indexes<Text, Private<Entry>> {
     indexed = stored.read_for_index(@flock)
     @flock.add(indexed.flock)
     @flock_and_author.add((indexed.flock, indexed.by))
+    @author_and_day.add((indexed.by, time.date(indexed.at)))
     if indexed.is_standing_delivery() { @standing_delivery.add((indexed.flock, indexed.date)) }
   }
 }
@@ -145,6 +148,15 @@ pub State is saved_state.Stored {
 
     kept_entered_by_right = tx.keeps_rule("an entry is made by someone who may", entered_by_right)
     proved require kept_entered_by_right
+
+    today = (tx.user_id, time.date(tx.now))
+    within_limit = is_manager or entries.all_changes(before.entries, (_, was, _) => {
+      was is not none or entries.count_by(it => it.author_and_day, today) <= 1_000
+    })
+
+    kept_within_limit =
+      tx.keeps_rule("only a manager makes over 1,000 entries in a day", within_limit)
+    proved require kept_within_limit
 
     only_voided = entries.all_changes(before.entries, (_, was, now) => {
       earlier = was else return true

@@ -139,6 +139,19 @@ test "an entry isn't backdated, or voided in another's name as it's made" {
   expect broken == "an entry is made by someone who may"
 }
 
+test "only a manager makes over 1,000 entries in a day" {
+  (name, role) = each(("meg", Role.manager), ("ann", Role.grower), ("plant", Role.plant))
+  record: Record = if role is :plant { :delivery(1, 1) } else { :feed(1) }
+  var start = with_flock()
+  start.entries.put("yesterday", Private("ann", Entry { ..new_entry(name, record), at: now - 1ms }))
+  for i in 0..999 { start.enter("{i}", name, record) }
+  expect broken_rule(start, name, role, state => state.enter("last", name, record)) == ""
+
+  start.enter("last", name, record)
+  expect broken_rule(start, name, role, state => state.enter("over", name, record))
+    == if role is :manager { "" } else { "only a manager makes over 1,000 entries in a day" }
+}
+
 test "a flock's totals are those of its entries" {
   rule = "a flock's totals are those of its entries"
   record = each(one_of_each)
