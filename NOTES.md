@@ -15,10 +15,6 @@
   until the limit on a flock's totals refuses one. Each load that's accepted stays in the flock's
   records under its name, even if it's voided. The spec only keeps growers apart. Should plants be
   kept apart as strictly?
-- **A plant's account can fill the server for good.** Its quota is for each flock, it can post to
-  every unpaid one, and no entry is ever removed. With the longest notes that's 14 MB of memory a
-  flock. Once memory is full, growers can't log anything, though a manager can still disable the
-  plant. What's the most that a real plant would post in a day, so that a limit can be set?
 - **A manager knows the passwords that they chose,** and nobody has to change one. So a manager can
   sign in as a grower or a plant, and one who's disabled can still use any account that they added,
   even another manager's. Should people choose their own passwords, from an invitation?
@@ -65,6 +61,7 @@
 - A grower sees why their own flock was reopened, but not why a week was corrected.
 - Accounts are disabled and never removed, and a disabled grower's flocks are still paid. A manager
   can't disable their own account, or reset another manager's password.
+- An entry gets `daily_limit` only if there's no other reason to refuse it, `needs_manager` included.
 - Weights are kilograms with up to three decimal places. Rates have up to four, and are at most 1,000.
 - Each of a flock's totals is at most ten million, and one account may make 5,000 entries for it.
   A house's name has at most 80 characters, and a note or a reason 500.

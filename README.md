@@ -62,6 +62,10 @@ Send the token from `/login` as `Authorization: Bearer TOKEN`. Bodies are JSON, 
 Send an `Idempotency-Key` header with an entry or a new flock, so that a retry within a day isn't
 counted twice.
 
+A grower's or a plant's account may make 1,000 entries in one UTC day, over all flocks, and the next
+gets 429 `daily_limit`. They count by when they're saved, even if they're then voided. Voiding and
+retrying still work at the limit. Managers have no daily limit.
+
 | Route | Who | Body, or what it shows |
 |-|-|-|
 | `POST /login` | anyone | `name`, `password` |

@@ -1,5 +1,6 @@
 // Who may do what. Handlers ask these functions, and don't test the caller themselves.
 import error
+import time
 import server/http
 import server/members
 import server/private_rows { Private }
@@ -140,6 +141,21 @@ pub fn Viewer.permit_changing(self, changed: Flock, record: Record) {
     fail error.conflict(
       "That flock has a delivery, so only a manager can log or void its deaths.",
       code: "needs_manager",
+    )
+  }
+}
+
+const max_entries_per_day = 1_000
+
+// No entry is ever removed, so without this one account could soon fill the server.
+pub fn permit_another_entry(state: State, viewer: Viewer, now: Moment) {
+  if viewer.role is :manager { return }
+  made_today = state.entries.count_by(it => it.author_and_day, (viewer.id, time.date(now)))
+  if made_today >= max_entries_per_day {
+    fail error.new(
+      429,
+      "You have made all of today's entries. Try again after midnight UTC.",
+      code: "daily_limit",
     )
   }
 }

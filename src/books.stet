@@ -86,7 +86,12 @@ fn enter(
   }
 
   found.flock.add(date, record)
-  access.writer_for(tx).permit_changing(found.flock, record)
+
+  // Every other refusal comes before these two.
+  viewer = access.writer_for(tx)
+  viewer.permit_changing(found.flock, record)
+  access.permit_another_entry(state, viewer, tx.now)
+
   spec counted = found.flock
   id = tx.new_id()
   added = Entry { flock: found.id, date, record, note, by: tx.user_id, at: tx.now }

@@ -13,8 +13,8 @@
 //   settlement.stet compares the version with the very lines that it pays.
 // - A grower clears a delivered flock's shortfall. See `audit.keeps_shortfalls`.
 // - A grower sees another's records. See the claim below, those in access.stet, and privacy.tests.
-// - The past is rewritten, or someone records what isn't theirs to record. `State.rules` refuses
-//   each of those, whichever route tries.
+// - The past is rewritten, a setting of rates is lost, someone records what isn't theirs to record,
+//   or an account passes its daily limit. `State.rules` refuses each, whichever route tries.
 
 import cores
 import settings

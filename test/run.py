@@ -20,7 +20,8 @@ from pathlib import Path
 
 PORT = int(os.environ["PORT"])
 FLOCKS = int(os.environ.get("FLOCKS", 5_000))
-GROWERS = 20
+GROWERS = max(20, FLOCKS // 400)  # There are enough of each to stay under the daily limit.
+PLANTS = FLOCKS // 900 + 1
 WEEK = "2025-03-03"
 RATES = {"base_per_kg": 0.1875, "bonus_per_kg_saved": 0.1125, "max_bonus_per_kg": 0.02}
 
@@ -87,7 +88,7 @@ def raise_flock(seed):
     if feed:
         call(grower["token"], "POST", f"/flocks/{flock}/feed", {"date": "2025-02-01", "kg": float(feed)})
     load = {"date": f"2025-03-0{rng.randrange(3, 10)}", "birds": received, "kg": float(weight)}
-    call(plant, "POST", f"/flocks/{flock}/deliveries", load)
+    call(plants[seed % PLANTS], "POST", f"/flocks/{flock}/deliveries", load)
     missing = chicks - deaths - received
     return {"id": flock, "grower": grower["id"], "missing": missing, "feed": feed, "weight": weight}
 
@@ -125,19 +126,39 @@ def actual_pay():
 
 
 def fill_quota():
-    """A grower who makes all the entries that they may doesn't stop the plant from making its own."""
-    grower, date = growers[0], "2025-04-01"
+    """An account that makes all of its entries for a flock doesn't stop a plant from making its own."""
+    grower, plant, date = growers[0], plants[0], "2025-04-01"
+    manager = add_account("max", "manager")["token"]  # Nobody else can make so many in one day.
     placement = {"grower": grower["id"], "house": "south", "placed_on": date, "chicks": 100}
     flock = "/flocks/" + call(meg, "POST", "/flocks", placement)["id"]
     feed = {"date": date, "kg": 2_000, "note": "\N{CHICKEN}" * 500}
     with ThreadPoolExecutor(16) as pool:
-        list(pool.map(lambda _: call(grower["token"], "POST", f"{flock}/feed", feed), range(5_000)))
-    assert call(grower["token"], "POST", f"{flock}/feed", feed, [409])["error"] == "too_many_entries"
+        list(pool.map(lambda _: call(manager, "POST", f"{flock}/feed", feed), range(5_000)))
+    assert call(manager, "POST", f"{flock}/feed", feed, [409])["error"] == "too_many_entries"
 
     load = call(plant, "POST", f"{flock}/deliveries", {"date": date, "birds": 100, "kg": 0.001})
     assert call(meg, "GET", flock)["conversion"] == 10_000_000_000
     assert len(timed(plant, "GET", f"{flock}/entries")["items"]) == 1
     timed(plant, "POST", f"/entries/{load['id']}/void", {"reason": "the scale was off"})
+
+
+def flood():
+    """A plant that posts to many flocks at once is stopped at just 1,000 loads for the day."""
+    token, date = add_account("flooder", "plant")["token"], "2025-04-01"
+    placement = {"grower": growers[0]["id"], "house": "west", "placed_on": date, "chicks": 100}
+
+    def days_of_accepted_loads(_):
+        flock, days = call(meg, "POST", "/flocks", placement)["id"], []
+        for _ in range(2_001):  # It may run over midnight.
+            load = call(token, "POST", f"/flocks/{flock}/deliveries", {"date": date, "birds": 1, "kg": 2}, [201, 429])
+            if load.get("error") == "daily_limit":
+                break
+            days.append(load["at"][:10])
+        return days
+
+    with ThreadPoolExecutor(16) as pool:
+        by_day = Counter(day for days in pool.map(days_of_accepted_loads, range(16)) for day in days)
+    assert max(by_day.values()) == 1_000
 
 
 def check_old_data():
@@ -167,14 +188,15 @@ def check_old_data():
 server = start()
 try:
     meg = log_in("meg")["token"]
-    plant = add_account("plant", "plant")["token"]
+    plants = [add_account(f"plant-{i}", "plant")["token"] for i in range(PLANTS)]
     growers = [add_account(f"grower-{i}", "grower") for i in range(GROWERS)]
     call(meg, "PUT", f"/rates/{WEEK}", RATES)
     with ThreadPoolExecutor(16) as pool:
         flocks = list(pool.map(raise_flock, range(FLOCKS)))
 
-    assert len(timed(meg, "GET", f"/weeks/{WEEK}")["flocks"]) == FLOCKS
-    held = timed(meg, "POST", f"/weeks/{WEEK}/close")["held"]
+    report = timed(meg, "GET", f"/weeks/{WEEK}")
+    assert len(report["flocks"]) == FLOCKS
+    held = timed(meg, "POST", f"/weeks/{WEEK}/close", {"version": report["version"]})["held"]
     assert set(held) == {flock["id"] for flock in flocks if flock["missing"]}
     assert actual_pay() == expected_pay(flocks)
 
@@ -193,6 +215,7 @@ try:
     assert actual_pay() == expected_pay(flocks)
 
     fill_quota()
+    flood()
 
     server.terminate()
     assert server.wait(30) == 0
