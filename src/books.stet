@@ -76,6 +76,13 @@ fn enter(
       })
   }
 
+  claim if succeeds {
+    every heading: Heading {
+      audit.total(state, old found.id, heading)
+        == audit.total(old state, old found.id, heading) + record.tally().under(heading)
+    }
+  }
+
   if calendar.is_in_future(date, tx.now) {
     fail error.bad_request("That date is still to come.", code: "future_date")
   }

@@ -125,6 +125,11 @@ fn pay_what_is_due(edit state: State, edit tx: Tx, week: Week, version: Text?) -
 
   claim if succeeds { audit.pays_just_one_week(old state, state, week) }
 
+  // With a version, it pays only if that's the version of the week's report.
+  claim if succeeds and version is some(seen) {
+    seen == Report(old state, week, lines(old state, access.writer_for(old tx), week)).version()
+  }
+
   current = lines(state, access.writer_for(tx), week)
   if version is some(seen) and seen != Report(state, week, current).version() {
     fail error.conflict(
