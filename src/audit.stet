@@ -9,7 +9,7 @@ import server/private_rows { Private, read_as }
 import ./calendar { Day, Week }
 import ./entry { Entry }
 import ./flock { Flock }
-import ./pay { Rates }
+import ./pay { Money, Rates }
 import ./payment { Payment, Statement }
 import ./ranking { Entrant, Outcome }
 import ./state { State }
@@ -236,6 +236,22 @@ pub spec fn pays_only_on_record(before: State, after: State) -> Bool {
         and made.cause is not :reversal(_) {
       after.weeks.row(made.week) is some(closed)
         and before.weeks.row(made.week)?.corrections.size != closed.corrections.size
+    }
+  }
+}
+
+// Whether a change pays the flock no other amount, and if something is due, pays it once.
+pub spec fn pays_just(before: State, after: State, flock_id: Text, due: Money?) -> Bool {
+  pays_no_other_amount(before, after, flock_id, due?.units else 0)
+    and if due is some(amount) {
+      settled_at(after, flock_id) == settled_at(before, flock_id) + amount.units
+    }
+}
+
+spec fn pays_no_other_amount(before: State, after: State, flock_id: Text, cents: Int) -> Bool {
+  every id: Text {
+    if new_payment(before, after, id) is some(stored) and inside(stored) is some(made) {
+      made.flock != flock_id or made.amount.units == cents
     }
   }
 }

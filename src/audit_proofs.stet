@@ -384,3 +384,43 @@ pub proof fn settling_ends(start: State, now: State, week: Week, ids: [Text]) {
   claim pays_only_what_is_owed(start, now) and pays_whole_week(start, now, week)
   claim pays_just_one_week(start, now, week)
 }
+
+// ## Paying what was read
+
+proof fn statements_agree(state: State, week: Week, id: Text, a: Statement, b: Statement) {
+  require is_statement_for(state, week, id, a), is_statement_for(state, week, id, b)
+  claim a.base == b.base and a.bonus == b.bonus
+
+  prove a.rates == b.rates
+}
+
+pub proof fn pays_up_to_statement(
+  before: State,
+  after: State,
+  week: Week,
+  id: Text,
+  statement: Statement?,
+) {
+  require flock_at(before, id)?.week == week
+  require pays_only_what_is_owed(before, after), pays_whole_week(before, after, week)
+  require if statement is some(shown) { is_statement_for(before, week, id, shown) }
+
+  require flock_at(before, id) is some(flock)
+    and ranking.reconciles(flock.tally) == (statement is not none)
+  claim if statement is some(shown) {
+    settled_at(after, id) == shown.base.units + shown.bonus.units
+      and pays_no_other_amount(before, after, id, settled_at(after, id) - settled_at(before, id))
+  } else {
+    pays_no_other_amount(before, after, id, 0)
+  }
+
+  if statement is some(shown) {
+    prove every other: Statement {
+      if is_statement_for(before, week, id, other) {
+        other.base == shown.base and other.bonus == shown.bonus
+      }
+    } by {
+      statements_agree(before, week, id, shown, other)
+    }
+  }
+}

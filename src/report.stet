@@ -25,6 +25,11 @@ pub data Report { week: Date, closed: ClosedWeek?, flocks: List<LineView> }
 pub Report is Json { writes_null = true }
 
 pub fn Report.new(state: State, week: Week, lines: [Line]) -> Report {
+  claim result.flocks.size == lines.size
+  claim every i, shown in result.flocks {
+    shown.flock == lines[i].found.id and shown.due == lines[i].due()
+  }
+
   Report { week, closed: state.weeks.get(week), flocks: lines.map(line_view) }
 }
 

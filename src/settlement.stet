@@ -35,6 +35,21 @@ spec fn Line.is_for(self, state: State, week: Week, id: Text) -> Bool {
     }
 }
 
+// A change that settles a week as the audit requires pays each flock just what its line had as due.
+pub proof fn settling_pays_what_was_due(
+  before: State,
+  after: State,
+  week: Week,
+  id: Text,
+  line: Line,
+) {
+  require audit.flocks_of(before, week).has(id), line.is_for(before, week, id)
+  require audit.pays_only_what_is_owed(before, after), audit.pays_whole_week(before, after, week)
+  claim audit.pays_just(before, after, id, line.due())
+
+  audit.pays_up_to_statement(before, after, week, id, line.statement)
+}
+
 // Returns a line for each flock that was processed in the week, by the records as they are now.
 pub fn lines(state: State, viewer: Viewer, week: Week) -> List<Line> {
   spec ids = audit.flocks_of(state, week)
