@@ -1,23 +1,7 @@
 # Notes
 
 ## Open questions
-- **A bonus says something about other growers.** If just one other grower delivered in a week, the
-  average is that grower's conversion. A statement then leaves the average out, but a grower who
-  earned a bonus can work it out from the amount, to four places. Only withholding the bonus would
-  stop that. The spec says both to pay it and that growers never see one another's records. Should a
-  bonus need at least two other growers?
-- **Growers report the feed that their own bonus depends on,** and the spec has nothing to check it
-  against. A grower who logs 1 kg gets the ceiling, and can wipe out the others' bonuses. Should the
-  feed mill's tickets be recorded too?
-- **A correction can lower the pay of a grower who made no mistake,** since it moves the week's
-  average. Should the company bear that instead?
-- **A determined plant can work out what other plants delivered from a flock,** by posting huge loads
-  until the limit on a flock's totals refuses one. Each load that's accepted stays in the flock's
-  records under its name, even if it's voided. The spec only keeps growers apart. Should plants be
-  kept apart as strictly?
-- **A manager knows the passwords that they chose,** and nobody has to change one. So a manager can
-  sign in as a grower or a plant, and one who's disabled can still use any account that they added,
-  even another manager's. Should people choose their own passwords, from an invitation?
+None.
 
 ## Rules that must always hold
 1. No flock is paid until chicks placed equal deaths plus birds received plus approved losses.

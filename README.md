@@ -33,6 +33,9 @@ send $meg POST /weeks/2026-12-14/close '{"version":"'$(echo "$week" | field vers
 curl -s 127.0.0.1:8080/payments -H "Authorization: Bearer $ann"
 ```
 
+Back up data/ before upgrading from a build that kept no history of rates. This one opens that
+build's data, but that build can't open it again afterwards.
+
 ## How pay is worked out
 - **A flock's week** is that of its last delivery. Weeks run from Monday to Sunday, and are named by
   their Monday's date.
@@ -55,6 +58,18 @@ curl -s 127.0.0.1:8080/payments -H "Authorization: Bearer $ann"
   reopens it, which reverses its pay, and its entries can then be voided or added to. The manager
   then corrects the week, which settles it again by the records and rates as they are now. That pays
   reopened, held and late flocks, and adjusts any other whose pay has moved, up or down.
+
+## Limits that are accepted
+- **A bonus can give away a neighbor's conversion.** It's paid even against just one other grower, and
+  that unnamed grower's conversion can then be worked out from its amount. The average stays hidden,
+  as do their records.
+- **Growers report their own feed,** and nothing checks it. A false figure can earn the ceiling and
+  wipe out the others' bonuses, so read the week first, and close it with that reading's version.
+- **A correction may lower the pay of a grower who made no mistake,** since it can move the average.
+- **Plants aren't kept apart as strictly as growers.** One can work out what others delivered from a
+  flock, by posting huge loads until the limit on its totals refuses one.
+- **Managers choose first passwords,** and nobody is made to change one. When a manager leaves, each
+  account whose password they chose must change it or be disabled. The server doesn't see to that.
 
 ## Routes
 Send the token from `/login` as `Authorization: Bearer TOKEN`. Bodies are JSON, and an error is
@@ -116,6 +131,15 @@ store.
   is added or voided while its flock is paid. A flock's grower, house and placement date never change.
 - A week is closed only once it's over, and its record can then only gain corrections. Each entry,
   voiding, payment, close and correction is saved with who made it and when.
+- While a flock has a week, which is to say a standing delivery, only a manager logs or voids its
+  deaths, and nothing that a grower does changes how many of its birds are unaccounted for.
+- A setting of rates is never altered or removed, and each new one says who made it and when.
+- No entry is saved that takes a grower's or a plant's account past 1,000 for that UTC day.
+
+**Proved of a version:** the function that pays a week goes ahead only if the version that it's given,
+if any, is that of the week's report just then. It pays each flock what that report has as due. That
+the routes pass the version on, and that it changes just when the report does, are only tested. It's
+the SHA-256 hash of the report.
 
 **Proved of what's read:** a grower's request can't open another grower's flock, entry or payment.
 The functions that read those for a reply give a plant only its own entries, and give a grower the
@@ -131,9 +155,10 @@ which isn't proved. The totals, the week and the sum of the payments are checked
 
 **Only tested:** everything else, including accounts, requests that race, and crashes.
 - src/model.tests takes generated steps on the server and on a plain model, through closes, reversals
-  and corrections, and compares what each grower is shown.
+  and corrections, and compares what each grower is shown. It also settles weeks by earlier readings.
 - src/privacy.tests plays each scene with different records for one grower, and compares all that
   another grower or a plant is sent. In its shared weeks the outsider earns no bonus, since a bonus
-  does say something about the others (see NOTES.md).
+  does say something about the others (see the limits above).
 - test/run.py settles and corrects a week of 5,000 flocks on the built server, and compares their pay
-  with a model in exact fractions. With 30,000, closing the week took half a second.
+  with a model in exact fractions. With 30,000, closing the week took about a second. It also floods
+  the server from one plant, and opens data that was saved before rates had a history.
