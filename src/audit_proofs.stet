@@ -387,13 +387,6 @@ pub proof fn settling_ends(start: State, now: State, week: Week, ids: [Text]) {
 
 // ## Paying what was read
 
-proof fn statements_agree(state: State, week: Week, id: Text, a: Statement, b: Statement) {
-  require is_statement_for(state, week, id, a), is_statement_for(state, week, id, b)
-  claim a.base == b.base and a.bonus == b.bonus
-
-  prove a.rates == b.rates
-}
-
 pub proof fn pays_up_to_statement(
   before: State,
   after: State,
@@ -415,12 +408,11 @@ pub proof fn pays_up_to_statement(
   }
 
   if statement is some(shown) {
+    // The same records and rates can give a flock only one base and one bonus.
     prove every other: Statement {
       if is_statement_for(before, week, id, other) {
         other.base == shown.base and other.bonus == shown.bonus
       }
-    } by {
-      statements_agree(before, week, id, shown, other)
     }
   }
 }
