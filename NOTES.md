@@ -29,7 +29,7 @@ None.
   counts as none.
 - A close ignores any other field of its body, even a misspelled `version`. It gets 400 for a body
   that isn't a JSON object, which might hide a version.
- be before 2000, or still to come in every time zone. Only feed may be dated before the
+- A date can't be before 2000, or still to come in every time zone. Only feed may be dated before the
   flock's placement.
 - A count that takes a flock past its chicks is accepted, and the flock is held until it's put right.
 - A flock whose birds all died has no week, and earns nothing.
