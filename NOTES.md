@@ -21,14 +21,27 @@ None.
 10. Once a delivery stands, nothing that the grower does changes how many birds are unaccounted for.
 11. A setting of rates is never altered or lost from its history.
 12. No grower's or plant's account makes more than 1,000 entries in one UTC day.
+13. No payment is covered by two standing payouts, and a payout's `amount` plus `recovered` is exactly
+    the sum of those it covers.
+14. No payout recovers over a quarter of that sum, and no debt is ever negative.
+15. No advance, pay run or payout changes a flock's pay, or tells a grower anything about another.
+16. A pay run never changes. An advance or a payout can only be voided, once, in plain view. Only a
+    manager makes or voids them.
 
 ## Other rules
 - A week can be closed once its Sunday is over in UTC, and once it has rates. Weeks may be closed in
   any order.
 - A version is good again if its week is changed and then put back as it read. A `version` of null
   counts as none.
-- A close ignores any other field of its body, even a misspelled `version`. It gets 400 for a body
-  that isn't a JSON object, which might hide a version.
+- A close needs no body. It gets 400 for one that isn't a JSON object or has an unknown field, since
+  either might hide a version.
+- A run's version is good for as long as no run is made and the next one reads the same. So it outlasts
+  an advance that changes no payout, and payments that cancel out, which the run then covers too.
+- A grower who is owed exactly 0 gets no payout, so their payments wait for the next one that they get.
+- A grower sees the note on their own advance, and why their own advance or payout was voided.
+- A disabled grower can still be advanced money.
+- A list that's filtered by a `grower`, a `run` or a `payout` that doesn't exist is empty. To a grower,
+  another's payout doesn't exist, and `grower` is ignored.
 - A date can't be before 2000, or still to come in every time zone. Only feed may be dated before the
   flock's placement.
 - A count that takes a flock past its chicks is accepted, and the flock is held until it's put right.
