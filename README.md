@@ -65,6 +65,8 @@ build's data, but that build can't open it again afterwards.
   as do their records.
 - **Growers report their own feed,** and nothing checks it. A false figure can earn the ceiling and
   wipe out the others' bonuses, so read the week first, and close it with that reading's version.
+- **A grower can still log a shortfall as deaths before a load is posted,** or while the flock's only
+  load is voided.
 - **A correction may lower the pay of a grower who made no mistake,** since it can move the average.
 - **Plants aren't kept apart as strictly as growers.** One can work out what others delivered from a
   flock, by posting huge loads until the limit on its totals refuses one.
@@ -103,7 +105,7 @@ retrying still work at the limit. Managers have no daily limit.
 | `GET /flocks/:id/entries` | its grower, manager, plant | A plant sees only its own |
 | `POST /entries/:id/void` | its author, manager | `reason` |
 | `GET /weeks/:week` | manager | What each flock has earned, been paid and is due, and the `version` of this reading. Read it before a close or a correction |
-| `POST /weeks/:week/close` | manager | An optional `version`. It replies with the count and total of the payments, and the flocks that were held |
+| `POST /weeks/:week/close` | manager | An optional `version`, and no other field. It replies with the count and total of the payments, and the flocks that were held |
 | `POST /flocks/:id/reopen` | manager | `reason` |
 | `POST /weeks/:week/corrections` | manager | `reason`, and an optional `version` |
 | `GET /weeks` | manager | The closed weeks, and whether each `needs_correction` |

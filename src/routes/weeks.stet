@@ -15,10 +15,8 @@ import /src/state { database }
 pub fn add_routes(edit router: http.Router<Text>) {
   router.read("GET /weeks", list)
   router.read("GET /weeks/:week", show)
+  router.write("POST /weeks/:week/close", close)
   router.write("POST /weeks/:week/corrections", correct)
-  router.with(http.Options { ignores_unknown_names: true }, group => {
-    group.write("POST /weeks/:week/close", close)
-  })
 }
 
 data ClosedWeekView is Json { week: Date, flocks: Int, held: Int, needs_correction: Bool }

@@ -241,7 +241,7 @@ test "if feed is logged during a close with a version, it pays what was read or 
   })
 }
 
-test "a close refuses a body that may hide a version, and ignores other fields" {
+test "a close refuses a body that may hide a version, or has an unknown field" {
   with_server(() => {
     meg = company().meg
     _ = set_rates(meg, "2027-01-04")
@@ -250,9 +250,12 @@ test "a close refuses a body that may hide a version, and ignores other fields" 
       expect meg.post(path, body).status() == 400
     }
 
+    for body in [`{"verison":"x"}`, `{"reason":"pay day"}`] {
+      expect meg.post(path, body).status() == 400
+    }
+
     expect meg.post(path, "version=abc", :form).status() == 400
     expect meg.post(path, `{"version":"abc"}`, :form).text_at("error") == "week_changed"
-    expect meg.post(path, each(" ", "\{}", `{"version":null}`, `{"reason":"pay day"}`)).status()
-      == 200
+    expect meg.post(path, each(" ", "\{}", `{"version":null}`)).status() == 200
   })
 }
