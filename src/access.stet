@@ -5,10 +5,12 @@ import server/http
 import server/members
 import server/private_rows { Private }
 import server/saved_state { Tx }
+import ./advance { Advance }
 import ./audit
 import ./calendar { Day }
 import ./entry { Entry }
 import ./flock { Flock, House }
+import ./ledger { Ledger }
 import ./payment { Payment }
 import ./roles { Role }
 import ./state { State, every_grower }
@@ -260,4 +262,22 @@ pub fn read_payment(viewer: Viewer, stored: Private<Payment>) -> Payment? {
 
 pub fn Viewer.permit_seeing_rates(self) {
   if @role is :plant { fail error.forbidden(code: "not_allowed") }
+}
+
+// A grower has no row until they're first lent or sent something.
+pub fn ledger(state: State, viewer: Viewer, grower: Str) -> Ledger {
+  claim if succeeds and state.ledgers.row(grower) is some(row) {
+    viewer.is_grower_or_manager(row.owner)
+  }
+
+  if viewer.role is :plant { fail error.forbidden(code: "not_allowed") }
+  stored = state.ledgers.get(grower) else return Ledger()
+  error.found(open(viewer, stored))
+}
+
+// Returns none unless the viewer is the grower who borrowed, or a manager.
+pub fn read_advance(viewer: Viewer, stored: Private<Advance>) -> Advance? {
+  claim (result is not none) == viewer.is_grower_or_manager(stored.owner)
+
+  if viewer.role is :plant { none } else { open(viewer, stored) }
 }

@@ -15,6 +15,12 @@ import ./tally { Heading, Record, SomeBirds }
 // The quota is for each account, so that one can't use up another's.
 const max_entries_per_flock = 5_000
 
+pub fn require_grower(tx: Tx, id: Str) {
+  if tx.members.get(id)?.role != Role.grower.level {
+    fail error.bad_request("No grower has that id.", code: "no_such_grower")
+  }
+}
+
 // Adds a flock, with an entry for its chicks, and returns its id.
 pub fn place(
   edit state: State,
@@ -25,9 +31,7 @@ pub fn place(
   chicks: SomeBirds,
 ) -> Text {
   access.writer_for(tx).require_manager()
-  if tx.members.get(grower)?.role != Role.grower.level {
-    fail error.bad_request("No grower has that id.", code: "no_such_grower")
-  }
+  require_grower(tx, grower)
 
   id = tx.new_id()
   if state.flocks.has(id) { panic("a new id isn't in use") }

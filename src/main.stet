@@ -28,6 +28,7 @@ import server/saved_state
 import ./access
 import ./roles { Role }
 import ./routes/accounts
+import ./routes/advances
 import ./routes/entries
 import ./routes/flocks
 import ./routes/payments
@@ -45,6 +46,7 @@ fn add_routes(edit router: http.Router<Text>) {
   rates.add_routes(edit router)
   weeks.add_routes(edit router)
   payments.add_routes(edit router)
+  advances.add_routes(edit router)
   router.health("/healthz", () => true)
 }
 

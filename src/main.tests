@@ -7,7 +7,7 @@ import server/scenarios { anonymous }
 import server/two_worlds
 import ./samples
 import ./scenes {
-  Company, Person, add_account, close_week, company, correct_as_read, correct_week, deliver,
+  Company, Person, add_account, close_week, company, correct_as_read, correct_week, deliver, lend,
   log_birds, log_feed, logged_in, place, reopen_flock, set_rates, void_entry, with_server,
 }
 
@@ -56,6 +56,8 @@ fn set_up_grower(name: Str) -> Customer {
   closed = meg.get("/weeks").int_at("items.size")
   _ = close_week(meg, "{samples.week.plus_days(-7 * closed) else panic("that's a date")}")
 
+  _ = lend(meg, grower, "5", "for {name}'s propane")
+
   spare = logged_in(name)
   Customer {
     people: [grower.client],
@@ -63,7 +65,7 @@ fn set_up_grower(name: Str) -> Customer {
     staff_only: [
       "/accounts/*", "/weeks/*", "/open-flocks", "PUT /rates/:week", "/rates/:week/history",
       "POST /flocks", "/flocks/:id/placements", "/flocks/:id/deliveries", "/flocks/:id/losses",
-      "/flocks/:id/reopen",
+      "/flocks/:id/reopen", "POST /advances",
     ],
     refused: [
       (

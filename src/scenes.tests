@@ -124,3 +124,18 @@ pub fn payments_to(grower: Person) -> List<Text> {
 
 // What the flock has been settled at, or "null".
 pub fn Company.paid(self, flock: Str) -> Text { @meg.get(flock).json_at("paid") }
+
+// `amount` is sent just as it's written.
+pub fn lend(by: TestClient, grower: Person, amount: Str, note: Str = "for propane") -> Reply {
+  by.post(
+    "/advances",
+    "\{\"grower\":\"{grower.id}\",\"amount\":{amount},\"note\":{json.quote(note)}}",
+  )
+}
+
+// These fields of each item of a list, as in "2625.00 7875.00".
+pub fn columns(listed: Reply, fields: [Str], list: Str = "items") -> List<Text> {
+  List.filled_by(listed.int_at("{list}.size"), i => {
+    fields.map(field => listed.json_at("{list}.{i}.{field}").replace("\"", "")).join(" ")
+  })
+}

@@ -4,10 +4,12 @@ import time { Date }
 import server/private_rows { Private, read_as }
 import server/saved_state { Tx }
 import server/store
+import ./advance { Advance }
 import ./audit
 import ./calendar { Day, Week }
 import ./entry { Entry, Reason }
 import ./flock { Flock }
+import ./ledger { Ledger }
 import ./pay { Rates }
 import ./payment { Payment }
 import ./roles { Role }
@@ -55,6 +57,15 @@ pub PaymentIndexes is store.Indexes<Text, Private<Payment>> {
   }
 }
 
+pub data AdvanceIndexes { grower: store.Index<Text> }
+
+pub AdvanceIndexes is store.Indexes<Text, Private<Advance>> {
+  fn add_keys(edit self, _id: Text, stored: Private<Advance>) {
+    @grower.add(stored.owner)
+    @grower.add(every_grower)
+  }
+}
+
 // A correction's reason may name any grower, so only managers see it.
 pub data Correction { reason: Reason, by: Text, at: Moment }
 pub data ClosedWeek is Json { by: Text, at: Moment, corrections: List<Correction> = [] }
@@ -67,7 +78,7 @@ pub Setting is store.Row {
   fn upgrade(take rates: Rates) -> Setting { Setting { rates, by: none, at: none } }
 }
 
-// The owner of each Private row is the flock's grower. Only access.stet and the rules can open one.
+// The owner of each Private row is its grower. Only access.stet and the rules can open one.
 pub type State {
   pub flocks: store.Table<Text, Private<Flock>, store.InMemory, FlockIndexes> = store.Table(),
   pub entries: store.Table<Text, Private<Entry>, store.InMemory, EntryIndexes> = store.Table(),
@@ -76,6 +87,9 @@ pub type State {
 
   // By the first week that they apply to, and then by how many that week had before them.
   pub rates: store.Table<(Week, Int), Setting> = store.Table(),
+
+  pub advances: store.Table<Text, Private<Advance>, store.InMemory, AdvanceIndexes> = store.Table(),
+  pub ledgers: store.Table<Text, Private<Ledger>> = store.Table(),  // by grower
 }
 
 pub State is store.Tables { rates as store.key_version(2, by: as_first_setting) }
@@ -112,7 +126,7 @@ pub State is saved_state.Stored {
   // This runs after every change, whichever route made it. If a rule is broken, nothing is saved.
   fn rules(before: State, after: State, edit tx: Tx) {
     // A new table won't compile until it's listed here.
-    State { flocks, entries, payments, weeks, rates } = after
+    State { flocks, entries, payments, weeks, rates, advances, ledgers } = after
     is_manager = tx.role == Role.manager.level
 
     flocks_stay = flocks.all_changes(before.flocks, (_, was, now) => {
@@ -287,6 +301,33 @@ pub State is saved_state.Stored {
     kept_set_in_order =
       tx.keeps_rule("a new setting comes next in its week, in its author's name", set_in_order)
     proved require kept_set_in_order
+
+    lent_by_right = advances.all_changes(before.advances, (_, was, now) => {
+      Advance { by, at, voided, .. } = opened(now else return true)
+      was is not none or (is_manager and by == tx.user_id and at == tx.now and voided is none)
+    })
+
+    kept_lent_by_right =
+      tx.keeps_rule("a manager makes an advance, in their own name", lent_by_right)
+    proved require kept_lent_by_right
+
+    manager_keeps_ledgers = ledgers.all_changes(before.ledgers, (grower, _, now) => {
+      is_manager and now?.owner == grower
+    })
+
+    kept_manager_keeps_ledgers =
+      tx.keeps_rule("a manager changes a ledger, and it stays its grower's", manager_keeps_ledgers)
+    proved require kept_manager_keeps_ledgers
+
+    advances_add_up = advances.totals_match(
+      before.advances,
+      key: stored => stored.owner,
+      amount: stored => if opened(stored).voided is none { opened(stored).amount.units } else { 0 },
+      totals: ledgers,
+      totals_before: before.ledgers,
+      total: stored => opened(stored).advanced.units,
+    )
+    tx.guard_rule("a ledger has the total of its grower's standing advances", advances_add_up)
 
     // These never run. Only state.tests skips the proof, to break the rules above on purpose.
     if not tx.skips_proof {

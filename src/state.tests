@@ -417,3 +417,50 @@ test "a closed week can only gain a correction, in its author's name" {
     expect broken_rule(start, "meg", :manager, state => state.weeks.put(week, forged)) == rule
   }
 }
+
+fn State.edit_ledger(edit self, change: fn(edit Ledger)) {
+  var edited = @ledgers.get("ann").map(stored => opened(stored)) else Ledger()
+  change(edit edited)
+  @ledgers.put("ann", Private("ann", edited))
+}
+
+const loan = Advance { amount: 5, note: "for propane", by: "meg", at: now }
+
+fn State.lend(edit self, made: Advance) {
+  @advances.put("a", Private("ann", made))
+  @edit_ledger(edited => edited.add_advance(made.amount))
+}
+
+test "a manager makes an advance, in their own name" {
+  rule = "a manager makes an advance, in their own name"
+  for role in Role.all {
+    broken = broken_rule(State {}, "meg", role, state => state.lend(loan))
+    expect broken == if role is :manager { "" } else { rule }
+  }
+
+  for forged in [
+    Advance { ..loan, by: "max" },
+    Advance { ..loan, at: now - 1s },
+    Advance { ..loan, voided: Voiding { reason: "a slip", by: "max", at: now } },
+  ] {
+    expect broken_rule(State {}, "meg", :manager, state => state.lend(forged)) == rule
+  }
+}
+
+test "a manager changes a ledger, and it stays its grower's" {
+  (role, owner) = each((Role.grower, "ann"), (Role.manager, "bo"))
+  broken =
+    broken_rule(State {}, "ann", role, state => state.ledgers.put("ann", Private(owner, Ledger())))
+  expect broken == "a manager changes a ledger, and it stays its grower's"
+}
+
+test "a ledger has the total of its grower's standing advances" {
+  rule = "a ledger has the total of its grower's standing advances"
+  expect rule == broken_rule(State {}, "meg", :manager, state => {
+    state.advances.put("a", Private("ann", loan))
+  })
+
+  expect rule == broken_rule(State {}, "meg", :manager, state => {
+    state.edit_ledger(edited => edited.add_advance(5))
+  })
+}

@@ -1,0 +1,7 @@
+// Money that was lent to a grower, to be recovered from their later pay.
+import ./entry { Reason, Voiding }
+import ./pay { Money }
+
+pub type Loan = Money where 0.01 <= it <= 10_000_000
+
+pub data Advance { amount: Loan, note: Reason, by: Text, at: Moment, voided: Voiding? = none }
