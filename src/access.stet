@@ -10,7 +10,8 @@ import ./audit
 import ./calendar { Day }
 import ./entry { Entry }
 import ./flock { Flock, House }
-import ./ledger { Ledger }
+import ./ledger { Balance, Ledger }
+import ./pay { Money }
 import ./payment { Payment }
 import ./roles { Role }
 import ./state { State, every_grower }
@@ -273,6 +274,27 @@ pub fn ledger(state: State, viewer: Viewer, grower: Str) -> Ledger {
   if viewer.role is :plant { fail error.forbidden(code: "not_allowed") }
   stored = state.ledgers.get(grower) else return Ledger()
   error.found(open(viewer, stored))
+}
+
+// Returns none for an account that has never had a payment or an advance.
+pub fn balance(state: State, viewer: Viewer, grower: Str) -> Balance? {
+  claim if succeeds { viewer.is_grower_or_manager(grower) }
+
+  if viewer.id != grower { viewer.require_manager() }
+  totals = ledger(state, viewer, grower)
+  if not state.ledgers.has(grower) and state.payments.count_by(it => it.grower, grower) == 0 {
+    return none
+  }
+
+  totals.balance(earned(state, grower))
+}
+
+// The sum of the grower's payments. It reads no rows, so no backlog is too long for a pay run.
+fn earned(state: State, grower: Str) -> Money {
+  added = state.payments.sum_by(it => it.grower, grower)
+  taken_back = state.payments.sum_by(it => it.taken_back, grower)
+  if max(added, taken_back) == Size.largest() { panic("an index's total stays under its ceiling") }
+  Money.units(added - taken_back)
 }
 
 // Returns none unless the viewer is the grower who borrowed, or a manager.

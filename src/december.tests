@@ -1,6 +1,8 @@
 // A week in December 2026 that several scenes start from.
 import server/scenarios { Reply, TestClient }
-import ./scenes { Company, Person, company, deliver, log_birds, log_feed, set_rates, try_place }
+import ./scenes {
+  Company, Person, close_week, company, deliver, log_birds, log_feed, set_rates, try_place,
+}
 
 pub const week = "2026-12-14"
 
@@ -21,6 +23,13 @@ pub fn set_up(anns_shortfall: Int = 0) -> (Company, Raised, Raised) {
   _ = set_rates(people.meg, week)
   anns = raise(people, people.ann, 85_000, 19_400 - anns_shortfall)
   bos = raise(people, people.bo, 90_000, 19_400)
+  (people, anns, bos)
+}
+
+// The same, with the week closed.
+pub fn settled() -> (Company, Raised, Raised) {
+  (people, anns, bos) = set_up()
+  expect close_week(people.meg, week).json_at("total") == "20500.00"
   (people, anns, bos)
 }
 

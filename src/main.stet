@@ -29,6 +29,7 @@ import ./access
 import ./roles { Role }
 import ./routes/accounts
 import ./routes/advances
+import ./routes/balances
 import ./routes/entries
 import ./routes/flocks
 import ./routes/payments
@@ -47,6 +48,7 @@ fn add_routes(edit router: http.Router<Text>) {
   weeks.add_routes(edit router)
   payments.add_routes(edit router)
   advances.add_routes(edit router)
+  balances.add_routes(edit router)
   router.health("/healthz", () => true)
 }
 

@@ -2,6 +2,7 @@
 // and starts on Monday 2027-03-01.
 import json
 import server/scenarios { Reply, TestClient, anonymous, as_user }
+import ./ledger { Balance }
 import ./main
 import ./samples { rates }
 
@@ -138,4 +139,9 @@ pub fn columns(listed: Reply, fields: [Str], list: Str = "items") -> List<Text> 
   List.filled_by(listed.int_at("{list}.size"), i => {
     fields.map(field => listed.json_at("{list}.{i}.{field}").replace("\"", "")).join(" ")
   })
+}
+
+pub fn balance_of(manager: TestClient, grower: Person) -> Balance {
+  listed = manager.get("/balances?grower={grower.id}")
+  json.try_decode<Balance>(listed.json_at("items.0")) else panic("it has all five figures")
 }

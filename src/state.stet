@@ -48,12 +48,17 @@ pub EntryIndexes is store.Indexes<Text, Private<Entry>> {
   }
 }
 
-pub data PaymentIndexes { grower: store.Index<Text> }
+// These also total each grower's payments, in cents. Indexes are built from the rows, so that
+// counts payments from before there were ledgers. An index can't add a negative amount, hence
+// `taken_back`.
+pub data PaymentIndexes { grower: store.Index<Text>, taken_back: store.Index<Text> }
 
 pub PaymentIndexes is store.Indexes<Text, Private<Payment>> {
   fn add_keys(edit self, _id: Text, stored: Private<Payment>) {
-    @grower.add(stored.owner)
+    cents = stored.read_for_index(@grower).amount.units
+    @grower.add_amount(stored.owner, max(cents, 0))
     @grower.add(every_grower)
+    if cents < 0 { @taken_back.add_amount(stored.owner, -cents) }
   }
 }
 

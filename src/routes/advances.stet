@@ -5,7 +5,7 @@ import server/verbs { Verbs }
 import /src/access
 import /src/advance { Advance, Loan }
 import /src/entry { Reason, Voiding }
-import /src/paging { Listing, PageSize }
+import /src/paging { ByGrower, Listing }
 import /src/pay { Money }
 import /src/payroll
 import /src/state { database }
@@ -39,14 +39,8 @@ fn add(caller: Staff<Text>, request: Request, new: NewAdvance) -> Response {
   })
 }
 
-data Wanted is http.Query {
-  grower: Text?,
-  from: Text = "",
-  limit: PageSize = paging.usual_page_size,
-}
-
 // The newest advances come first.
-fn list(caller: SignedIn<Text>, request: Request, wanted: Wanted) -> Listing<AdvanceView> {
+fn list(caller: SignedIn<Text>, request: Request, wanted: ByGrower) -> Listing<AdvanceView> {
   database.read(request, state => {
     viewer = access.viewer_for(caller)
     rows = state.advances.all_with_key(it => it.grower, viewer.listed_grower(wanted.grower))
