@@ -3,6 +3,7 @@ import json { Json }
 import server/store
 import ./advance { Loan }
 import ./pay { Money }
+import ./payout { Split }
 
 pub type Ledger {
   pub readonly advanced: Money = 0,
@@ -34,6 +35,25 @@ pub fn Ledger.balance(self, earned: Money) -> Balance {
     owed: earned - @paid_out - @recovered,
     debt: @advanced - @recovered,
   }
+}
+
+// What a run would pay on this balance, or none if it would make no payout.
+pub fn Balance.split(self) -> Split? {
+  require @debt >= 0
+  claim (result is not none) == (@owed > 0)
+  claim if result is some(Split { recovered, amount }) {
+    amount + recovered == @owed
+      and recovered <= @debt
+      and 4 * recovered.units <= @owed.units
+      and (recovered == @debt or 4 * (recovered.units + 1) > @owed.units)
+  }
+
+  // However much a grower has borrowed, they're sent something.
+  claim if result is some(split) { split.amount > 0 }
+
+  if @owed <= 0 { return none }
+  recovered = min(@debt, Money.units(@owed.units / 4))
+  Split { recovered, amount: @owed - recovered }
 }
 
 pub fn Ledger.add_advance(edit self, amount: Loan) { @advanced += amount }

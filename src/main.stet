@@ -32,6 +32,7 @@ import ./routes/advances
 import ./routes/balances
 import ./routes/entries
 import ./routes/flocks
+import ./routes/pay_runs
 import ./routes/payments
 import ./routes/rates
 import ./routes/weeks
@@ -49,6 +50,7 @@ fn add_routes(edit router: http.Router<Text>) {
   payments.add_routes(edit router)
   advances.add_routes(edit router)
   balances.add_routes(edit router)
+  pay_runs.add_routes(edit router)
   router.health("/healthz", () => true)
 }
 

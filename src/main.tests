@@ -65,7 +65,7 @@ fn set_up_grower(name: Str) -> Customer {
     staff_only: [
       "/accounts/*", "/weeks/*", "/open-flocks", "PUT /rates/:week", "/rates/:week/history",
       "POST /flocks", "/flocks/:id/placements", "/flocks/:id/deliveries", "/flocks/:id/losses",
-      "/flocks/:id/reopen", "POST /advances",
+      "/flocks/:id/reopen", "POST /advances", "/pay-runs/*",
     ],
     refused: [
       (

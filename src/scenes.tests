@@ -145,3 +145,8 @@ pub fn balance_of(manager: TestClient, grower: Person) -> Balance {
   listed = manager.get("/balances?grower={grower.id}")
   json.try_decode<Balance>(listed.json_at("items.0")) else panic("it has all five figures")
 }
+
+// What the next run would recover and send, as in "ann 2625.00 7875.00".
+pub fn next_payouts(manager: TestClient) -> List<Text> {
+  columns(manager.get("/pay-runs/next"), ["name", "recovered", "amount"], "payouts")
+}
