@@ -1,4 +1,7 @@
-// The totals of a grower's standing advances and payouts.
+// The totals of a grower's standing advances and payouts, and which payments they're still owed.
+//
+// A grower's payments fall into numbered periods, and each payout ends one. A payout covers whole
+// periods, so a run writes no more for a long backlog than for one payment.
 import json { Json }
 import server/store
 import ./advance { Loan }
@@ -9,6 +12,7 @@ pub type Ledger {
   pub readonly advanced: Money = 0,
   pub readonly paid_out: Money = 0,
   pub readonly recovered: Money = 0,
+  pub readonly period: Int = 0,  // the one that new payments go in
 }
   claim @recovered <= @advanced  // No debt is ever negative.
 
@@ -57,3 +61,14 @@ pub fn Balance.split(self) -> Split? {
 }
 
 pub fn Ledger.add_advance(edit self, amount: Loan) { @advanced += amount }
+
+// Counts a payout of all that's owed, and returns the periods that it covers.
+pub fn Ledger.add_payout(edit self, split: Split) -> List<Int> {
+  require split.recovered <= @advanced - @recovered
+
+  covered: List<Int> = [@period]
+  @paid_out += split.amount
+  @recovered += split.recovered
+  @period += 1
+  covered
+}

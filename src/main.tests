@@ -8,7 +8,7 @@ import server/two_worlds
 import ./samples
 import ./scenes {
   Company, Person, add_account, close_week, company, correct_as_read, correct_week, deliver, lend,
-  log_birds, log_feed, logged_in, place, reopen_flock, set_rates, void_entry, with_server,
+  log_birds, log_feed, logged_in, place, reopen_flock, run_pay, set_rates, void_entry, with_server,
 }
 
 with scenarios
@@ -57,6 +57,7 @@ fn set_up_grower(name: Str) -> Customer {
   _ = close_week(meg, "{samples.week.plus_days(-7 * closed) else panic("that's a date")}")
 
   _ = lend(meg, grower, "5", "for {name}'s propane")
+  _ = run_pay(meg)
 
   spare = logged_in(name)
   Customer {

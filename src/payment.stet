@@ -26,7 +26,15 @@ pub type Cause =
   | adjustment(Statement)
   | reversal(Reason)  // all that a flock had been paid, taken back so that it can be corrected
 
-pub data Payment { flock: Text, week: Week, amount: Money, cause: Cause, by: Text, at: Moment }
+pub data Payment {
+  flock: Text,
+  week: Week,
+  amount: Money,
+  cause: Cause,
+  by: Text,
+  at: Moment,
+  period: Int = 0,  // how many payouts its grower had had by then
+}
 
 pub spec fn Payment.statement(self) -> Statement? {
   match @cause {

@@ -1,5 +1,6 @@
 // The changes to what growers have been lent and sent. Each keeps the grower's ledger in step.
 import codec
+import error
 import json { Json }
 import sha256
 import server/members { Members }
@@ -10,7 +11,7 @@ import ./advance { Advance, Loan }
 import ./books
 import ./entry { Reason }
 import ./pay { Money }
-import ./payout { Split }
+import ./payout { PayRun, Payout, Split }
 import ./state { State }
 
 // Returns the new advance and its id.
@@ -45,6 +46,44 @@ pub fn next_run(state: State, viewer: Viewer, accounts: Members) -> NextRun {
     NextPayout { grower: account.id, name: account.name, recovered, amount }
   })
 
-  version = codec.hex(sha256.sha256(json.encode(payouts)))
+  // The count of runs keeps a used version from working again once its payouts have been voided.
+  version = codec.hex(sha256.sha256("{state.runs.size()} {json.encode(payouts)}"))
   NextRun { total: payouts.sum(it => it.amount), payouts, version }
+}
+
+// Makes the payouts that the manager read, and returns the new run and its id.
+pub fn run(edit state: State, edit tx: Tx, version: Str) -> (Text, PayRun) {
+  next = next_run(state, access.writer_for(tx), tx.members)
+  if version != next.version {
+    fail error.conflict(
+      "The next run has changed since it was read. Read it again.",
+      code: "run_changed",
+    )
+  }
+
+  if next.payouts.is_empty() {
+    fail error.conflict("Nobody is owed anything.", code: "nothing_owed")
+  }
+
+  id = tx.new_id()
+  for due in next.payouts { pay_grower(edit state, tx, id, due.grower) }
+  made = PayRun { payouts: next.payouts.size, total: next.total, by: tx.user_id, at: tx.now }
+  state.runs.insert(id, made)
+  (id, made)
+}
+
+// A payout's id is this and then its grower's id. As with a payment's, an id of its own would tell
+// a grower how many others were paid before them.
+fn payout_prefix(run_id: Str) -> Str { run_id.first_bytes(14) }
+
+fn pay_grower(edit state: State, tx: Tx, run_id: Str, grower: Str) {
+  viewer = access.writer_for(tx)
+  split = access.balance(state, viewer, grower)?.split() else panic("a run pays those who are owed")
+  var totals = access.ledger(state, viewer, grower)
+  periods = totals.add_payout(split)
+
+  id = "{payout_prefix(run_id)}{grower}"
+  made = Payout { run: run_id, periods, split, by: tx.user_id, at: tx.now }
+  state.payouts.insert(id, Private(grower, made))
+  state.ledgers.put(grower, Private(grower, totals))
 }

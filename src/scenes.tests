@@ -150,3 +150,13 @@ pub fn balance_of(manager: TestClient, grower: Person) -> Balance {
 pub fn next_payouts(manager: TestClient) -> List<Text> {
   columns(manager.get("/pay-runs/next"), ["name", "recovered", "amount"], "payouts")
 }
+
+pub fn next_version(manager: TestClient) -> Text {
+  manager.get("/pay-runs/next").text_at("version")
+}
+
+pub fn run_as_read(by: TestClient, version: Str) -> Reply {
+  by.post("/pay-runs", json.object().put("version", version).finish())
+}
+
+pub fn run_pay(manager: TestClient) -> Reply { run_as_read(manager, next_version(manager)) }

@@ -241,7 +241,8 @@ fn save_payment(edit state: State, tx: Tx, batch: Str, found: Found, amount: Mon
 
   week = found.flock.week else panic("only a flock that was processed is paid")
   id = payment_id(batch, found.id)
-  made = Payment { flock: found.id, week, amount, cause, by: tx.user_id, at: tx.now }
+  period = access.ledger(state, access.writer_for(tx), found.grower).period
+  made = Payment { flock: found.id, week, amount, cause, by: tx.user_id, at: tx.now, period }
   spec saved = made
   state.payments.insert(id, Private(found.grower, made))
   state.flocks.put(found.id, Private(found.grower, found.flock))

@@ -10,8 +10,9 @@ import ./calendar { Day, Week }
 import ./entry { Entry, Reason }
 import ./flock { Flock }
 import ./ledger { Ledger }
-import ./pay { Rates }
+import ./pay { Money, Rates }
 import ./payment { Payment }
+import ./payout { PayRun, Payout, Split }
 import ./roles { Role }
 import ./tally { Heading }
 
@@ -71,6 +72,15 @@ pub AdvanceIndexes is store.Indexes<Text, Private<Advance>> {
   }
 }
 
+pub data PayoutIndexes { grower: store.Index<Text> }
+
+pub PayoutIndexes is store.Indexes<Text, Private<Payout>> {
+  fn add_keys(edit self, _id: Text, stored: Private<Payout>) {
+    @grower.add(stored.owner)
+    @grower.add(every_grower)
+  }
+}
+
 // A correction's reason may name any grower, so only managers see it.
 pub data Correction { reason: Reason, by: Text, at: Moment }
 pub data ClosedWeek is Json { by: Text, at: Moment, corrections: List<Correction> = [] }
@@ -94,6 +104,8 @@ pub type State {
   pub rates: store.Table<(Week, Int), Setting> = store.Table(),
 
   pub advances: store.Table<Text, Private<Advance>, store.InMemory, AdvanceIndexes> = store.Table(),
+  pub payouts: store.Table<Text, Private<Payout>, store.InMemory, PayoutIndexes> = store.Table(),
+  pub runs: store.Table<Text, PayRun> = store.Table(),
   pub ledgers: store.Table<Text, Private<Ledger>> = store.Table(),  // by grower
 }
 
@@ -131,7 +143,7 @@ pub State is saved_state.Stored {
   // This runs after every change, whichever route made it. If a rule is broken, nothing is saved.
   fn rules(before: State, after: State, edit tx: Tx) {
     // A new table won't compile until it's listed here.
-    State { flocks, entries, payments, weeks, rates, advances, ledgers } = after
+    State { flocks, entries, payments, weeks, rates, advances, payouts, runs, ledgers } = after
     is_manager = tx.role == Role.manager.level
 
     flocks_stay = flocks.all_changes(before.flocks, (_, was, now) => {
@@ -334,6 +346,46 @@ pub State is saved_state.Stored {
     )
     tx.guard_rule("a ledger has the total of its grower's standing advances", advances_add_up)
 
+    payouts_add_up = follows_payouts(before, after, it => it.amount, it => it.paid_out)
+      and follows_payouts(before, after, it => it.recovered, it => it.recovered)
+    tx.guard_rule("a ledger has the totals of its grower's standing payouts", payouts_add_up)
+
+    sent_by_right = payouts.all_changes(before.payouts, (_, was, now) => {
+      Payout { by, at, voided, .. } = opened(now else return true)
+      was is not none or (is_manager and by == tx.user_id and at == tx.now and voided is none)
+    })
+
+    kept_sent_by_right = tx.keeps_rule("a manager makes a payout, in their own name", sent_by_right)
+    proved require kept_sent_by_right
+
+    runs_stay = runs.all_changes(before.runs, (_, was, now) => {
+      was is none and is_manager and now?.by == tx.user_id and now?.at == tx.now
+    })
+
+    kept_runs_stay =
+      tx.keeps_rule("a manager makes a run, in their own name, and it never changes", runs_stay)
+    proved require kept_runs_stay
+
+    runs_are_whole = runs.all_changes(before.runs, (_, _, now) => {
+      made = now else return true
+      made.payouts == payouts.size() - before.payouts.size()
+        and made.total.units
+          == payouts.total_change(before.payouts, stored => opened(stored).split.amount.units)
+    })
+      and payouts.all_new_values(
+        before.payouts,
+        stored => opened(stored).run,
+        id => { runs.has(id) and not before.runs.has(id) },
+      )
+
+    tx.guard_rule("a run is saved with all of its payouts", runs_are_whole)
+
+    pay_is_apart = ledgers.all_changes(before.ledgers, (_, _, _) => false)
+      or (flocks.all_changes(before.flocks, (_, _, _) => false)
+        and payments.all_changes(before.payments, (_, _, _) => false))
+    kept_pay_is_apart = tx.keeps_rule("no change to a ledger changes a flock's pay", pay_is_apart)
+    proved require kept_pay_is_apart
+
     // These never run. Only state.tests skips the proof, to break the rules above on purpose.
     if not tx.skips_proof {
       proved require if audit.passes(before) { audit.passes(after) }
@@ -410,5 +462,26 @@ fn follows_entries(before: State, after: State, heading: Heading) -> Bool {
     totals: after.flocks,
     totals_before: before.flocks,
     total: stored => opened(stored).tally.under(heading),
+  )
+}
+
+// Whether one total in each ledger has moved by as much as that part of its standing payouts has.
+fn follows_payouts(
+  before: State,
+  after: State,
+  part: fn(Split) -> Money,
+  total: fn(Ledger) -> Money,
+) -> Bool {
+  after.payouts.totals_match(
+    before.payouts,
+    key: stored => stored.owner,
+    amount: stored => if opened(stored).voided is none {
+      part(opened(stored).split).units
+    } else {
+      0
+    },
+    totals: after.ledgers,
+    totals_before: before.ledgers,
+    total: stored => total(opened(stored)).units,
   )
 }

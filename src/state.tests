@@ -2,7 +2,6 @@
 // would notice if a rule were weakened or removed.
 import time
 import ./entry { Voiding }
-import ./pay { Money }
 import ./payment { Statement }
 import ./samples { rates, week }
 import ./tally { Record, Tally }
@@ -463,4 +462,83 @@ test "a ledger has the total of its grower's standing advances" {
   expect rule == broken_rule(State {}, "meg", :manager, state => {
     state.edit_ledger(edited => edited.add_advance(5))
   })
+}
+
+const sent = Payout {
+  run: "r",
+  periods: [0],
+  split: Split { recovered: 0.5, amount: 1.5 },
+  by: "meg",
+  at: now,
+}
+
+const pay_run = PayRun { payouts: 1, total: 1.5, by: "meg", at: now }
+
+// Ann is owed 2, and has borrowed 5.
+fn with_debt() -> State {
+  var state = with_paid_flock()
+  state.lend(loan)
+  state
+}
+
+fn State.pay_out(
+  edit self,
+  made: Payout = sent,
+  run: PayRun = pay_run,
+  counted: Split = sent.split,
+) {
+  @payouts.put("o", Private("ann", made))
+  @runs.put("r", run)
+  @edit_ledger(edited => _ = edited.add_payout(counted))
+}
+
+fn with_payout() -> State {
+  var state = with_debt()
+  state.pay_out()
+  state
+}
+
+test "a ledger has the totals of its grower's standing payouts" {
+  counted = each(Split { recovered: 0.49, amount: 1.5 }, Split { recovered: 0.5, amount: 1.51 })
+  broken = broken_rule(with_debt(), "meg", :manager, state => state.pay_out(counted: counted))
+  expect broken == "a ledger has the totals of its grower's standing payouts"
+}
+
+test "a manager makes a payout, in their own name" {
+  rule = "a manager makes a payout, in their own name"
+  expect broken_rule(with_debt(), "meg", :manager, state => state.pay_out()) == ""
+  for forged in [Payout { ..sent, by: "max" }, Payout { ..sent, at: now - 1s }] {
+    expect broken_rule(with_debt(), "meg", :manager, state => state.pay_out(forged)) == rule
+  }
+}
+
+test "a manager makes a run, in their own name, and it never changes" {
+  rule = "a manager makes a run, in their own name, and it never changes"
+  expect broken_rule(State {}, "meg", :grower, state => state.runs.put("r", pay_run)) == rule
+  for forged in [PayRun { ..pay_run, by: "max" }, PayRun { ..pay_run, at: now - 1s }] {
+    expect broken_rule(with_debt(), "meg", :manager, state => state.pay_out(run: forged)) == rule
+  }
+
+  lower = PayRun { ..pay_run, total: 1 }
+  expect broken_rule(with_payout(), "meg", :manager, state => state.runs.put("r", lower)) == rule
+  expect broken_rule(with_payout(), "meg", :manager, state => state.runs.remove("r")) == rule
+}
+
+test "a run is saved with all of its payouts" {
+  (made, run) = each(
+    (sent, PayRun { ..pay_run, payouts: 2 }),
+    (sent, PayRun { ..pay_run, total: 2 }),
+    (Payout { ..sent, run: "another" }, pay_run),
+  )
+  broken = broken_rule(with_debt(), "meg", :manager, state => state.pay_out(made, run))
+  expect broken == "a run is saved with all of its payouts"
+}
+
+test "no change to a ledger changes a flock's pay" {
+  broken = broken_rule(with_delivered_flock(5), "meg", :manager, state => {
+    state.pay("ann")
+    state.lend(loan)
+  })
+
+  expect broken == "no change to a ledger changes a flock's pay"
 }

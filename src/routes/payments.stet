@@ -28,7 +28,7 @@ data PaymentView is Json {
 }
 
 fn view(id: Str, grower: Str, shown: Payment) -> PaymentView {
-  Payment { flock, week, amount, cause, by, at } = shown
+  Payment { flock, week, amount, cause, by, at, period: _ } = shown
   (kind, statement, reason): (Kind, Statement?, Text?) = match cause {
     :settlement(worked_out) => (:settlement, worked_out, none)
     :adjustment(worked_out) => (:adjustment, worked_out, none)
