@@ -13,6 +13,7 @@ import ./flock { Flock, House }
 import ./ledger { Balance, Ledger }
 import ./pay { Money }
 import ./payment { Payment }
+import ./payout { Payout }
 import ./roles { Role }
 import ./state { State, every_grower }
 import ./tally { Record }
@@ -299,6 +300,13 @@ fn earned(state: State, grower: Str) -> Money {
 
 // Returns none unless the viewer is the grower who borrowed, or a manager.
 pub fn read_advance(viewer: Viewer, stored: Private<Advance>) -> Advance? {
+  claim (result is not none) == viewer.is_grower_or_manager(stored.owner)
+
+  if viewer.role is :plant { none } else { open(viewer, stored) }
+}
+
+// Returns none unless the viewer is the grower who was paid, or a manager.
+pub fn read_payout(viewer: Viewer, stored: Private<Payout>) -> Payout? {
   claim (result is not none) == viewer.is_grower_or_manager(stored.owner)
 
   if viewer.role is :plant { none } else { open(viewer, stored) }

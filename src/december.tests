@@ -9,11 +9,17 @@ pub const week = "2026-12-14"
 // A flock's path, and the replies to its three entries.
 pub data Raised { path: Text, deaths: Reply, feed: Reply, load: Reply }
 
-fn raise(people: Company, grower: Person, feed_kg: Int, birds_received: Int) -> Raised {
+pub fn raise(
+  people: Company,
+  grower: Person,
+  feed_kg: Int,
+  birds_received: Int,
+  date: Str = "2026-12-16",
+) -> Raised {
   path = "/flocks/{try_place(people.meg, grower, 20_000, "2026-11-02").text_at("id")}"
   deaths = log_birds(grower.client, path, "deaths", 600, "2026-12-01")
   feed = log_feed(grower.client, path, feed_kg)
-  load = deliver(people.plant.client, path, birds_received, 50_000, "2026-12-16")
+  load = deliver(people.plant.client, path, birds_received, 50_000, date)
   Raised { path, deaths, feed, load }
 }
 

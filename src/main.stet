@@ -34,6 +34,7 @@ import ./routes/entries
 import ./routes/flocks
 import ./routes/pay_runs
 import ./routes/payments
+import ./routes/payouts
 import ./routes/rates
 import ./routes/weeks
 import ./state { database }
@@ -51,6 +52,7 @@ fn add_routes(edit router: http.Router<Text>) {
   advances.add_routes(edit router)
   balances.add_routes(edit router)
   pay_runs.add_routes(edit router)
+  payouts.add_routes(edit router)
   router.health("/healthz", () => true)
 }
 

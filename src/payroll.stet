@@ -74,7 +74,7 @@ pub fn run(edit state: State, edit tx: Tx, version: Str) -> (Text, PayRun) {
 
 // A payout's id is this and then its grower's id. As with a payment's, an id of its own would tell
 // a grower how many others were paid before them.
-fn payout_prefix(run_id: Str) -> Str { run_id.first_bytes(14) }
+pub fn payout_prefix(run_id: Str) -> Str { run_id.first_bytes(14) }
 
 fn pay_grower(edit state: State, tx: Tx, run_id: Str, grower: Str) {
   viewer = access.writer_for(tx)

@@ -160,3 +160,13 @@ pub fn run_as_read(by: TestClient, version: Str) -> Reply {
 }
 
 pub fn run_pay(manager: TestClient) -> Reply { run_as_read(manager, next_version(manager)) }
+
+// The id of the grower's newest payout.
+pub fn last_payout(manager: TestClient, grower: Person) -> Text {
+  manager.get("/payouts?grower={grower.id}").text_at("items.0.id")
+}
+
+// The payments that a payout covered, oldest first, as in "settlement 2100.00".
+pub fn covered_by(by: TestClient, payout: Str) -> List<Text> {
+  columns(by.get("/payments?payout={payout}&limit=200"), ["kind", "amount"]).reversed()
+}

@@ -63,6 +63,7 @@ test "a version is spoiled by an advance that changes a payout, but not by a res
     stale = next_version(meg)
     for (grower, amount) in [(ann, "4000"), (bo, "300")] { _ = lend(meg, grower, amount) }
     expect run_as_read(meg, stale).text_at("error") == "run_changed"
+    expect meg.get("/payouts").int_at("items.size") == 0
 
     version = next_version(meg)
     kill()
@@ -84,5 +85,20 @@ test "a version outlasts changes that leave its payouts the same" {
 
     _ = correct_week(meg, december.week)
     expect run_as_read(meg, version).status() == 201 and balance_of(meg, ann).owed == 0
+  })
+}
+
+test "whatever fails during a run, it saves all its payouts or none, and a retry pays once" {
+  set_time_limit(5m)
+  with_server(() => {
+    meg = december.settled().0.meg
+    version = next_version(meg)
+    keyed = meg.with_header("idempotency-key", "key-1")
+    reply = simulate(() => run_as_read(keyed, version))
+    saved = ["/pay-runs", "/payouts"].map(path => meg.get(path).int_at("items.size"))
+    expect saved == [1, 2] or (saved == [0, 0] and reply.end is not :status(201))
+
+    expect run_as_read(keyed, version).status() == 201
+    expect columns(meg.get("/payouts"), ["name", "amount"]) == ["bo 10000.00", "ann 10500.00"]
   })
 }

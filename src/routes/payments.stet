@@ -3,12 +3,12 @@ import json { Json }
 import time { Date }
 import server/http { Request, SignedIn }
 import server/verbs { Verbs }
-import /src/access
+import /src/access { Viewer }
 import /src/calendar { Week }
 import /src/paging { Listing, PageSize }
 import /src/pay { Money }
 import /src/payment { Payment, Statement }
-import /src/state { database }
+import /src/state { State, database, every_grower }
 
 pub fn add_routes(edit router: http.Router<Text>) { router.read("GET /payments", list) }
 
@@ -42,6 +42,7 @@ data Wanted is http.Query {
   grower: Text?,
   flock: Text?,
   week: Week?,
+  payout: Text?,
   from: Text = "",
   limit: PageSize = paging.usual_page_size,
 }
@@ -50,13 +51,25 @@ fn Wanted.matches(self, made: Payment) -> Bool {
   (@flock is none or @flock == made.flock) and (@week is none or @week == made.week)
 }
 
+// Whose payments are wanted, and for a payout, those of which periods. Returns none if the viewer
+// has no such payout, or it's to another grower than the one that they asked for.
+fn Wanted.scope(self, state: State, viewer: Viewer) -> (Text, List<Int>?)? {
+  grower = viewer.listed_grower(@grower)
+  payout_id = @payout else return (grower, none)
+  stored = try state.payouts.get(payout_id)
+  if grower != every_grower and grower != stored.owner { return none }
+  (stored.owner, (try access.read_payout(viewer, stored)).periods)
+}
+
 // The newest payments come first.
 fn list(caller: SignedIn<Text>, request: Request, wanted: Wanted) -> Listing<PaymentView> {
   database.read(request, state => {
     viewer = access.viewer_for(caller)
-    rows = state.payments.all_with_key(it => it.grower, viewer.listed_grower(wanted.grower))
+    (grower, periods) = wanted.scope(state, viewer) else return Listing { items: [], next: none }
+    rows = state.payments.all_with_key(it => it.grower, grower)
     paging.listing(rows.reversed().page(wanted.from, wanted.limit, (id, stored) => {
       made = try access.read_payment(viewer, stored)
+      if periods is some(covered) and not covered.has(made.period) { return none }
       if wanted.matches(made) { some(view(id, stored.owner, made)) } else { none }
     }))
   })

@@ -1,0 +1,58 @@
+// What each run sent to each grower.
+import json { Json }
+import server/http { Request, SignedIn }
+import server/members { Members }
+import server/verbs { Verbs }
+import /src/access
+import /src/entry { Voiding }
+import /src/paging { Listing, PageSize }
+import /src/pay { Money }
+import /src/payout { Payout, Split }
+import /src/payroll
+import /src/state { database }
+
+pub fn add_routes(edit router: http.Router<Text>) { router.read("GET /payouts", list) }
+
+data PayoutView is Json {
+  id: Text,
+  run: Text,
+  grower: Text,
+  name: Text,
+  recovered: Money,
+  amount: Money,
+  by: Text,
+  at: Moment,
+  voided: Voiding?,
+}
+
+fn view(accounts: Members, id: Str, grower: Str, shown: Payout) -> PayoutView {
+  Payout { run, periods: _, split: Split { recovered, amount }, by, at, voided } = shown
+  name = accounts.get(grower)?.name else panic("an account is never removed")
+  PayoutView { id, run, grower, name, recovered, amount, by, at, voided }
+}
+
+data Wanted is http.Query {
+  grower: Text?,
+  run: Text?,
+  from: Text = "",
+  limit: PageSize = paging.usual_page_size,
+}
+
+// The newest payouts come first.
+fn list(caller: SignedIn<Text>, request: Request, wanted: Wanted) -> Listing<PayoutView> {
+  page = database.read(request, state => {
+    viewer = access.viewer_for(caller)
+    rows = state.payouts
+      .all_with_key(it => it.grower, viewer.listed_grower(wanted.grower))
+      .with_prefix(payroll.payout_prefix(wanted.run else ""))
+    rows.reversed().page(wanted.from, wanted.limit, (id, stored) => {
+      made = try access.read_payout(viewer, stored)
+      is_wanted = wanted.run is none or wanted.run == made.run
+      if is_wanted { some((id, copy stored.owner, made)) } else { none }
+    })
+  })
+
+  accounts = database.members()
+  items = page.items.map(((id, grower, made)) => view(accounts, id, grower, made))
+  Listing { items, next: page.next }
+}
