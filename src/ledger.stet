@@ -2,17 +2,19 @@
 //
 // A grower's payments fall into numbered periods, and each payout ends one. A payout covers whole
 // periods, so a run writes no more for a long backlog than for one payment.
+import error
 import json { Json }
 import server/store
 import ./advance { Loan }
 import ./pay { Money }
-import ./payout { Split }
+import ./payout { Payout, Split }
 
 pub type Ledger {
   pub readonly advanced: Money = 0,
   pub readonly paid_out: Money = 0,
   pub readonly recovered: Money = 0,
-  pub readonly period: Int = 0,  // the one that new payments go in
+  pub readonly period: Int = 0,             // the one that new payments go in
+  pub readonly owed_again: List<Int> = [],  // earlier periods that no standing payout covers
 }
   claim @recovered <= @advanced  // No debt is ever negative.
 
@@ -62,13 +64,28 @@ pub fn Balance.split(self) -> Split? {
 
 pub fn Ledger.add_advance(edit self, amount: Loan) { @advanced += amount }
 
+pub fn Ledger.remove_advance(edit self, amount: Loan) {
+  if amount > @advanced - @recovered {
+    fail error.conflict("Less than that is left of the grower's debt.", code: "advance_recovered")
+  }
+
+  @advanced -= amount
+}
+
 // Counts a payout of all that's owed, and returns the periods that it covers.
 pub fn Ledger.add_payout(edit self, split: Split) -> List<Int> {
   require split.recovered <= @advanced - @recovered
 
-  covered: List<Int> = [@period]
+  covered = replace(edit @owed_again, []) + [@period]
   @paid_out += split.amount
   @recovered += split.recovered
   @period += 1
   covered
+}
+
+// It has to have been added earlier.
+pub fn Ledger.remove_payout(edit self, removed: Payout) {
+  @paid_out -= removed.split.amount
+  @recovered -= removed.split.recovered
+  @owed_again += removed.periods
 }

@@ -7,8 +7,9 @@ import server/scenarios { anonymous }
 import server/two_worlds
 import ./samples
 import ./scenes {
-  Company, Person, add_account, close_week, company, correct_as_read, correct_week, deliver, lend,
-  log_birds, log_feed, logged_in, place, reopen_flock, run_pay, set_rates, void_entry, with_server,
+  Company, Person, add_account, close_week, company, correct_as_read, correct_week, deliver,
+  last_payout, lend, log_birds, log_feed, logged_in, place, reopen_flock, run_pay, set_rates,
+  void_advance, void_entry, void_payout, with_server,
 }
 
 with scenarios
@@ -57,6 +58,9 @@ fn set_up_grower(name: Str) -> Customer {
   _ = close_week(meg, "{samples.week.plus_days(-7 * closed) else panic("that's a date")}")
 
   _ = lend(meg, grower, "5", "for {name}'s propane")
+  _ = void_advance(meg, lend(meg, grower, "2"))
+  _ = run_pay(meg)
+  _ = void_payout(meg, last_payout(meg, grower))
   _ = run_pay(meg)
 
   spare = logged_in(name)
@@ -66,7 +70,8 @@ fn set_up_grower(name: Str) -> Customer {
     staff_only: [
       "/accounts/*", "/weeks/*", "/open-flocks", "PUT /rates/:week", "/rates/:week/history",
       "POST /flocks", "/flocks/:id/placements", "/flocks/:id/deliveries", "/flocks/:id/losses",
-      "/flocks/:id/reopen", "POST /advances", "/pay-runs/*",
+      "/flocks/:id/reopen", "POST /advances", "/advances/:id/void", "/pay-runs/*",
+      "/payouts/:id/void",
     ],
     refused: [
       (

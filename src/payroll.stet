@@ -9,7 +9,7 @@ import server/saved_state { Tx }
 import ./access { Viewer }
 import ./advance { Advance, Loan }
 import ./books
-import ./entry { Reason }
+import ./entry { Reason, Voiding }
 import ./pay { Money }
 import ./payout { PayRun, Payout, Split }
 import ./state { State }
@@ -86,4 +86,42 @@ fn pay_grower(edit state: State, tx: Tx, run_id: Str, grower: Str) {
   made = Payout { run: run_id, periods, split, by: tx.user_id, at: tx.now }
   state.payouts.insert(id, Private(grower, made))
   state.ledgers.put(grower, Private(grower, totals))
+}
+
+// Marks an advance as a mistake. Returns it, and its grower's id.
+pub fn void_advance(edit state: State, tx: Tx, id: Str, reason: Reason) -> (Text, Advance) {
+  viewer = access.writer_for(tx)
+  viewer.require_manager()
+  stored = error.found(state.advances.get(id))
+  standing = error.found(access.read_advance(viewer, stored))
+  voided = Advance { ..standing, voided: first_voiding(tx, standing.voided, reason) }
+  var totals = access.ledger(state, viewer, stored.owner)
+  totals.remove_advance(voided.amount)
+
+  state.advances.put(id, Private(stored.owner, voided))
+  state.ledgers.put(stored.owner, Private(stored.owner, totals))
+  (stored.owner, voided)
+}
+
+// Marks a payout as not sent, so that its payments are owed again. Returns it, and its grower's id.
+pub fn void_payout(edit state: State, tx: Tx, id: Str, reason: Reason) -> (Text, Payout) {
+  viewer = access.writer_for(tx)
+  viewer.require_manager()
+  stored = error.found(state.payouts.get(id))
+  standing = error.found(access.read_payout(viewer, stored))
+  voided = Payout { ..standing, voided: first_voiding(tx, standing.voided, reason) }
+  var totals = access.ledger(state, viewer, stored.owner)
+  totals.remove_payout(voided)
+
+  state.payouts.put(id, Private(stored.owner, voided))
+  state.ledgers.put(stored.owner, Private(stored.owner, totals))
+  (stored.owner, voided)
+}
+
+fn first_voiding(tx: Tx, earlier: Voiding?, reason: Reason) -> Voiding {
+  if earlier is not none {
+    fail error.conflict("That has been voided already.", code: "already_voided")
+  }
+
+  Voiding { reason, by: tx.user_id, at: tx.now }
 }

@@ -170,3 +170,12 @@ pub fn last_payout(manager: TestClient, grower: Person) -> Text {
 pub fn covered_by(by: TestClient, payout: Str) -> List<Text> {
   columns(by.get("/payments?payout={payout}&limit=200"), ["kind", "amount"]).reversed()
 }
+
+pub fn void_payout(by: TestClient, id: Str) -> Reply {
+  by.post("/payouts/{id}/void", `{"reason":"it bounced"}`)
+}
+
+// Voids the advance that `made` was the reply to.
+pub fn void_advance(by: TestClient, made: Reply) -> Reply {
+  by.post("/advances/{made.text_at("id")}/void", `{"reason":"a slip"}`)
+}

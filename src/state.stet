@@ -7,7 +7,7 @@ import server/store
 import ./advance { Advance }
 import ./audit
 import ./calendar { Day, Week }
-import ./entry { Entry, Reason }
+import ./entry { Entry, Reason, Voiding }
 import ./flock { Flock }
 import ./ledger { Ledger }
 import ./pay { Money, Rates }
@@ -328,6 +328,26 @@ pub State is saved_state.Stored {
       tx.keeps_rule("a manager makes an advance, in their own name", lent_by_right)
     proved require kept_lent_by_right
 
+    advances_stay = advances.all_changes(before.advances, (_, was, now) => {
+      (earlier, later) = (opened(was else return true), opened(now else return false))
+      was?.owner == now?.owner
+        and is_managers_voiding(tx, later.voided)
+        and earlier == Advance { ..later, voided: none }
+    })
+
+    kept_advances_stay = tx.keeps_rule("an advance can only be voided, by a manager", advances_stay)
+    proved require kept_advances_stay
+
+    payouts_stay = payouts.all_changes(before.payouts, (_, was, now) => {
+      (earlier, later) = (opened(was else return true), opened(now else return false))
+      was?.owner == now?.owner
+        and is_managers_voiding(tx, later.voided)
+        and earlier == Payout { ..later, voided: none }
+    })
+
+    kept_payouts_stay = tx.keeps_rule("a payout can only be voided, by a manager", payouts_stay)
+    proved require kept_payouts_stay
+
     manager_keeps_ledgers = ledgers.all_changes(before.ledgers, (grower, _, now) => {
       is_manager and now?.owner == grower
     })
@@ -422,6 +442,10 @@ fn is_voiding(tx: Tx, earlier: Entry, later: Entry) -> Bool {
     and later.voided?.at == tx.now
     and earlier == Entry { ..later, voided: none }
     and (earlier.by == tx.user_id or tx.role == Role.manager.level)
+}
+
+fn is_managers_voiding(tx: Tx, voided: Voiding?) -> Bool {
+  voided?.by == tx.user_id and voided?.at == tx.now and tx.role == Role.manager.level
 }
 
 fn has_right_week(state: State, flock_id: Str) -> Bool {

@@ -1,7 +1,6 @@
 // These tests break each rule in `State.rules` on purpose. The routes never do, so nothing else
 // would notice if a rule were weakened or removed.
 import time
-import ./entry { Voiding }
 import ./payment { Statement }
 import ./samples { rates, week }
 import ./tally { Record, Tally }
@@ -541,4 +540,53 @@ test "no change to a ledger changes a flock's pay" {
   })
 
   expect broken == "no change to a ledger changes a flock's pay"
+}
+
+const bounced = Voiding { reason: "it bounced", by: "meg", at: now }
+
+test "an advance can only be voided, by a manager" {
+  rule = "an advance can only be voided, by a manager"
+  voided = Advance { ..loan, voided: bounced }
+  for (role, changed, expected) in [
+    (Role.manager, voided, ""),
+    (Role.grower, voided, rule),
+    (Role.manager, Advance { ..voided, amount: 4 }, rule),
+    (Role.manager, Advance { ..loan, note: "for feed" }, rule),
+    (Role.manager, Advance { ..loan, voided: Voiding { ..bounced, by: "max" } }, rule),
+  ] {
+    expect expected == broken_rule(with_debt(), "meg", role, state => {
+      state.advances.put("a", Private("ann", changed))
+      state.edit_ledger(edited => edited.remove_advance(5))
+    })
+  }
+
+  expect broken_rule(with_debt(), "meg", :manager, state => state.advances.remove("a")) == rule
+  expect rule == broken_rule(with_debt(), "meg", :manager, state => {
+    state.advances.put("a", Private("bo", voided))
+  })
+}
+
+test "a payout can only be voided, by a manager" {
+  rule = "a payout can only be voided, by a manager"
+  voided = Payout { ..sent, voided: bounced }
+  for (role, changed, expected) in [
+    (Role.manager, voided, ""),
+    (Role.grower, voided, rule),
+    (Role.manager, Payout { ..voided, periods: [] }, rule),
+    (Role.manager, Payout { ..sent, voided: Voiding { ..bounced, at: now - 1s } }, rule),
+  ] {
+    expect expected == broken_rule(with_payout(), "meg", role, state => {
+      state.payouts.put("o", Private("ann", changed))
+      state.edit_ledger(edited => edited.remove_payout(sent))
+    })
+  }
+
+  var start = with_payout()
+  expect broken_rule(start, "meg", :manager, state => state.payouts.remove("o")) == rule
+  expect broken_rule(start, "meg", :manager, it => it.payouts.put("o", Private("bo", voided)))
+    == rule
+
+  start.payouts.put("o", Private("ann", voided))
+  expect broken_rule(start, "meg", :manager, it => it.payouts.put("o", Private("ann", sent)))
+    == rule
 }

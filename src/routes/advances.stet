@@ -4,7 +4,7 @@ import server/http { Request, Response, SignedIn, Staff }
 import server/verbs { Verbs }
 import /src/access
 import /src/advance { Advance, Loan }
-import /src/entry { Reason, Voiding }
+import /src/entry { Reason, Voiding, Why }
 import /src/paging { ByGrower, Listing }
 import /src/pay { Money }
 import /src/payroll
@@ -13,6 +13,7 @@ import /src/state { database }
 pub fn add_routes(edit router: http.Router<Text>) {
   router.write("POST /advances", add)
   router.read("GET /advances", list)
+  router.write("POST /advances/:id/void", void)
 }
 
 data AdvanceView is Json {
@@ -47,5 +48,12 @@ fn list(caller: SignedIn<Text>, request: Request, wanted: ByGrower) -> Listing<A
     paging.listing(rows.reversed().page(wanted.from, wanted.limit, (id, stored) => {
       view(id, stored.owner, try access.read_advance(viewer, stored))
     }))
+  })
+}
+
+fn void(caller: Staff<Text>, request: Request, id: Str, why: Why) -> Response {
+  database.write(request, caller, (state, tx) => {
+    (grower, voided) = payroll.void_advance(edit state, tx, id, why.reason)
+    http.json_of(200, view(id, grower, voided))
   })
 }

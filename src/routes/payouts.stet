@@ -1,17 +1,20 @@
 // What each run sent to each grower.
 import json { Json }
-import server/http { Request, SignedIn }
+import server/http { Request, Response, SignedIn, Staff }
 import server/members { Members }
 import server/verbs { Verbs }
 import /src/access
-import /src/entry { Voiding }
+import /src/entry { Voiding, Why }
 import /src/paging { Listing, PageSize }
 import /src/pay { Money }
 import /src/payout { Payout, Split }
 import /src/payroll
 import /src/state { database }
 
-pub fn add_routes(edit router: http.Router<Text>) { router.read("GET /payouts", list) }
+pub fn add_routes(edit router: http.Router<Text>) {
+  router.read("GET /payouts", list)
+  router.write("POST /payouts/:id/void", void)
+}
 
 data PayoutView is Json {
   id: Text,
@@ -55,4 +58,11 @@ fn list(caller: SignedIn<Text>, request: Request, wanted: Wanted) -> Listing<Pay
   accounts = database.members()
   items = page.items.map(((id, grower, made)) => view(accounts, id, grower, made))
   Listing { items, next: page.next }
+}
+
+fn void(caller: Staff<Text>, request: Request, id: Str, why: Why) -> Response {
+  database.write(request, caller, (state, tx) => {
+    (grower, voided) = payroll.void_payout(edit state, tx, id, why.reason)
+    http.json_of(200, view(tx.members, id, grower, voided))
+  })
 }
