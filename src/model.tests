@@ -6,8 +6,9 @@
 import json
 import server/scenarios { Reply, kill, start }
 import ./scenes {
-  Company, Person, add_account, close_as_read, close_week, company, correct_as_read, correct_week,
-  deliver, log_birds, log_feed, place, reopen_flock, void_entry, with_server,
+  Company, Person, add_account, close_as_read, close_week, columns, company, correct_as_read,
+  correct_week, deliver, lend, log_birds, log_feed, next_payouts, next_version, place, reopen_flock,
+  run_as_read, void_advance, void_entry, void_payout, with_server,
 }
 
 with scenarios
@@ -33,8 +34,13 @@ table Tariff | base: Int | bonus: Int | ceiling: Int {
   high       | 21        | 13         | 4
 }
 
+table Loan | cents: Int {
+  small    | 1
+  large    | 70_003
+}
+
 // A step picks a flock by counting back from the newest, and an entry from that flock's newest.
-// It picks one of the manager's readings in the same way.
+// It picks an advance, a payout or one of the manager's readings in the same way.
 type Pick = Int where 0 <= it <= 3
 
 type Actor = manager | owner
@@ -53,6 +59,12 @@ type Step =
   | correct(Week)
   | read(Week)
   | settle_as_read(Week, Pick)  // a close, or else a correction, with that reading's version
+  | lend(Grower, Loan)
+  | void_advance(Pick)
+  | read_run
+  | run_as_read(Pick)
+  | run  // a reading, and then a run by its version
+  | void_payout(Pick)
   | crash
 
 type Steps = List<Step> where it.size <= 24
@@ -106,6 +118,18 @@ fn dues(reading: Reply) -> List<(Text, Text)> {
   all.filter(it => it.1 != "null")
 }
 
+data Lent { made: Reply, grower: Grower, cents: Int, stands: Bool = true }
+
+// `covers` has the positions of its slips.
+data Sent { grower: Grower, covers: List<Int>, recovered: Int, cents: Int, stands: Bool = true }
+
+fn Sent.row(self) -> Text {
+  "{@grower.name} {decimal(@recovered, 2)} {decimal(@cents, 2)}"
+}
+
+// `made` is how many payouts there had been by then.
+data RunReading { version: Text, rows: List<Text>, made: Int }
+
 data Model {
   people: Company,
   growers: List<Person>,
@@ -114,6 +138,9 @@ data Model {
   closed: List<Week> = [],
   slips: List<Slip> = [],
   readings: List<Reply> = [],
+  advances: List<Lent> = [],
+  payouts: List<Sent> = [],
+  run_readings: List<RunReading> = [],
 }
 
 fn rounded(numerator: Int, denominator: Int) -> Int {
@@ -157,6 +184,32 @@ fn Model.expect_settled(edit self, week: Week, tariff: Tariff, reply: Reply) -> 
   expect reply.int_at("held.size")
     == @flocks.count(it => it.week() == week and it.unaccounted() != 0)
   copy @slips[earlier..]
+}
+
+fn Model.standing(self, grower: Grower) -> List<Sent> {
+  @payouts.filter(it => it.grower == grower and it.stands)
+}
+
+fn Model.debt(self, grower: Grower) -> Int {
+  @advances.filter(it => it.grower == grower and it.stands).sum(it => it.cents)
+    - @standing(grower).sum(it => it.recovered)
+}
+
+// It adds up the uncovered payments one by one, where the server goes by totals.
+fn Model.next_run(self) -> List<Sent> {
+  Grower.all.filter_map(grower => {
+    covers = List.filled_by(@slips.size, i => i).filter(i => {
+      @slips[i].grower == grower and not @standing(grower).any(it => it.covers.has(i))
+    })
+
+    owed = covers.sum(i => @slips[i].cents)
+    recovered = min(@debt(grower), owed / 4)
+    if owed > 0 {
+      some(Sent { grower, covers, recovered, cents: owed - recovered })
+    } else {
+      none
+    }
+  })
 }
 
 // The server has to have accepted the entry, unless the model refuses it.
@@ -274,6 +327,52 @@ fn Model.take_step(edit self, step: Step) {
         }
       }
     }
+    :lend(grower, loan) => {
+      made = lend(meg, @growers[Int(grower)], decimal(loan.cents, 2))
+      @advances.push(Lent { made, grower, cents: loan.cents })
+    }
+    :void_advance(back) => {
+      if @advances.is_empty() { return }
+      at = @advances.size - 1 - back % @advances.size
+      reply = void_advance(meg, @advances[at].made)
+      if not @advances[at].stands {
+        expect reply.text_at("error") == "already_voided"
+      } else if @debt(@advances[at].grower) - @advances[at].cents < 0 {
+        expect reply.text_at("error") == "advance_recovered"
+      } else {
+        @advances[at].stands = false
+      }
+    }
+    :read_run => {
+      rows = @next_run().map(it => it.row())
+      expect next_payouts(meg) == rows
+      @run_readings.push(RunReading { version: next_version(meg), rows, made: @payouts.size })
+    }
+    :run_as_read(back) => {
+      seen = copy @run_readings[@run_readings.size - 1 - back % @run_readings.size]
+      (reply, due) = (run_as_read(meg, seen.version), @next_run())
+      if seen.made != @payouts.size or seen.rows != due.map(it => it.row()) {
+        expect reply.text_at("error") == "run_changed"
+      } else if due.is_empty() {
+        expect reply.text_at("error") == "nothing_owed"
+      } else {
+        expect reply.int_at("payouts") == due.size
+        expect reply.json_at("total") == decimal(due.sum(it => it.cents), 2)
+        @payouts += due
+      }
+    }
+    :run => {
+      @take_step(:read_run)
+      @take_step(:run_as_read(0))
+    }
+    :void_payout(pick) => {
+      if @payouts.is_empty() { return }
+      back = pick % @payouts.size
+      reply = void_payout(meg, meg.get("/payouts").text_at("items.{back}.id"))
+      edit voided = @payouts[@payouts.size - 1 - back]
+      expect reply.status() == if voided.stands { 200 } else { 409 }
+      voided.stands = false
+    }
     :crash => {
       kill()
       start([])
@@ -314,6 +413,34 @@ fn Model.expect_same_books(self, grower: Grower) {
   }
 }
 
+fn Model.expect_same_balance(self, grower: Grower) {
+  client = @growers[Int(grower)].client
+  slips = @slips.filter(it => it.grower == grower)
+  earned = slips.sum(it => it.cents)
+  paid_out = @standing(grower).sum(it => it.cents)
+  recovered = @standing(grower).sum(it => it.recovered)
+  figures = [earned, paid_out, recovered, earned - paid_out - recovered, @debt(grower)]
+  listed = columns(client.get("/balances"), ["earned", "paid_out", "recovered", "owed", "debt"])
+  if slips.is_empty() and not @advances.any(it => it.grower == grower) {
+    expect listed.is_empty()
+  } else {
+    expect listed == [figures.map(cents => decimal(cents, 2)).join(" ")]
+  }
+}
+
+fn Model.expect_same_payouts(self, grower: Grower) {
+  client = @growers[Int(grower)].client
+  listed = client.get("/payouts")
+  own = @payouts.filter(it => it.grower == grower).reversed()
+  expect columns(listed, ["name", "recovered", "amount"]) == own.map(it => it.row())
+
+  ids = columns(@people.meg.get("/payments?limit=200"), ["id"]).reversed()
+  for i, id in columns(listed, ["id"]) {
+    covered = columns(client.get("/payments?payout={id}&limit=200"), ["id"]).reversed()
+    expect covered == own[i].covers.map(at => copy ids[at])
+  }
+}
+
 // Every run ends by settling both weeks, so that each of its steps shows in someone's pay.
 fn run_both(steps: [Step]) {
   with_server(() => {
@@ -325,6 +452,7 @@ fn run_both(steps: [Step]) {
       :raise(:bo, :second, :more),
       :rates(:second, :low),
       :read(:second),
+      :read_run,
     ]
     ending: List<Step> = [
       :settle_as_read(:second, 0),
@@ -333,11 +461,17 @@ fn run_both(steps: [Step]) {
       :close(:second),
       :correct(:first),
       :correct(:second),
+      :run,
     ]
     for step in opening + steps + ending {
       model.take_step(step)
-      for grower in Grower.all { model.expect_same_books(grower) }
+      for grower in Grower.all {
+        model.expect_same_books(grower)
+        model.expect_same_balance(grower)
+      }
     }
+
+    for grower in Grower.all { model.expect_same_payouts(grower) }
   })
 }
 
@@ -411,4 +545,37 @@ test "whatever follows a reading, its version pays what it showed as due, or not
   reading: List<Step> = [:raise(:cy, :first, :usual), :read(:second)]
   steps = reading + each(after_reading)
   run_both(if each(false, true) { reopened + steps } else { steps })
+}
+
+// Few generated runs would get as far as a payout, so these start from some.
+test "the server agrees with the model once there are debts and payouts" (steps: Steps) {
+  set_time_limit(5m)
+  paid_out: List<Step> = [
+    :close(:second),
+    :lend(:ann, :large),
+    :lend(:bo, :small),
+    :run,
+    :rates(:second, :high),
+    :correct(:second),
+    :read_run,
+  ]
+  run_both(paid_out + steps)
+}
+
+test "the server agrees with the model as payouts are voided in any order" {
+  set_time_limit(5m)
+  run_both([
+    :close(:second),
+    :lend(:bo, :large),
+    :run,
+    :raise(:bo, :second, :little),
+    :correct(:second),
+    :run,
+    :void_payout(each(0, 1, 2)),
+    each(Step.run, Step.reopen(0)),
+    :void_payout(each(0, 1, 2)),
+    :void_advance(0),
+    :run,
+    :void_payout(0),
+  ])
 }

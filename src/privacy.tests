@@ -3,8 +3,9 @@
 import server/scenarios { TestClient, anonymous }
 import server/two_worlds
 import ./scenes {
-  Company, add_account, close_week, company, correct_week, deliver, log_birds, log_feed,
-  payments_to, place, reopen_flock, set_rates, void_entry, with_server,
+  Company, add_account, close_week, company, correct_week, deliver, last_payout, lend, log_birds,
+  log_feed, payments_to, place, reopen_flock, run_pay, set_rates, void_advance, void_entry,
+  void_payout, with_server,
 }
 
 with scenarios
@@ -106,5 +107,28 @@ test "a plant can't tell what else has been recorded for a flock that it deliver
     _ = log_birds(plant.client, flock, "deaths", 1)
     _ = void_entry(plant.client, deliver(plant.client, flock, 700, 1_700))
     worlds.also_get(["{flock}/entries?limit=1"])
+  })
+}
+
+test "a grower can't tell whether another was in the same pay runs, or what they had borrowed" {
+  set_time_limit(5m)
+  two_worlds.run(with_server, worlds => {
+    people = company()
+    Company { meg, ann, bo, .. } = people
+    _ = set_rates(meg, "2027-01-04")
+    _ = people.raise(bo, 18_000)
+    _ = close_week(meg)
+    _ = void_entry(bo.client, log_birds(bo.client, place(meg, bo, 100), "deaths", 1))
+    _ = worlds.secretly(owner: ann.client, outsiders: [bo.client, anonymous()], () => {
+      _ = people.raise(ann, 17_000, "2027-02-17")
+      _ = close_week(meg, "2027-02-15")
+      _ = void_advance(meg, lend(meg, ann, "7"))
+      lend(meg, ann, "900")
+    })
+
+    _ = lend(meg, bo, "30")
+    _ = run_pay(meg)
+    _ = void_payout(meg, last_payout(meg, bo))
+    expect run_pay(meg).status() == 201
   })
 }
