@@ -1,7 +1,7 @@
 #!/usr/bin/env python3
 # Settles a very large week on the built server, and compares each payment with a slow model in exact
-# fractions. Then it opens data that an older build saved. It starts in an empty folder, with the
-# program's path in PROGRAM and a free port in PORT.
+# fractions. It pays that out, and then opens data that older builds saved. It starts in an empty
+# folder, with the program's path in PROGRAM and a free port in PORT.
 import http.client
 import json
 import math
@@ -115,14 +115,45 @@ def expected_pay(flocks):
     return {flock["id"]: pay(flock) for flock in reconciled}
 
 
-def actual_pay():
-    paid, cursor = Counter(), ""
+def listed(path, query=""):
+    cursor = ""
     while cursor is not None:
-        page = call(meg, "GET", f"/payments?limit=200&from={cursor}")
-        for payment in page["items"]:
-            paid[payment["flock"]] += payment["amount"]
+        page = call(meg, "GET", f"{path}?limit=200&from={cursor}&{query}")
+        yield from page["items"]
         cursor = page["next"]
+
+
+def actual_pay():
+    paid = Counter()
+    for payment in listed("/payments"):
+        paid[payment["flock"]] += payment["amount"]
     return dict(paid)
+
+
+def run_pay(token):
+    return timed(token, "POST", "/pay-runs", {"version": timed(token, "GET", "/pay-runs/next")["version"]})
+
+
+def pay_out():
+    """Pays everyone, and one grower again after a bounce. Each payment is then covered just once."""
+    lent = {grower["id"]: 10_000_000 if i % 2 else 300 for i, grower in enumerate(growers)}
+    for grower, amount in lent.items():
+        call(meg, "POST", "/advances", {"grower": grower, "amount": amount, "note": "\N{CHICKEN}" * 500})
+    run_pay(meg)
+    bounced = next(listed("/payouts"))
+    timed(meg, "POST", f"/payouts/{bounced['id']}/void", {"reason": "it bounced"})
+    assert run_pay(meg)["total"] == bounced["amount"]
+
+    covered = []
+    for payout in listed("/payouts"):
+        payments = list(listed("/payments", f"payout={payout['id']}"))
+        owed = sum(payment["amount"] for payment in payments)
+        assert payout["amount"] + payout["recovered"] == owed
+        assert payout["recovered"] == min(lent[payout["grower"]], Fraction(math.floor(owed * 25), 100))
+        if "voided" not in payout:
+            covered += [payment["id"] for payment in payments]
+    assert sorted(covered) == sorted(payment["id"] for payment in listed("/payments"))
+    assert {balance["owed"] for balance in listed("/balances")} == {0}
 
 
 def fill_quota():
@@ -185,6 +216,30 @@ def check_old_data():
     assert not any(it["needs_correction"] for it in call(token, "GET", "/weeks")["items"])
 
 
+def check_data_before_pay_runs():
+    """before-pay-runs.zip is from the last build that had no pay runs. It settled Ann at 10,500 and
+    Bob at 10,000, and then reopened Bob's flock."""
+    vars(connections).clear()
+    token = log_in("meg")["token"]
+    assert [it["paid"] for it in call(token, "GET", "/flocks")["items"]] == [None, 10_500]
+    payments = call(token, "GET", "/payments")["items"]
+    assert [it["amount"] for it in payments] == [-10_000, 10_000, 10_500]
+    fields = ["name", "earned", "paid_out", "recovered", "owed", "debt"]
+    assert [[it[field] for field in fields] for it in call(token, "GET", "/balances")["items"]] == [
+        ["ann", 10_500, 0, 0, 10_500, 0], ["bob", 0, 0, 0, 0, 0],
+    ]
+    [due] = call(token, "GET", "/pay-runs/next")["payouts"]
+    assert (due["name"], due["amount"]) == ("ann", 10_500)
+
+    run_pay(token)
+    [payout] = call(token, "GET", "/payouts")["items"]
+    assert call(token, "GET", f"/payments?payout={payout['id']}")["items"] == payments[2:]
+
+    call(token, "POST", "/weeks/2026-12-21/close", {"verison": "x"}, [400])
+    assert call(token, "GET", "/weeks/2026-12-21")["closed"] is None
+    call(token, "POST", "/weeks/2026-12-21/close")
+
+
 server = start()
 try:
     meg = log_in("meg")["token"]
@@ -214,14 +269,16 @@ try:
     assert not timed(meg, "GET", "/weeks")["items"][0]["needs_correction"]
     assert actual_pay() == expected_pay(flocks)
 
+    pay_out()
     fill_quota()
     flood()
 
-    server.terminate()
-    assert server.wait(30) == 0
+    for name, check in [("old-data", check_old_data), ("before-pay-runs", check_data_before_pay_runs)]:
+        server.terminate()
+        assert server.wait(30) == 0
 
-    shutil.unpack_archive(Path(__file__).with_name("old-data.zip"), "old-data")
-    server = start("old-data")
-    check_old_data()
+        shutil.unpack_archive(Path(__file__).with_name(f"{name}.zip"), name)
+        server = start(name)
+        check()
 finally:
     server.kill()
