@@ -1,6 +1,7 @@
 // A service that records broiler flocks, reconciles their bird counts and settles their pay.
 // routes/ has the handlers, state.stet has the data, and access.stet says who may do what.
-// books.stet changes a flock's records, and settlement.stet pays for it.
+// books.stet changes a flock's records, and settlement.stet pays for it. payroll.stet records the
+// money that growers are lent and sent.
 //
 // What must never happen, and what stops it:
 // - A flock is paid before its birds reconcile. The claim on `Flock` rules that out.
@@ -12,6 +13,10 @@
 // - A close or a correction with a version pays what the manager didn't read. `pay_what_is_due` in
 //   settlement.stet compares the version with the very lines that it pays.
 // - A grower clears a delivered flock's shortfall. See `audit.keeps_shortfalls`.
+// - A payment is in two standing payouts, or a payout differs from the payments that it covers. See
+//   `covers_once` and `adds_up` in payout_audit.stet.
+// - A payout recovers over a quarter, or a debt is negative. `Split` and `Ledger` rule those out.
+// - An advance or a payout changes a flock's pay. `State.rules` keeps those changes apart.
 // - A grower sees another's records. See the claim below, those in access.stet, and privacy.tests.
 // - The past is rewritten, a setting of rates is lost, someone records what isn't theirs to record,
 //   or an account passes its daily limit. `State.rules` refuses each, whichever route tries.

@@ -12,6 +12,7 @@ import ./books
 import ./entry { Reason, Voiding }
 import ./pay { Money }
 import ./payout { PayRun, Payout, Split }
+import ./payout_audit { adds_up, covers_once, has_true_total }
 import ./state { State }
 
 // Returns the new advance and its id.
@@ -22,6 +23,8 @@ pub fn lend(
   amount: Loan,
   note: Reason,
 ) -> (Text, Advance) {
+  claim if succeeds { payout_audit.keeps_rules(old state, state) }
+
   viewer = access.writer_for(tx)
   viewer.require_manager()
   books.require_grower(tx, grower)
@@ -32,6 +35,7 @@ pub fn lend(
   made = Advance { amount, note, by: tx.user_id, at: tx.now }
   state.advances.insert(id, Private(grower, made))
   state.ledgers.put(grower, Private(grower, totals))
+  proof payout_audit.kept_by_advance(old state, state, grower)
   (id, made)
 }
 
@@ -66,7 +70,13 @@ pub fn run(edit state: State, edit tx: Tx, version: Str) -> (Text, PayRun) {
   }
 
   id = tx.new_id()
-  for due in next.payouts { pay_grower(edit state, tx, id, due.grower) }
+  for due in next.payouts {
+    invariant payout_audit.only_adds_payouts(old state, state, tx.user_id, tx.now)
+    invariant if covers_once(old state) { covers_once(state) }
+
+    pay_grower(edit state, tx, id, due.grower)
+  }
+
   made = PayRun { payouts: next.payouts.size, total: next.total, by: tx.user_id, at: tx.now }
   state.runs.insert(id, made)
   (id, made)
@@ -77,19 +87,35 @@ pub fn run(edit state: State, edit tx: Tx, version: Str) -> (Text, PayRun) {
 pub fn payout_prefix(run_id: Str) -> Str { run_id.first_bytes(14) }
 
 fn pay_grower(edit state: State, tx: Tx, run_id: Str, grower: Str) {
+  claim if succeeds {
+    payout_audit.only_adds_payouts(old state, state, tx.user_id, tx.now)
+  }
+
+  claim if succeeds and covers_once(old state) { covers_once(state) }
+  claim if succeeds and adds_up(old state) and has_true_total(old state, grower) { adds_up(state) }
+
   viewer = access.writer_for(tx)
   split = access.balance(state, viewer, grower)?.split() else panic("a run pays those who are owed")
   var totals = access.ledger(state, viewer, grower)
   periods = totals.add_payout(split)
 
+  // Nothing is left owing.
+  prove if has_true_total(state, grower) {
+    totals.paid_out.units + totals.recovered.units == payout_audit.sum_earned(state, grower)
+  }
+
   id = "{payout_prefix(run_id)}{grower}"
   made = Payout { run: run_id, periods, split, by: tx.user_id, at: tx.now }
+  spec saved = made
   state.payouts.insert(id, Private(grower, made))
   state.ledgers.put(grower, Private(grower, totals))
+  proof payout_audit.kept_by_payout(old state, state, grower, id, saved)
 }
 
 // Marks an advance as a mistake. Returns it, and its grower's id.
 pub fn void_advance(edit state: State, tx: Tx, id: Str, reason: Reason) -> (Text, Advance) {
+  claim if succeeds { payout_audit.keeps_rules(old state, state) }
+
   viewer = access.writer_for(tx)
   viewer.require_manager()
   stored = error.found(state.advances.get(id))
@@ -100,11 +126,14 @@ pub fn void_advance(edit state: State, tx: Tx, id: Str, reason: Reason) -> (Text
 
   state.advances.put(id, Private(stored.owner, voided))
   state.ledgers.put(stored.owner, Private(stored.owner, totals))
+  proof payout_audit.kept_by_advance(old state, state, stored.owner)
   (stored.owner, voided)
 }
 
 // Marks a payout as not sent, so that its payments are owed again. Returns it, and its grower's id.
 pub fn void_payout(edit state: State, tx: Tx, id: Str, reason: Reason) -> (Text, Payout) {
+  claim if succeeds { payout_audit.keeps_rules(old state, state) }
+
   viewer = access.writer_for(tx)
   viewer.require_manager()
   stored = error.found(state.payouts.get(id))
@@ -115,6 +144,7 @@ pub fn void_payout(edit state: State, tx: Tx, id: Str, reason: Reason) -> (Text,
 
   state.payouts.put(id, Private(stored.owner, voided))
   state.ledgers.put(stored.owner, Private(stored.owner, totals))
+  proof payout_audit.kept_by_voiding(old state, state, stored.owner, id, voided)
   (stored.owner, voided)
 }
 

@@ -9,6 +9,7 @@ import ./calendar { Week }
 import ./entry { Reason }
 import ./pay { Money, Rates }
 import ./payment { Cause, Payment, Statement }
+import ./payout_audit
 import ./ranking { Entrant, Outcome }
 import ./report { Report }
 import ./state { ClosedWeek, Correction, State }
@@ -134,6 +135,7 @@ pub fn correct(
 // `version` is that of the report which the manager read, if they sent it.
 fn pay_what_is_due(edit state: State, edit tx: Tx, week: Week, version: Text?) -> Summary {
   claim if succeeds and audit.passes(old state) { audit.passes(state) }
+  claim if succeeds and payout_audit.adds_up(old state) { payout_audit.adds_up(state) }
   claim if succeeds {
     audit.pays_only_what_is_owed(old state, state) and audit.pays_whole_week(old state, state, week)
   }
@@ -162,6 +164,7 @@ fn pay_what_is_due(edit state: State, edit tx: Tx, week: Week, version: Text?) -
   batch = tx.new_id()
   for at, line in current {
     invariant if audit.passes(start) { audit.passes(state) }
+    invariant if payout_audit.adds_up(start) { payout_audit.adds_up(state) }
     invariant audit.is_settled_so_far(start, state, week, ids, at)
 
     prove line.is_for(start, week, ids[at])
@@ -184,6 +187,7 @@ fn pay_what_is_due(edit state: State, edit tx: Tx, week: Week, version: Text?) -
 fn pay_flock(edit state: State, tx: Tx, batch: Str, id: Str, statement: Statement) -> Money {
   claim if succeeds { audit.pays_one_flock(old state, state, id, statement) }
   claim if succeeds and audit.passes(old state) { audit.passes(state) }
+  claim if succeeds and payout_audit.adds_up(old state) { payout_audit.adds_up(state) }
 
   var found = access.flock(state, access.writer_for(tx), id)
   cause: Cause = if found.flock.paid is none {
@@ -223,7 +227,9 @@ fn save_payment(edit state: State, tx: Tx, batch: Str, found: Found, amount: Mon
     and was.week == found.flock.week
     and (found.flock.paid else 0) == (was.paid else 0) + amount
   claim if audit.passes(old state) { audit.passes(state) }
-  claim state.flocks.differs_only_at((old state).flocks, found.id) and found.is_in(state)
+  claim if succeeds and payout_audit.adds_up(old state) { payout_audit.adds_up(state) }
+  claim state.flocks.differs_only_at((old state).flocks, found.id)
+  claim if succeeds { found.is_in(state) }
   claim every id: Text {
     if audit.new_payment(old state, state, id) is some(stored) {
       stored.owner == found.grower
@@ -247,4 +253,5 @@ fn save_payment(edit state: State, tx: Tx, batch: Str, found: Found, amount: Mon
   state.payments.insert(id, Private(found.grower, made))
   state.flocks.put(found.id, Private(found.grower, found.flock))
   proof audit.passes_after_payment(old state, state, id, saved)
+  proof payout_audit.kept_by_payment(old state, state, id)
 }

@@ -13,6 +13,7 @@ import ./ledger { Ledger }
 import ./pay { Money, Rates }
 import ./payment { Payment }
 import ./payout { PayRun, Payout, Split }
+import ./payout_audit
 import ./roles { Role }
 import ./tally { Heading }
 
@@ -413,6 +414,10 @@ pub State is saved_state.Stored {
       proved require audit.pays_only_on_record(before, after)
       proved require audit.pays_weeks_in_full(before, after)
       proved require if tx.role == Role.grower.level { audit.keeps_shortfalls(before, after) }
+      proved require if payout_audit.covers_once(before) { payout_audit.covers_once(after) }
+      proved require if payout_audit.makes_no_run(before, after) and payout_audit.adds_up(before) {
+        payout_audit.adds_up(after)
+      }
     }
   }
 }
