@@ -2,14 +2,15 @@
 An HTTP service that settles the pay of contract chicken growers. A manager places chicks and sets
 rates, growers log feed and deaths, and plants post the birds that they receive. When the manager
 closes a week, each flock whose birds reconcile is paid by weight, with a bonus for converting feed
-better than the other growers did. It records what's owed, and doesn't move money.
+better than the other growers did. A pay run then says what to send each grower, less part of any
+advance, and records it. The service doesn't move money.
 
 ## Running it
     stet build
     MANAGER_NAME=meg MANAGER_PASSWORD='a long password' tmp/main
 
 That adds the first manager, listens on 127.0.0.1:8080 and keeps its data in data/. HOST, PORT and
-DATA change those. In another shell, this takes one flock from its placement to its pay:
+DATA change those. In another shell, this takes one flock from its placement to its payout:
 
 ```sh
 send() { curl -s -X "$2" "127.0.0.1:8080$3" -H "Authorization: Bearer $1" --json "$4"; echo; }
@@ -31,10 +32,24 @@ week=$(curl -s 127.0.0.1:8080/weeks/2026-12-14 -H "Authorization: Bearer $meg")
 echo "$week"
 send $meg POST /weeks/2026-12-14/close '{"version":"'$(echo "$week" | field version)'"}'
 curl -s 127.0.0.1:8080/payments -H "Authorization: Bearer $ann"
+
+send $meg POST /advances '{"grower":"'$ann_id'","amount":4000,"note":"for propane"}'
+run=$(curl -s 127.0.0.1:8080/pay-runs/next -H "Authorization: Bearer $meg")
+echo "$run"  # Send Ann 7,500. The other 2,500 goes toward her advance.
+send $meg POST /pay-runs '{"version":"'$(echo "$run" | field version)'"}'
+curl -s 127.0.0.1:8080/payouts -H "Authorization: Bearer $ann"
+curl -s 127.0.0.1:8080/balances -H "Authorization: Bearer $ann"
 ```
 
-Back up data/ before upgrading from a build that kept no history of rates. This one opens that
-build's data, but that build can't open it again afterwards.
+## Upgrading
+Back up data/ first. This build opens an earlier build's data, but that build can't open it again
+afterwards.
+
+**If you're upgrading from a build with no pay runs, first record one run for the money that you've
+already sent.** Every earlier payment starts out as owed, so the next run would have you send it all
+again. Do that before you close another week or record an advance, and send nothing for it. Then void
+the payout of anyone who hadn't been sent anything, and record what's still borrowed or overpaid as
+advances.
 
 ## How pay is worked out
 - **A flock's week** is that of its last delivery. Weeks run from Monday to Sunday, and are named by
@@ -59,6 +74,21 @@ build's data, but that build can't open it again afterwards.
   then corrects the week, which settles it again by the records and rates as they are now. That pays
   reopened, held and late flocks, and adjusts any other whose pay has moved, up or down.
 
+## What's sent
+- **A grower's balance** has what they've `earned`, which is all their payments, and what their
+  standing payouts have `paid_out` and `recovered`. They're `owed` the rest, which may be negative.
+  Their `debt` is their standing advances, less what was recovered.
+- **A run makes one payout to each grower who is owed more than 0,** even if they're disabled. It
+  covers all their payments that no standing payout covers. It recovers their debt, up to a quarter of
+  what they're owed, rounded down to the cent, and its `amount` is the rest.
+- **A flock that was paid out can still be reopened or adjusted.** That counts at once, and what was
+  overpaid comes out of later pay.
+- **A run needs the `version` of a reading of the next run.** It gets 409 `run_changed` if those
+  payouts would now differ or a run has been made since, and otherwise 409 `nothing_owed` if there's
+  nobody to pay. It saves all its payouts or none, and never changes.
+- **A voided payout or advance stays listed, and stops counting.** The payout's payments are owed
+  again. An advance gets 409 `advance_recovered` if voiding it would leave a negative debt.
+
 ## Limits that are accepted
 - **A bonus can give away a neighbor's conversion.** It's paid even against just one other grower, and
   that unnamed grower's conversion can then be worked out from its amount. The average stays hidden,
@@ -76,8 +106,8 @@ build's data, but that build can't open it again afterwards.
 ## Routes
 Send the token from `/login` as `Authorization: Bearer TOKEN`. Bodies are JSON, and an error is
 `{error, message}`. A list is `{items, next}`: pass `next` as `?from=`, and up to 200 as `limit`.
-Send an `Idempotency-Key` header with an entry or a new flock, so that a retry within a day isn't
-counted twice.
+Send an `Idempotency-Key` header with an entry, a new flock, an advance or a run, so that a retry
+within a day isn't counted twice.
 
 A grower's or a plant's account may make 1,000 entries in one UTC day, over all flocks, and the next
 gets 429 `daily_limit`. They count by when they're saved, even if they're then voided. Voiding and
@@ -109,7 +139,15 @@ retrying still work at the limit. Managers have no daily limit.
 | `POST /flocks/:id/reopen` | manager | `reason` |
 | `POST /weeks/:week/corrections` | manager | `reason`, and an optional `version` |
 | `GET /weeks` | manager | The closed weeks, and whether each `needs_correction` |
-| `GET /payments` | its grower, manager | Each settlement, adjustment and reversal. Filter by `grower`, `flock` or `week` |
+| `GET /payments` | its grower, manager | Each settlement, adjustment and reversal. Filter by `grower`, `flock` or `week`, or by a `payout` that covered them, even a voided one |
+| `POST /advances` | manager | `grower` (an id), `amount` (0.01 to 10,000,000), `note` |
+| `GET /advances` | its grower, manager | Newest first. Filter by `grower` |
+| `GET /balances` | its grower, manager | Each grower who has had a payment or an advance, in the order of `/accounts`. Filter by `grower` |
+| `GET /pay-runs/next` | manager | The `payouts` that a run would make now, their `total`, and the `version` of this reading |
+| `POST /pay-runs` | manager | `version`. It replies with the count and total of the payouts |
+| `GET /pay-runs` | manager | Those replies, newest first |
+| `GET /payouts` | its grower, manager | Newest first. Filter by `grower` or `run` |
+| `POST /advances/:id/void`, `POST /payouts/:id/void` | manager | `reason` |
 | `GET /healthz` | anyone | |
 
 ## What's proved, checked and tested
@@ -137,16 +175,28 @@ store.
   deaths, and nothing that a grower does changes how many of its birds are unaccounted for.
 - A setting of rates is never altered or removed, and each new one says who made it and when.
 - No entry is saved that takes a grower's or a plant's account past 1,000 for that UTC day.
+- No payment is covered by two standing payouts. A payout keeps the same payments, and once its
+  `amount` plus `recovered` is their sum, no later payment, advance or voiding changes that.
+- Only a manager makes or voids an advance or a payout, or makes a run, and each is saved with who did
+  it and when. A run never changes, and an advance or a payout can only be voided, once.
+- A change to what a grower has been lent or sent changes no flock and no payment.
 
-**Proved of a version:** the function that pays a week goes ahead only if the version that it's given,
-if any, is that of the week's report just then. It pays each flock what that report has as due. That
-the routes pass the version on, and that it changes just when the report does, are only tested. It's
-the SHA-256 hash of the report.
+**Proved of a new payout:** the function that splits what's owed recovers the lesser of the debt and a
+quarter, rounded down, and sends the rest. The function that saves each payout makes its `amount` plus
+`recovered` exactly the sum of the payments that it covers, provided that the store's index has the
+right total of that grower's payments. That total is only tested. So is all that a run's version does,
+and that a run pays everyone who is owed.
 
-**Proved of what's read:** a grower's request can't open another grower's flock, entry or payment.
-The functions that read those for a reply give a plant only its own entries, and give a grower the
-average only if its statement counts two or more other growers. Each function in src/access.stet that
-hands out a row has its own claim for this, so a new one there needs one too.
+**Proved of a week's version:** the function that pays a week goes ahead only if the version that
+it's given, if any, is that of the week's report just then. It pays each flock what that report has
+as due. That the routes pass the version on, and that it changes just when the report does, are only
+tested. It's the SHA-256 hash of the report.
+
+**Proved of what's read:** a grower's request can't open another grower's flock, entry, payment,
+advance, payout or balance. The functions that read those for a reply give a plant only its own
+entries, and give a grower the average only if its statement counts two or more other growers. Each
+function in src/access.stet that hands out a row has its own claim for this, so a new one there needs
+one too.
 
 **Where the proofs stop.** They don't say that a route saves what it was sent, accepts a valid
 request, or replies with what was saved. Nor do they say that a reply gives nothing away by a count,
@@ -154,13 +204,19 @@ an id or a refusal, or that a plant's request goes through those functions.
 
 **Checked on every change,** which isn't saved if a check fails: that a reversal's week is closed,
 which isn't proved. The totals, the week and the sum of the payments are checked again there too.
+It's also checked that no payout recovers over a quarter, that no debt goes negative, that a
+balance's totals of advances and payouts are those of the standing ones, and that a run is saved with
+all its payouts.
 
 **Only tested:** everything else, including accounts, requests that race, and crashes.
-- src/model.tests takes generated steps on the server and on a plain model, through closes, reversals
-  and corrections, and compares what each grower is shown. It also settles weeks by earlier readings.
+- src/model.tests takes generated steps on the server and on a plain model, through closes, reversals,
+  corrections, advances, runs and voidings, and compares what each grower is shown. It also settles
+  weeks and makes runs by earlier readings.
 - src/privacy.tests plays each scene with different records for one grower, and compares all that
   another grower or a plant is sent. In its shared weeks the outsider earns no bonus, since a bonus
   does say something about the others (see the limits above).
 - test/run.py settles and corrects a week of 5,000 flocks on the built server, and compares their pay
-  with a model in exact fractions. With 30,000, closing the week took about a second. It also floods
-  the server from one plant, and opens data that was saved before rates had a history.
+  with a model in exact fractions. With 30,000, closing the week took about a second. It pays that
+  week out, and checks each payout against its payments. It also floods the server from one plant, and
+  opens data that was saved before rates had a history, and before there were pay runs.
+- Measured by hand, a run that paid 5,000 growers for 300,000 payments took about 0.1 s.
