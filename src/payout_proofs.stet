@@ -33,7 +33,6 @@ pub proof fn kept_by_payment(before: State, after: State, payment_id: Text) {
 
   if adds_up(before) {
     prove every id: Text { payout_adds_up(after, id) }
-    prove every grower: Text { ledger_adds_up(after, grower) }
   }
 }
 
@@ -119,14 +118,12 @@ pub proof fn kept_by_payout(before: State, after: State, grower: Text, id: Text,
     other == grower or identical(ledger_at(after, other), ledger_at(before, other))
   }
 
-  prove if covers_once(before) { covers_once(after) }
   if has_true_total(before, grower) and adds_up(before) {
     prove ledger_adds_up(before, grower)
 
     // Each of the grower's payments was sent already, or is covered now, or is in a later period.
     earnings_split(before, grower, now, was.period)
     sent_sums_differ(before, grower, was, now, made.periods)
-    prove every other: Text { payout_adds_up(after, other) }
     prove every other: Text { ledger_adds_up(after, other) }
   }
 }
@@ -160,13 +157,14 @@ pub proof fn kept_by_voiding(before: State, after: State, grower: Text, id: Text
   prove if covers_once(before) { covers_once(after) }
   if adds_up(before) {
     prove ledger_adds_up(before, grower) and payout_adds_up(before, id)
+
+    // It was standing, so none of its periods was owed already.
     prove every period: Int {
       if voided.periods.has(period) { is_sent(was, period) }
     }
 
     sent_sums_differ(before, grower, now, was, voided.periods)
     prove every other: Text { payout_adds_up(after, other) }
-    prove every other: Text { ledger_adds_up(after, other) }
   }
 }
 

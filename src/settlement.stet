@@ -155,14 +155,16 @@ fn pay_what_is_due(edit state: State, edit tx: Tx, week: Week, version: Text?) -
     )
   }
 
-  // The proof goes a flock at a time: none is settled at the start, and each is paid or skipped.
   spec start = state
   spec ids = audit.flocks_of(state, week)
+
+  // The proof goes a flock at a time: none is settled at the start, and each is paid or skipped.
   proof audit.settling_starts(start, week)
 
   var summary = Summary {}
   batch = tx.new_id()
   for at, line in current {
+    // Both audits pass after each payment, and not just at the end.
     invariant if audit.passes(start) { audit.passes(state) }
     invariant if payout_audit.adds_up(start) { payout_audit.adds_up(state) }
     invariant audit.is_settled_so_far(start, state, week, ids, at)
