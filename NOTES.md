@@ -27,6 +27,9 @@ None.
 15. No advance, pay run or payout changes a flock's pay, or tells a grower anything about another.
 16. A pay run never changes. An advance or a payout can only be voided, once, in plain view. Only a
     manager makes or voids them.
+17. An adjustment's `amount` is exactly the sum of its listed changes to `base` and `bonus`.
+18. An adjustment's `changes` don't depend on the page or the filter that it was found by, and nothing
+    that happens later alters them.
 
 ## Other rules
 - A week can be closed once its Sunday is over in UTC, and once it has rates. Weeks may be closed in
@@ -55,6 +58,9 @@ None.
 - A correction makes no payment for a flock whose pay comes out the same.
 - A grower's statement says how many other growers were in the average, and shows the average only
   if there were at least two.
+- A grower's `changes` compare the two statements as that grower is shown them, because of rule 3. So
+  a hidden average counts as null, and a move from one hidden average to another isn't listed. A
+  manager's `changes` have the real averages.
 - A grower sees why their own flock was reopened, but not why a week was corrected.
 - Accounts are disabled and never removed, and a disabled grower's flocks are still paid. A manager
   can't disable their own account, or reset another manager's password.
