@@ -36,7 +36,7 @@ pub data Payment {
   period: Int = 0,  // how many payouts its grower had had by then
 }
 
-pub spec fn Payment.statement(self) -> Statement? {
+pub fn Payment.statement(self) -> Statement? {
   match @cause {
     :settlement(worked_out) | :adjustment(worked_out) => worked_out
     :reversal(_) => none

@@ -53,7 +53,11 @@ pub EntryIndexes is store.Indexes<Text, Private<Entry>> {
 // These also total each grower's payments, in cents. Indexes are built from the rows, so that
 // counts payments from before there were ledgers. An index can't add a negative amount, hence
 // `taken_back`.
-pub data PaymentIndexes { grower: store.Index<Text>, taken_back: store.Index<Text> }
+pub data PaymentIndexes {
+  grower: store.Index<Text>,
+  taken_back: store.Index<Text>,
+  flock: store.Index<Text>,
+}
 
 pub PaymentIndexes is store.Indexes<Text, Private<Payment>> {
   fn add_keys(edit self, _id: Text, stored: Private<Payment>) {
@@ -61,6 +65,7 @@ pub PaymentIndexes is store.Indexes<Text, Private<Payment>> {
     @grower.add_amount(stored.owner, max(cents, 0))
     @grower.add(every_grower)
     if cents < 0 { @taken_back.add_amount(stored.owner, -cents) }
+    @flock.add(stored.read_for_index(@flock).flock)
   }
 }
 
@@ -136,6 +141,12 @@ pub fn State.flocks_in(self, week: Week) -> List<Text> {
   ids = @flocks.all_with_key(it => it.week, week).keys()
   proof audit.are_the_weeks_flocks(self, week, ids)
   ids
+}
+
+// The flock's payment just before the one with this id. Ids sort by when they were made.
+pub fn State.payment_before(self, flock_id: Str, id: Str) -> Private<Payment>? {
+  earlier = @payments.all_with_key(it => it.flock, flock_id).before(id)
+  earlier.reversed().limit(1).values().first()
 }
 
 pub State is saved_state.Stored {

@@ -5,6 +5,7 @@ import server/http { Request, SignedIn }
 import server/verbs { Verbs }
 import /src/access { Viewer }
 import /src/calendar { Week }
+import /src/changes { Change }
 import /src/paging { Listing, PageSize }
 import /src/pay { Money }
 import /src/payment { Payment, Statement }
@@ -22,12 +23,13 @@ data PaymentView is Json {
   kind: Kind,
   amount: Money,
   statement: Statement?,
+  changes: List<Change>?,
   reason: Text?,
   by: Text,
   at: Moment,
 }
 
-fn view(id: Str, grower: Str, shown: Payment) -> PaymentView {
+fn view(id: Str, grower: Str, shown: Payment, take moved: List<Change>?) -> PaymentView {
   Payment { flock, week, amount, cause, by, at, period: _ } = shown
   (kind, statement, reason): (Kind, Statement?, Text?) = match cause {
     :settlement(worked_out) => (:settlement, worked_out, none)
@@ -35,7 +37,17 @@ fn view(id: Str, grower: Str, shown: Payment) -> PaymentView {
     :reversal(why) => (:reversal, none, why)
   }
 
-  PaymentView { id, grower, flock, week, kind, amount, statement, reason, by, at }
+  PaymentView { id, grower, flock, week, kind, amount, statement, changes: moved, reason, by, at }
+}
+
+// Returns none unless it's an adjustment. Both statements are as the viewer is shown them, or this
+// would tell a grower an average that's hidden from them, or whether it had moved.
+fn changes_for(state: State, viewer: Viewer, id: Str, shown: Payment) -> List<Change>? {
+  :adjustment(now) = shown.cause else return none
+  stored = state.payment_before(shown.flock, id) else panic("only a paid flock is adjusted")
+  earlier = access.read_payment(viewer, stored) else panic("a flock keeps its grower")
+  was = earlier.statement() else panic("a reopened flock is settled before it's adjusted")
+  changes.between(was, now)
 }
 
 data Wanted is http.Query {
@@ -70,7 +82,8 @@ fn list(caller: SignedIn<Text>, request: Request, wanted: Wanted) -> Listing<Pay
     paging.listing(rows.reversed().page(wanted.from, wanted.limit, (id, stored) => {
       made = try access.read_payment(viewer, stored)
       if periods is some(covered) and not covered.has(made.period) { return none }
-      if wanted.matches(made) { some(view(id, stored.owner, made)) } else { none }
+      if not wanted.matches(made) { return none }
+      some(view(id, stored.owner, made, changes_for(state, viewer, id, made)))
     }))
   })
 }
