@@ -102,6 +102,18 @@ data Slip {
   cents: Int,
   others: Int? = none,
   average: Int? = none,
+  figures: List<(Text, Text)> = [],  // those that an adjustment compares, as its grower sees them
+}
+
+// The changes that it should list, as in "bonus 600.00 200.00".
+fn Slip.changes_since(self, earlier: Slip) -> List<Text> {
+  var listed = List<Text>()
+  for i, (name, now) in @figures {
+    was = earlier.figures[i].1
+    if was != now { listed.push("{name} {was} {now}") }
+  }
+
+  listed
 }
 
 // What the manager was shown of a week, apart from its version.
@@ -157,17 +169,28 @@ fn Model.settle(edit self, week: Week, tariff: Tariff) {
     (feed, weight) = (rivals.sum(it => it.feed()), rivals.sum(it => it.weight()))
     saved = feed * flock.weight() - flock.feed() * weight
     bonus = if flock.feed() > 0 and saved > 0 { rounded(saved * tariff.bonus, weight) } else { 0 }
-    earned = flock.weight() * tariff.base + min(bonus, flock.weight() * tariff.ceiling)
+    base = flock.weight() * tariff.base
+    earned = base + min(bonus, flock.weight() * tariff.ceiling)
     if flock.paid == earned { continue }
 
     others = Grower.all.count(grower => rivals.any(it => it.grower == grower))
+    average = if others >= 2 { some(rounded(1_000 * feed, weight)) } else { none }
     @slips.push(Slip {
       grower: flock.grower,
       flock: flock.path,
       kind: if flock.paid is none { "settlement" } else { "adjustment" },
       cents: earned - (flock.paid else 0),
       others,
-      average: if others >= 2 { some(rounded(1_000 * feed, weight)) } else { none },
+      average,
+      figures: [
+        ("base_per_kg", decimal(100 * tariff.base, 4)),
+        ("bonus_per_kg_saved", decimal(100 * tariff.bonus, 4)),
+        ("max_bonus_per_kg", decimal(100 * tariff.ceiling, 4)),
+        ("other_growers", "{others}"),
+        ("average", decimal(average, 3)),
+        ("base", decimal(base, 2)),
+        ("bonus", decimal(earned - base, 2)),
+      ],
     })
 
     flock.paid = earned
@@ -410,6 +433,14 @@ fn Model.expect_same_books(self, grower: Grower) {
       expect payments.int_at("items.{i}.statement.other_growers") == others
       expect payments.json_at("items.{i}.statement.average") == decimal(slip.average, 3)
     }
+
+    if slip.kind == "adjustment" {
+      earlier = slips[i + 1..].first_where(it => it.flock == slip.flock) else panic("it was paid")
+      expect columns(payments, ["figure", "was", "now"], "items.{i}.changes")
+        == slip.changes_since(earlier)
+    } else {
+      expect not payments.json_at("items.{i}").contains("changes")
+    }
   }
 }
 
@@ -515,6 +546,19 @@ test "the server agrees with the model as a grower's deaths are locked and unloc
     :void(0, 1, :owner),
     :void(0, 0, :manager),
     :void(0, 0, :owner),
+  ])
+}
+
+test "the server agrees with the model as an average is shown, and then hidden again" {
+  run_both([
+    :raise(:ann, :second, :little),
+    :close(:second),
+    :raise(:cy, :second, :usual),
+    :correct(:second),
+    :reopen(0),
+    :chick(0),
+    :rates(:second, :high),
+    :correct(:second),
   ])
 }
 

@@ -49,6 +49,39 @@ test "a grower and a plant can't tell what the week's only other grower fed or e
   })
 }
 
+test "an adjustment doesn't tell a grower what a hidden average was, or whether it has moved" {
+  set_time_limit(5m)
+  two_worlds.run(with_server, worlds => {
+    people = company()
+    Company { meg, ann, bo, .. } = people
+    _ = set_rates(meg, "2027-01-04")
+    _ = people.raise(bo, 20_000)
+    _ = void_entry(bo.client, log_birds(bo.client, place(meg, bo, 100), "deaths", 1))
+    anns = people.raise(ann, 17_000)
+    _ = close_week(meg)
+    _ = reopen_flock(meg, anns)
+
+    // Bo's average stays at 1.700 in one world, and goes to 1.800 in the other.
+    secret = worlds.secretly_either(
+      owner: ann.client,
+      outsiders: [bo.client],
+      () => log_feed(ann.client, anns, 1),
+      () => log_feed(ann.client, anns, 1_000),
+    )
+
+    _ = meg.put("/rates/2027-01-04", higher_rates)
+    _ = correct_week(meg)
+
+    // The average that he's then shown is the same in both, but the one before it wasn't.
+    _ = reopen_flock(meg, anns)
+    _ = void_entry(ann.client, secret)
+    _ = people.raise(add_account(meg, "cy", "grower"), 17_000)
+    _ = set_rates(meg, "2027-01-04")
+    _ = correct_week(meg)
+    expect payments_to(bo) == ["settlement 2000.00", "adjustment 100.00", "adjustment -100.00"]
+  })
+}
+
 test "a grower can't tell how many flocks the week's only other grower had" {
   set_time_limit(5m)
   two_worlds.run(with_server, worlds => {
