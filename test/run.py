@@ -130,6 +130,27 @@ def actual_pay():
     return dict(paid)
 
 
+def changes_of(payment):
+    return [(it["figure"], it["was"], it["now"]) for it in payment["changes"]]
+
+
+def check_changes():
+    """Each adjustment lists what differs from its flock's last statement, and that adds up to its amount."""
+    names = ["base_per_kg", "bonus_per_kg_saved", "max_bonus_per_kg", "other_growers", "average", "base", "bonus"]
+    last, adjustments = {}, 0
+    for payment in reversed(list(listed("/payments"))):
+        if payment["kind"] == "adjustment":
+            was, now = ({**it["statement"], **it["statement"]["rates"]} for it in (last[payment["flock"]], payment))
+            changes = changes_of(payment)
+            assert changes == [(name, was[name], now[name]) for name in names if was[name] != now[name]]
+            assert payment["amount"] == sum(new - old for name, old, new in changes if name in ("base", "bonus"))
+            adjustments += 1
+        else:
+            assert "changes" not in payment
+        last[payment["flock"]] = payment
+    assert adjustments > 0
+
+
 def run_pay(token):
     return timed(token, "POST", "/pay-runs", {"version": timed(token, "GET", "/pay-runs/next")["version"]})
 
@@ -240,6 +261,27 @@ def check_data_before_pay_runs():
     call(token, "POST", "/weeks/2026-12-21/close")
 
 
+def check_data_before_changes():
+    """before-changes.zip is from the last build whose adjustments had no `changes`. It settled Ann, Bob
+    and Cy, and then corrected their week for Dee's late flock, and again for a lower ceiling."""
+    vars(connections).clear()
+    token = log_in("meg")["token"]
+    payments = call(token, "GET", "/payments")["items"]
+    assert [it["amount"] for it in payments] == [-850, -50, 11_000, -400, 10_000, 10_000, 10_600]
+    assert [(it["name"], it["earned"], it["owed"]) for it in call(token, "GET", "/balances")["items"]] == [
+        ("ann", 10_150, 10_150), ("bob", 10_000, 10_000), ("cy", 10_000, 10_000), ("dee", 10_150, 10_150),
+    ]
+    ceiling = ("max_bonus_per_kg", Fraction("0.05"), Fraction("0.003"))
+    assert [changes_of(it) for it in payments if "changes" in it] == [
+        [ceiling, ("bonus", 1_000, 150)],
+        [ceiling, ("bonus", 200, 150)],
+        [("other_growers", 2, 3), ("average", Fraction("1.82"), Fraction("1.74")), ("bonus", 600, 200)],
+    ]
+
+    ann = log_in("ann")
+    assert call(ann["token"], "GET", "/payments")["items"] == [payments[1], payments[3], payments[6]]
+
+
 server = start()
 try:
     meg = log_in("meg")["token"]
@@ -268,12 +310,17 @@ try:
     server = start()
     assert not timed(meg, "GET", "/weeks")["items"][0]["needs_correction"]
     assert actual_pay() == expected_pay(flocks)
+    check_changes()
 
     pay_out()
     fill_quota()
     flood()
 
-    for name, check in [("old-data", check_old_data), ("before-pay-runs", check_data_before_pay_runs)]:
+    for name, check in [
+        ("old-data", check_old_data),
+        ("before-pay-runs", check_data_before_pay_runs),
+        ("before-changes", check_data_before_changes),
+    ]:
         server.terminate()
         assert server.wait(30) == 0
 
