@@ -12,6 +12,8 @@
 // - A flock is paid with no close or correction to show for it. See `audit.pays_only_on_record`.
 // - A close or a correction with a version pays what the manager didn't read. `pay_what_is_due` in
 //   settlement.stet compares the version with the very lines that it pays.
+// - An adjustment's changes don't add up to its amount, or alter later. `changes_for` in
+//   routes/payments.stet checks the sum, and reads just two payments, which never change.
 // - A grower clears a delivered flock's shortfall. See `audit.keeps_shortfalls`.
 // - A payment is in two standing payouts, or a payout differs from the payments that it covers. See
 //   `covers_once` and `adds_up` in payout_audit.stet.

@@ -43,10 +43,14 @@ fn view(id: Str, grower: Str, shown: Payment, take moved: List<Change>?) -> Paym
 // Returns none unless it's an adjustment. Both statements are as the viewer is shown them, or this
 // would tell a grower an average that's hidden from them, or whether it had moved.
 fn changes_for(state: State, viewer: Viewer, id: Str, shown: Payment) -> List<Change>? {
+  claim (result is not none) == (shown.cause is :adjustment(_))
+  claim if result is some(listed) { listed.sum(it => it.cents()) == shown.amount.units }
+
   :adjustment(now) = shown.cause else return none
   stored = state.payment_before(shown.flock, id) else panic("only a paid flock is adjusted")
   earlier = access.read_payment(viewer, stored) else panic("a flock keeps its grower")
   was = earlier.statement() else panic("a reopened flock is settled before it's adjusted")
+  if shown.amount != now.earned() - was.earned() { panic("an adjustment pays the difference") }
   changes.between(was, now)
 }
 
