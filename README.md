@@ -74,6 +74,26 @@ advances.
   then corrects the week, which settles it again by the records and rates as they are now. That pays
   reopened, held and late flocks, and adjusts any other whose pay has moved, up or down.
 
+## Why a flock was adjusted
+In `GET /payments`, each adjustment has `changes`. Settlements and reversals don't. This explains an
+adjustment of -400, after a late flock joined the week:
+
+```json
+[{"figure":"other_growers","was":2,"now":3},
+ {"figure":"average","was":1.820,"now":1.740},
+ {"figure":"bonus","was":600.00,"now":200.00}]
+```
+
+- **It compares the adjustment's statement with that of its flock's payment just before,** and lists
+  each of these that differs, in this order: `base_per_kg`, `bonus_per_kg_saved`, `max_bonus_per_kg`,
+  `other_growers`, `average`, `base` and `bonus`. The changes to the last two add up to its `amount`.
+- **Figures are as they are in a statement.** Averages are compared at three decimal places, so a tiny
+  move may list only `bonus`. The average is null if nobody else had delivered.
+- **To a grower, an average from just one other grower is null too,** as it is in their statement. So
+  a manager may see a change of `average` that the grower doesn't, or with a number for their null.
+- **It reads the same on any page, by any filter and at any later time.** Adjustments that an earlier
+  build saved have it too.
+
 ## What's sent
 - **A grower's balance** has what they've `earned`, which is all their payments, and what their
   standing payouts have `paid_out` and `recovered`. They're `owed` the rest, which may be negative.
@@ -139,7 +159,7 @@ retrying still work at the limit. Managers have no daily limit.
 | `POST /flocks/:id/reopen` | manager | `reason` |
 | `POST /weeks/:week/corrections` | manager | `reason`, and an optional `version` |
 | `GET /weeks` | manager | The closed weeks, and whether each `needs_correction` |
-| `GET /payments` | its grower, manager | Each settlement, adjustment and reversal. Filter by `grower`, `flock` or `week`, or by a `payout` that covered them, even a voided one |
+| `GET /payments` | its grower, manager | Each settlement, adjustment and reversal, with an adjustment's `changes`. Filter by `grower`, `flock` or `week`, or by a `payout` that covered them, even a voided one |
 | `POST /advances` | manager | `grower` (an id), `amount` (0.01 to 10,000,000), `note` |
 | `GET /advances` | its grower, manager | Newest first. Filter by `grower` |
 | `GET /balances` | its grower, manager | Each grower who has had a payment or an advance, in the order of `/accounts`. Filter by `grower` |
@@ -192,6 +212,12 @@ it's given, if any, is that of the week's report just then. It pays each flock w
 as due. That the routes pass the version on, and that it changes just when the report does, are only
 tested. It's the SHA-256 hash of the report.
 
+**Proved of an adjustment's changes:** the function that compares two statements lists just those of
+the seven figures that differ, with their values. Its changes to `base` and `bonus` add up to the
+difference in pay. That this is the adjustment's `amount` is checked each time that it's read. Finding
+the flock's payment just before is only tested. So are the list's order, that it's the same on any
+page and later on, and that it gives away no hidden average.
+
 **Proved of what's read:** a grower's request can't open another grower's flock, entry, payment,
 advance, payout or balance. The functions that read those for a reply give a plant only its own
 entries, and give a grower the average only if its statement counts two or more other growers. Each
@@ -216,7 +242,8 @@ all its payouts.
   another grower or a plant is sent. In its shared weeks the outsider earns no bonus, since a bonus
   does say something about the others (see the limits above).
 - test/run.py settles and corrects a week of 5,000 flocks on the built server, and compares their pay
-  with a model in exact fractions. With 30,000, closing the week took about a second. It pays that
-  week out, and checks each payout against its payments. It also floods the server from one plant, and
-  opens data that was saved before rates had a history, and before there were pay runs.
+  with a model in exact fractions. With 30,000, closing the week took about a second. It checks each
+  adjustment's changes, pays that week out, and checks each payout against its payments. It also floods
+  the server from one plant, and opens data that was saved before rates had a history, before there
+  were pay runs, and before adjustments had changes.
 - Measured by hand, a run that paid 5,000 growers for 300,000 payments took about 0.1 s.
