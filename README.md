@@ -171,70 +171,75 @@ retrying still work at the limit. Managers have no daily limit.
 | `GET /healthz` | anyone | |
 
 ## What's proved, checked and tested
-**Proved of what's saved, whichever route saves it.** This trusts the server library's sign-in and
-store.
+The proofs are about what's saved and who can open it. They don't say that a route accepts a valid
+request, saves what it was sent, or replies with what was saved. They trust the server library's
+sign-in and store. They cover a new server and every change to it, whichever route makes the change,
+but nothing goes back to check the data that an older build saved.
+
+**Proved of pay**
 - A flock is never paid unless its chicks equal its deaths, birds received and approved losses.
-- Each payment goes to its flock's grower. Its statement has the base pay and bonus above, by that
-  week's rates, against the average of just that week's other growers. Its amount is what the flock
-  had earned and not yet been paid, or for a reversal, all that it had been paid. A bonus is never
-  negative, and never over its ceiling.
-- A statement's count of other growers counts each grower once, and only if they have a flock in the
+- Each payment goes to its flock's grower. Its base pay and bonus are worked out as above, by that
+  week's rates, against the average of just that week's other growers.
+- A bonus is never negative, and never over its ceiling.
+- A statement counts each other grower once, and only if they have a flock in the average.
+- A payment is what the flock had earned and not yet been paid, and a reversal takes back all that it
+  had been paid. So a flock's payments add up to what it was last settled at.
+- A close or a correction pays in full each of that week's flocks that reconciles. Nothing else makes
+  a payment, apart from a reversal.
+- A close or a correction that's given a version goes ahead only if that's the version of the week's
+  report just then, and pays each flock what that report has as due. Passing the version on from the
+  request is only tested. So is that the version, a SHA-256 hash, changes just when the report does.
+- Comparing two statements lists just those of the seven figures that differ, with their values. The
+  changes to `base` and `bonus` add up to the difference in pay. Finding the payment to compare with is
+  only tested. So are the list's order, that it always reads the same, and that it shows no hidden
   average.
-- Closing or correcting a week leaves each of its flocks that reconciles paid at what it has earned.
-  Apart from a reversal, no payment is made without a close or a correction of its week on record.
-- A flock's totals are the sums of its entries that aren't voided, its week is that of the last such
-  delivery, and its payments add up to what it was last settled at. These three are proved of a new
-  server and of each change after that. Nothing reads older data through to check them.
+
+**Proved of records**
+- A flock's totals are the sums of its entries that aren't voided, and its week is that of the last
+  such delivery. Its grower, house and placement date never change.
 - Only a manager places chicks, approves losses, sets rates, closes a week, pays or reopens a flock.
   Feed and deaths come from the flock's grower, and deliveries from a plant, or either from a manager.
-- No payment is changed or removed. An entry can only be voided, by its author or a manager. No entry
-  is added or voided while its flock is paid. A flock's grower, house and placement date never change.
-- A week is closed only once it's over, and its record can then only gain corrections. Each entry,
-  voiding, payment, close and correction is saved with who made it and when.
-- While a flock has a week, which is to say a standing delivery, only a manager logs or voids its
-  deaths, and nothing that a grower does changes how many of its birds are unaccounted for.
-- A setting of rates is never altered or removed, and each new one says who made it and when.
-- No entry is saved that takes a grower's or a plant's account past 1,000 for that UTC day.
-- No payment is covered by two standing payouts. A payout keeps the same payments, and once its
-  `amount` plus `recovered` is their sum, no later payment, advance or voiding changes that.
-- Only a manager makes or voids an advance or a payout, or makes a run, and each is saved with who did
-  it and when. A run never changes, and an advance or a payout can only be voided, once.
-- A change to what a grower has been lent or sent changes no flock and no payment.
+- While a flock has a delivery that isn't voided, only a manager logs or voids its deaths, and nothing
+  that a grower does changes how many of its birds are unaccounted for.
+- An entry can only be voided, by its author or a manager. None is added or voided while its flock is
+  paid.
+- No payment or setting of rates is ever changed or removed.
+- A week is closed only once it's over, and its record can then only gain corrections.
+- Each new entry, voiding, setting of rates, payment, close, correction, advance, payout and run is
+  saved with who made it and when.
+- No entry is saved that takes a grower's or a plant's count for the day past 1,000. That each entry
+  is counted under the right account and UTC day is only tested.
 
-**Proved of a new payout:** the function that splits what's owed recovers the lesser of the debt and a
-quarter, rounded down, and sends the rest. The function that saves each payout makes its `amount` plus
-`recovered` exactly the sum of the payments that it covers, provided that the store's index has the
-right total of that grower's payments. That total is only tested. So is all that a run's version does,
-and that a run pays everyone who is owed.
+**Proved of advances and payouts**
+- Only a manager makes or voids an advance or a payout, or makes a run. A run never changes, and an
+  advance or a payout can only be voided, once.
+- Lending or sending money changes no flock and no payment.
+- No payment is covered by two standing payouts.
+- Given what a grower is owed and their debt, the split recovers the debt, up to a quarter of what's
+  owed, rounded down, and sends the rest. That a payout is split by the right debt is only tested.
+- A payout's `amount` plus `recovered` is exactly the sum of the payments that it covers, and no later
+  payment, advance or voiding changes that. This relies on the running total of each grower's payments,
+  which is only tested.
 
-**Proved of a week's version:** the function that pays a week goes ahead only if the version that
-it's given, if any, is that of the week's report just then. It pays each flock what that report has
-as due. That the routes pass the version on, and that it changes just when the report does, are only
-tested. It's the SHA-256 hash of the report.
+**Proved of privacy**
+- A grower's request can't open another grower's flock, entry, payment, advance, payout or balance.
+- A payment that's read for a grower has the average only if it's from two or more other growers.
+- Entries that are read for a plant are its own. That a plant's requests always read them that way is
+  only tested.
 
-**Proved of an adjustment's changes:** the function that compares two statements lists just those of
-the seven figures that differ, with their values. Its changes to `base` and `bonus` add up to the
-difference in pay. That this is the adjustment's `amount` is checked each time that it's read. Finding
-the flock's payment just before is only tested. So are the list's order, that it's the same on any
-page and later on, and that it gives away no hidden average.
+These don't rule out giving something away by a count, a total, an id or a refusal. They rest on a
+claim on each function in src/access.stet that hands out a row, so a new one there needs one too.
 
-**Proved of what's read:** a grower's request can't open another grower's flock, entry, payment,
-advance, payout or balance. The functions that read those for a reply give a plant only its own
-entries, and give a grower the average only if its statement counts two or more other growers. Each
-function in src/access.stet that hands out a row has its own claim for this, so a new one there needs
-one too.
+**Checked while it runs.** A change isn't saved if:
+- it reverses a payment in a week that isn't closed
+- a payout would recover over a quarter, or a debt would go negative
+- a balance's totals would differ from its standing advances and payouts
+- a run would be saved without all its payouts
 
-**Where the proofs stop.** They don't say that a route saves what it was sent, accepts a valid
-request, or replies with what was saved. Nor do they say that a reply gives nothing away by a count,
-an id or a refusal, or that a plant's request goes through those functions.
+Each time that an adjustment is read, it's checked that its changes add up to its `amount`.
 
-**Checked on every change,** which isn't saved if a check fails: that a reversal's week is closed,
-which isn't proved. The totals, the week and the sum of the payments are checked again there too.
-It's also checked that no payout recovers over a quarter, that no debt goes negative, that a
-balance's totals of advances and payouts are those of the standing ones, and that a run is saved with
-all its payouts.
-
-**Only tested:** everything else, including accounts, requests that race, and crashes.
+**Only tested:** everything else. That includes that a run pays everyone who is owed, all that a run's
+version does, accounts, requests that race, and crashes.
 - src/model.tests takes generated steps on the server and on a plain model, through closes, reversals,
   corrections, advances, runs and voidings, and compares what each grower is shown. It also settles
   weeks and makes runs by earlier readings.
@@ -242,8 +247,9 @@ all its payouts.
   another grower or a plant is sent. In its shared weeks the outsider earns no bonus, since a bonus
   does say something about the others (see the limits above).
 - test/run.py settles and corrects a week of 5,000 flocks on the built server, and compares their pay
-  with a model in exact fractions. With 30,000, closing the week took about a second. It checks each
-  adjustment's changes, pays that week out, and checks each payout against its payments. It also floods
-  the server from one plant, and opens data that was saved before rates had a history, before there
-  were pay runs, and before adjustments had changes.
-- Measured by hand, a run that paid 5,000 growers for 300,000 payments took about 0.1 s.
+  with a model in exact fractions. It checks each adjustment's changes, pays that week out, and checks
+  each payout against its payments. It also floods the server from one plant, and opens data that was
+  saved before rates had a history, before there were pay runs, and before adjustments had changes.
+- Measured by hand, a run that paid 5,000 growers for 300,000 payments took about 0.1 s. Closing a
+  week of 30,000 flocks took about a second, which is near the most that a change is allowed. A week
+  of 45,000 couldn't be closed: it got 422 `over_cpu`, and nothing was saved.
