@@ -1,7 +1,7 @@
 // A week in December 2026 that several scenes start from.
 import server/scenarios { Reply, TestClient }
 import ./scenes {
-  Company, Person, close_week, company, deliver, log_birds, log_feed, set_rates, try_place,
+  Company, Person, close_week, company, deliver, log_birds, log_feed, place, set_rates,
 }
 
 pub const week = "2026-12-14"
@@ -16,9 +16,9 @@ pub fn raise(
   birds_received: Int,
   date: Str = "2026-12-16",
 ) -> Raised {
-  path = "/flocks/{try_place(people.meg, grower, 20_000, "2026-11-02").text_at("id")}"
+  path = place(people.meg, grower, 20_000, "2026-11-02")
   deaths = log_birds(grower.client, path, "deaths", 600, "2026-12-01")
-  feed = log_feed(grower.client, path, feed_kg)
+  feed = log_feed(grower.client, path, feed_kg, week)
   load = deliver(people.plant.client, path, birds_received, 50_000, date)
   Raised { path, deaths, feed, load }
 }

@@ -48,18 +48,26 @@ pub fn company() -> Company {
   }
 }
 
-pub fn try_place(by: TestClient, grower: Person, chicks: Int, date: Str = "2027-01-11") -> Reply {
-  flock = json.object().put("grower", grower.id).put("house", "{grower.client.name} north")
+pub fn try_place(
+  by: TestClient,
+  grower: Person,
+  chicks: Int,
+  date: Str = "2027-01-11",
+  house: Str = "north",
+) -> Reply {
+  flock = json.object().put("grower", grower.id).put("house", house)
   by.post("/flocks", flock.put("placed_on", date).put("chicks", chicks).finish())
 }
 
-// Returns the new flock's path.
-pub fn place(manager: TestClient, grower: Person, chicks: Int) -> Text {
-  "/flocks/{try_place(manager, grower, chicks).text_at("id")}"
+// Places a flock in a house of its own, and returns its path.
+pub fn place(manager: TestClient, grower: Person, chicks: Int, date: Str = "2027-01-11") -> Text {
+  earlier = manager.get("/flocks?grower={grower.id}&limit=200").int_at("items.size")
+  house = "{grower.client.name}'s house {earlier + 1}"
+  "/flocks/{try_place(manager, grower, chicks, date, house).text_at("id")}"
 }
 
-pub fn log_feed(by: TestClient, flock: Str, kg: Int) -> Reply {
-  by.post("{flock}/feed", json.object().put("date", "2027-02-01").put("kg", kg).finish())
+pub fn log_feed(by: TestClient, flock: Str, kg: Int, date: Str = "2027-02-01") -> Reply {
+  by.post("{flock}/feed", json.object().put("date", date).put("kg", kg).finish())
 }
 
 // `kind` is "placements", "deaths" or "losses".

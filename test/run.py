@@ -82,7 +82,7 @@ def raise_flock(seed):
     weight = Fraction(received * rng.randrange(2_200, 3_200), 1000)
     feed = 0 if rng.random() < 0.02 else Fraction(round(weight * rng.randrange(1_500, 2_000)), 1000)
 
-    placement = {"grower": grower["id"], "house": "north", "placed_on": "2025-01-20", "chicks": chicks}
+    placement = {"grower": grower["id"], "house": f"house {seed}", "placed_on": "2025-01-20", "chicks": chicks}
     flock = call(meg, "POST", "/flocks", placement)["id"]
     call(grower["token"], "POST", f"/flocks/{flock}/deaths", {"date": "2025-02-01", "birds": deaths})
     if feed:
@@ -197,9 +197,9 @@ def fill_quota():
 def flood():
     """A plant that posts to many flocks at once is stopped at just 1,000 loads for the day."""
     token, date = add_account("flooder", "plant")["token"], "2025-04-01"
-    placement = {"grower": growers[0]["id"], "house": "west", "placed_on": date, "chicks": 100}
 
-    def days_of_accepted_loads(_):
+    def days_of_accepted_loads(i):
+        placement = {"grower": growers[0]["id"], "house": f"west {i}", "placed_on": date, "chicks": 100}
         flock, days = call(meg, "POST", "/flocks", placement)["id"], []
         for _ in range(2_001):  # It may run over midnight.
             load = call(token, "POST", f"/flocks/{flock}/deliveries", {"date": date, "birds": 1, "kg": 2}, [201, 429])

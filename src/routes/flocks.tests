@@ -75,7 +75,7 @@ test "a plant finds the unpaid flocks by their labels, and learns nothing more" 
     _ = set_rates(meg, "2027-01-04")
     _ = people.raise(ann, 17_000)
     _ = close_week(meg)
-    id = try_place(meg, bo, 100).text_at("id")
+    id = try_place(meg, bo, 100, house: "bo north").text_at("id")
 
     listed = plant.client.get("/open-flocks")
     label = json.object().put("id", id).put("grower_name", "bo").put("house", "bo north")

@@ -158,7 +158,7 @@ test "a close with a version is refused if a grower has changed the week since i
     expect seen.json_at("flocks.0.due") == "10500.00" and seen.json_at("flocks.1.due") == "10000.00"
 
     _ = void_entry(bo.client, bos.feed)
-    one_kg = log_feed(bo.client, bos.path, 1)
+    one_kg = log_feed(bo.client, bos.path, 1, december.week)
     for version in ["nonsense", ""] {
       expect close_as_read(meg, december.week, version).text_at("error") == "week_changed"
     }
@@ -225,7 +225,7 @@ test "if feed is logged during a close with a version, it pays what was read or 
     version = december.read_week(meg).text_at("version")
     statuses = simulate(only: [], () => tasks.map_index(2, i => {
       reply = if i == 0 {
-        log_feed(bo.client, bos.path, 5_000)
+        log_feed(bo.client, bos.path, 5_000, december.week)
       } else {
         close_as_read(meg, december.week, version)
       }
