@@ -1,6 +1,6 @@
 import tasks
 import server/scenarios
-import /src/december
+import /src/december { Grown }
 import /src/scenes {
   Company, add_account, close_week, company, reopen_flock, deliver, log_birds, log_feed, place,
   void_entry, with_server,
@@ -242,5 +242,35 @@ test "deaths that are logged as a load arrives are saved before it, or refused" 
     listed = meg.get("{flock}/entries")
     expect listed.int_at("items.size") == accepted + 2
     expect listed.text_at("items.{accepted + 1}.kind") == "delivery"
+  })
+}
+
+test "a mistyped weight is refused, even from a manager, and moves nobody's pay" {
+  with_server(() => {
+    Grown { people, anns, bos, cys } = december.grown()
+    for flock in [anns, bos] { december.collect(people, flock) }
+    before = people.meg.get("{cys}/entries").body
+    for by in [people.plant.client, people.meg] {
+      for kg in [500_000, 50] {
+        refused = deliver(by, cys, 19_400, kg, "2026-12-16")
+        expect refused.status() == 400 and refused.text_at("field") == "kg"
+        expect refused.text_at("message").contains("0.75 to 7 kg a bird")
+      }
+    }
+
+    expect people.meg.get("{cys}/entries").body == before
+    december.collect(people, cys)
+    _ = close_week(people.meg, december.week)
+    expect [anns, bos, cys].map(it => people.paid(it)) == ["10600.00", "10000.00", "10000.00"]
+  })
+}
+
+test "a load weighs from 0.75 to 7 kg a bird, to the gram" {
+  with_server(() => {
+    Grown { people, anns, .. } = december.grown()
+    for (kg, status) in [("7000", 201), ("750", 201), ("7000.001", 400), ("749.999", 400)] {
+      load = "\{\"date\":\"2026-12-16\",\"birds\":1000,\"kg\":{kg}}"
+      expect people.plant.client.post("{anns}/deliveries", load).status() == status
+    }
   })
 }
