@@ -192,6 +192,15 @@ pub State is saved_state.Stored {
     kept_entered_by_right = tx.keeps_rule("an entry is made by someone who may", entered_by_right)
     proved require kept_entered_by_right
 
+    // Older builds saved loads of any weight, and those can still be voided.
+    loads_in_range = entries.all_changes(before.entries, (_, was, now) => {
+      :delivery(birds, weight) = opened(now else return true).record else return true
+      was is not none or 750 * birds <= weight.units <= 7_000 * birds
+    })
+
+    kept_loads_in_range = tx.keeps_rule("a new load weighs 0.75 to 7 kg a bird", loads_in_range)
+    proved require kept_loads_in_range
+
     today = (tx.user_id, time.date(tx.now))
     within_limit = is_manager or entries.all_changes(before.entries, (_, was, _) => {
       was is not none or entries.count_by(it => it.author_and_day, today) <= 1_000

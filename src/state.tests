@@ -137,6 +137,17 @@ test "an entry isn't backdated, or voided in another's name as it's made" {
   expect broken == "an entry is made by someone who may"
 }
 
+test "a new load weighs 0.75 to 7 kg a bird, whoever posts it" {
+  (name, role) = each(("meg", Role.manager), ("plant", Role.plant))
+  fair: Record = each(Record.delivery(3, 2.25), Record.delivery(3, 21))
+  expect broken_rule(with_flock(), name, role, state => state.enter("e", name, fair)) == ""
+
+  mistyped: Record = each(Record.delivery(3, 2.249), Record.delivery(3, 21.001))
+  expect "a new load weighs 0.75 to 7 kg a bird" == broken_rule(with_flock(), name, role, state => {
+    state.entries.put("e", Private("ann", new_entry(name, mistyped)))
+  })
+}
+
 test "only a manager makes over 1,000 entries in a day" {
   (name, role) = each(("meg", Role.manager), ("ann", Role.grower), ("plant", Role.plant))
   record: Record = if role is :plant { :delivery(1, 1) } else { :feed(1) }
