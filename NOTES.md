@@ -30,6 +30,7 @@ None.
 17. An adjustment's `amount` is exactly the sum of its listed changes to `base` and `bonus`.
 18. An adjustment's `changes` don't depend on the page or the filter that it was found by, and nothing
     that happens later alters them.
+19. No new load is saved that weighs less than 0.75 kg or more than 7 kg a bird.
 
 ## Other rules
 - A week can be closed once its Sunday is over in UTC, and once it has rates. Weeks may be closed in
@@ -65,6 +66,7 @@ None.
 - Accounts are disabled and never removed, and a disabled grower's flocks are still paid. A manager
   can't disable their own account, or reset another manager's password.
 - An entry gets `daily_limit` only if there's no other reason to refuse it, `needs_manager` included.
+- A load of the wrong weight for a paid flock gets `flock_paid`.
 - Weights are kilograms with up to three decimal places. Rates have up to four, and are at most 1,000.
 - Each of a flock's totals is at most ten million, and one account may make 5,000 entries for it.
   A house's name has at most 80 characters, and a note or a reason 500.

@@ -74,6 +74,13 @@ advances.
   then corrects the week, which settles it again by the records and rates as they are now. That pays
   reopened, held and late flocks, and adjusts any other whose pay has moved, up or down.
 
+## Slips that are refused
+A refused request saves nothing. What an earlier build saved is read, voided and paid as before, even
+if it would be refused now.
+
+- **A new load must weigh from 0.75 to 7 kg a bird,** both included, with no rounding, even if a manager
+  posts it. Otherwise it gets 400 `bad_weight`, with `field` as `kg`.
+
 ## Why a flock was adjusted
 In `GET /payments`, each adjustment has `changes`. Settlements and reversals don't. This explains an
 adjustment of -400, after a late flock joined the week:
@@ -115,6 +122,7 @@ adjustment of -400, after a late flock joined the week:
   as do their records.
 - **Growers report their own feed,** and nothing checks it. A false figure can earn the ceiling and
   wipe out the others' bonuses, so read the week first, and close it with that reading's version.
+- **A wrong weight that's inside the range is still paid.**
 - **A grower can still log a shortfall as deaths before a load is posted,** or while the flock's only
   load is voided.
 - **A correction may lower the pay of a grower who made no mistake,** since it can move the average.
@@ -149,7 +157,7 @@ retrying still work at the limit. Managers have no daily limit.
 | `GET /open-flocks` | plant, manager | The id, grower's name, house and placement date of each flock that has chicks placed, and isn't paid or empty |
 | `POST /flocks/:id/feed` | its grower, manager | `date`, `kg`, and like every entry, an optional `note` |
 | `POST /flocks/:id/deaths` | its grower, manager | `date`, `birds`. Only a manager, while a delivery stands |
-| `POST /flocks/:id/deliveries` | plant, manager | `date`, `birds`, `kg` |
+| `POST /flocks/:id/deliveries` | plant, manager | `date`, `birds`, `kg` (0.75 to 7 a bird) |
 | `POST /flocks/:id/losses` | manager | `date`, `birds`, and a `note` that says why it's approved |
 | `POST /flocks/:id/placements` | manager | `date`, `birds`, for more chicks or a corrected count |
 | `GET /flocks/:id/entries` | its grower, manager, plant | A plant sees only its own |
@@ -201,6 +209,7 @@ but nothing goes back to check the data that an older build saved.
   Feed and deaths come from the flock's grower, and deliveries from a plant, or either from a manager.
 - While a flock has a delivery that isn't voided, only a manager logs or voids its deaths, and nothing
   that a grower does changes how many of its birds are unaccounted for.
+- No new load is saved that weighs less than 0.75 kg or more than 7 kg a bird.
 - An entry can only be voided, by its author or a manager. None is added or voided while its flock is
   paid.
 - No payment or setting of rates is ever changed or removed.

@@ -1,7 +1,8 @@
 // A week in December 2026 that several scenes start from.
 import server/scenarios { Reply, TestClient }
 import ./scenes {
-  Company, Person, add_account, close_week, company, deliver, log_birds, log_feed, place, set_rates, try_place,
+  Company, Person, add_account, close_week, company, deliver, log_birds, log_feed, place, set_rates,
+  try_place,
 }
 
 pub const week = "2026-12-14"

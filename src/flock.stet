@@ -3,7 +3,7 @@ import error
 import server/store
 import ./calendar { Day, Week }
 import ./pay { Money }
-import ./tally { Heading, Record, Tally }
+import ./tally { Heading, Kg, Record, SomeBirds, SomeMass, Tally }
 
 pub type House = Text where 1 <= it.char_count() <= 80
 
@@ -54,6 +54,19 @@ fn Flock.require_unpaid(self) {
   }
 }
 
+const min_kg_per_bird: Kg = 0.75
+const max_kg_per_bird: Kg = 7
+
+// Base pay has no ceiling, so an extra digit would be paid in full.
+fn require_likely_weight(birds: SomeBirds, weight: SomeMass) {
+  claim succeeds == (750 * birds <= weight.units <= 7_000 * birds)
+
+  if weight < min_kg_per_bird * birds or weight > max_kg_per_bird * birds {
+    refusal = error.bad_request("A load must weigh from 0.75 to 7 kg a bird.", code: "bad_weight")
+    fail error.with_field(refusal, "kg")
+  }
+}
+
 // Counts a record. It may count more birds than were placed: nobody knows yet whose count is wrong,
 // and the flock isn't paid until that's put right.
 pub fn Flock.add(edit self, date: Day, record: Record) {
@@ -78,6 +91,8 @@ pub fn Flock.add(edit self, date: Day, record: Record) {
   if date < @placed_on and record is not :feed(_) {
     fail error.bad_request("The flock hadn't been placed by then.", code: "before_placement")
   }
+
+  if record is :delivery(birds, weight) { require_likely_weight(birds, weight) }
 
   @tally = @tally.plus(record.tally())
     else fail error.conflict("A flock's totals can't pass ten million.", code: "too_large")

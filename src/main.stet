@@ -14,6 +14,7 @@
 //   settlement.stet compares the version with the very lines that it pays.
 // - An adjustment's changes don't add up to its amount, or alter later. `changes_for` in
 //   routes/payments.stet checks the sum, and reads just two payments, which never change.
+// - A load is saved that weighs under 0.75 or over 7 kg a bird. `State.rules` refuses it.
 // - A grower clears a delivered flock's shortfall. See `audit.keeps_shortfalls`.
 // - A payment is in two standing payouts, or a payout differs from the payments that it covers. See
 //   `covers_once` and `adds_up` in payout_audit.stet.

@@ -52,6 +52,7 @@ type Step =
   | chick(Pick)
   | loss(Pick)
   | load(Pick, Week)
+  | overweight_load(Pick, Week)
   | void(Pick, Pick, Actor)
   | reopen(Pick)
   | rates(Week, Tariff)
@@ -296,6 +297,11 @@ fn Model.take_step(edit self, step: Step) {
       at = @pick(pick)
       made = deliver(plant, @flocks[at].path, 1, 3, week.load_date)
       @record(at, Line { made, birds: -1, weight: 3, week })
+    }
+    :overweight_load(pick, week) => {
+      flock = @flocks[@pick(pick)]
+      refused = deliver(plant, flock.path, 1, 8, week.load_date)
+      expect refused.status() == if flock.paid is none { 400 } else { 409 }
     }
     :void(pick, back, actor) => {
       by = @client(actor, @pick(pick))

@@ -188,8 +188,8 @@ def fill_quota():
         list(pool.map(lambda _: call(manager, "POST", f"{flock}/feed", feed), range(5_000)))
     assert call(manager, "POST", f"{flock}/feed", feed, [409])["error"] == "too_many_entries"
 
-    load = call(plant, "POST", f"{flock}/deliveries", {"date": date, "birds": 100, "kg": 0.001})
-    assert call(meg, "GET", flock)["conversion"] == 10_000_000_000
+    load = call(plant, "POST", f"{flock}/deliveries", {"date": date, "birds": 1, "kg": 0.75})
+    assert call(meg, "GET", flock)["conversion"] == Fraction("13333333.333")
     assert len(timed(plant, "GET", f"{flock}/entries")["items"]) == 1
     timed(plant, "POST", f"/entries/{load['id']}/void", {"reason": "the scale was off"})
 
