@@ -92,6 +92,12 @@ pub fn void_entry(by: TestClient, made: Reply) -> Reply {
   by.post("/entries/{made.text_at("id")}/void", `{"reason":"a slip"}`)
 }
 
+// Voids the entry that the flock was placed with.
+pub fn void_placement(manager: TestClient, flock: Str) -> Reply {
+  id = manager.get("{flock}/entries").text_at("items.0.id")
+  manager.post("/entries/{id}/void", `{"reason":"a slip"}`)
+}
+
 // Places 5,000 chicks, all of which are delivered, and weigh 10,000 kg. Returns the flock's path.
 pub fn Company.raise(self, grower: Person, feed_kg: Int, date: Str = "2027-02-24") -> Text {
   flock = place(@meg, grower, 5_000)

@@ -1,6 +1,9 @@
-import server/scenarios
+import tasks
+import server/scenarios { kill, start }
+import /src/december { Grown }
 import /src/scenes {
-  Company, close_week, company, deliver, log_birds, set_rates, try_place, void_entry, with_server,
+  Company, close_week, company, deliver, log_birds, set_rates, try_place, void_entry,
+  void_placement, with_server,
 }
 
 with scenarios
@@ -121,5 +124,100 @@ test "a flock whose placement was voided isn't offered to plants, whatever was l
     _ = log_birds(meg, mistake, "placements", 90)
     expect meg.get(mistake).text_at("status") == "undelivered"
     expect plant.client.get("/open-flocks").int_at("items.size") == 2
+  })
+}
+
+test "a flock can't be placed twice, even once it's paid" {
+  with_server(() => {
+    Grown { people, anns, .. } = december.grown()
+    Company { meg, ann, .. } = people
+    if each(false, true) {
+      december.collect(people, anns)
+      expect close_week(meg, december.week).int_at("payments") == 1
+      kill()
+      start([])
+    }
+
+    for house in ["north", " North ", "\tNORTH\u{a0}"] {
+      refused = try_place(meg, ann, 20_000, "2026-11-02", house)
+      expect refused.status() == 409 and refused.text_at("error") == "already_placed"
+    }
+
+    expect meg.get("/flocks").int_at("items.size") == 3
+    expect try_place(meg, ann, 20_000, "2026-11-03", "north").status() == 201
+    for house in ["south", "nor th", " East ", "Öst", "öst"] {
+      expect try_place(meg, ann, 20_000, "2026-11-02", house).text_at("house") == house
+    }
+
+    expect try_place(meg, ann, 20_000, "2026-11-02", "east").text_at("error") == "already_placed"
+  })
+}
+
+test "a house can't be blank" {
+  with_server(() => {
+    Company { meg, ann, .. } = company()
+    for house in ["   ", "\t", "\u{a0}", ""] {
+      refused = try_place(meg, ann, 100, house: house)
+      expect refused.status() == 400 and refused.text_at("field") == "house"
+    }
+  })
+}
+
+test "a retry of a placement gets its first reply" {
+  with_server(() => {
+    Company { meg, ann, .. } = company()
+    keyed = meg.with_header("idempotency-key", "first")
+    placed = try_place(keyed, ann, 100)
+    again = try_place(keyed, ann, 100)
+    expect again.status() == 201 and again.body == placed.body
+    expect try_place(meg.with_header("idempotency-key", "second"), ann, 100).status() == 409
+  })
+}
+
+test "of twelve requests at once to place a flock, just one does" {
+  with_server(() => {
+    Company { meg, ann, .. } = december.grown().people
+    statuses = tasks.map_index(12, _ => try_place(meg, ann, 100, "2026-11-02", "east").status())
+    expect statuses.count(it => it == 201) == 1 and statuses.count(it => it == 409) == 11
+  })
+}
+
+test "a flock whose placement is voided can be placed again, and then gets no more chicks" {
+  with_server(() => {
+    Grown { people, anns, .. } = december.grown()
+    Company { meg, ann, .. } = people
+    _ = void_placement(meg, anns)
+    second = "/flocks/{try_place(meg, ann, 20_000, "2026-11-02", "north").text_at("id")}"
+
+    refused = log_birds(meg, anns, "placements", 100)
+    expect refused.status() == 409 and refused.text_at("error") == "already_placed"
+    expect log_birds(meg, anns, "placements", 100, "2026-11-01").status() == 400
+    expect meg.get(anns).int_at("totals.chicks_placed") == 0
+    expect log_birds(meg, second, "placements", 100).status() == 201
+  })
+}
+
+test "if two managers give chicks to twins at once, just one of them gets any" {
+  with_server(() => {
+    Company { meg, ann, .. } = company()
+    twins = List.filled_by(2, _ => {
+      flock = "/flocks/{try_place(meg, ann, 100).text_at("id")}"
+      _ = void_placement(meg, flock)
+      flock
+    })
+
+    managers = [meg, scenes.add_account(meg, "max", "manager").client]
+    statuses = simulate(only: [], () => tasks.map_index(3, i => {
+      reply = if i < 2 {
+        log_birds(managers[i], twins[i], "placements", 100)
+      } else {
+        try_place(meg, ann, 100)
+      }
+
+      Int(reply.status())
+    }))
+
+    expect statuses.sorted() == [201, 409, 409]
+    expect meg.get("/flocks?status=undelivered").int_at("items.size") == 1
   })
 }
