@@ -1,5 +1,6 @@
 // A flock, with the totals of what has been recorded for it.
 import error
+import unicode
 import server/store
 import ./calendar { Day, Week }
 import ./pay { Money }
@@ -21,6 +22,15 @@ pub type Flock {
 pub Flock is store.Row
 
 pub fn Flock.new(house: House, placed_on: Day) -> Flock { Flock { house, placed_on } }
+
+// A grower's id, a placement date and a house. Two flocks are twins if theirs are equal.
+pub type TwinKey = (Text, Day, Text)
+
+pub fn Flock.twin_key(self, grower: Str) -> TwinKey {
+  (grower, @placed_on, unicode.trim(@house).lower_ascii())
+}
+
+pub fn Flock.has_chicks(self) -> Bool { @tally.chicks_placed > 0 }
 
 // An empty flock has no birds left to deliver, since they all died or its placement was voided.
 pub type Status = undelivered | empty | unreconciled | ready | paid

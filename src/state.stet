@@ -8,7 +8,7 @@ import ./advance { Advance }
 import ./audit
 import ./calendar { Day, Week }
 import ./entry { Entry, Reason, Voiding }
-import ./flock { Flock }
+import ./flock { Flock, TwinKey }
 import ./ledger { Ledger }
 import ./pay { Money, Rates }
 import ./payment { Payment }
@@ -21,7 +21,12 @@ import ./tally { Heading }
 // id.
 pub const every_grower = ""
 
-pub data FlockIndexes { grower: store.Index<Text>, week: store.Index<Week>, open: store.Index<Day> }
+pub data FlockIndexes {
+  grower: store.Index<Text>,
+  week: store.Index<Week>,
+  open: store.Index<Day>,
+  with_chicks: store.Index<TwinKey>,  // It isn't unique, since older builds saved twins.
+}
 
 pub FlockIndexes is store.Indexes<Text, Private<Flock>> {
   fn add_keys(edit self, _id: Text, stored: Private<Flock>) {
@@ -30,6 +35,7 @@ pub FlockIndexes is store.Indexes<Text, Private<Flock>> {
     indexed = stored.read_for_index(@week)
     if indexed.week is some(week) { @week.add(week) }
     if indexed.is_open() { @open.add(indexed.placed_on) }
+    if indexed.has_chicks() { @with_chicks.add(indexed.twin_key(stored.owner)) }
   }
 }
 
@@ -175,6 +181,17 @@ pub State is saved_state.Stored {
     kept_placement_stays =
       tx.keeps_rule("a flock's house and placement date never change", placement_stays)
     proved require kept_placement_stays
+
+    placed_once = flocks.all_changes(before.flocks, (_, was, now) => {
+      stored = now else return true
+      (was is some(earlier) and opened(earlier).has_chicks())
+        or not opened(stored).has_chicks()
+        or flocks.count_by(it => it.with_chicks, opened(stored).twin_key(stored.owner)) <= 1
+    })
+
+    kept_placed_once =
+      tx.keeps_rule("a flock with no chicks gets none while its twin has some", placed_once)
+    proved require kept_placed_once
 
     // A payment of 0 moves no total, so the rules on payments wouldn't notice one that's missing.
     manager_settles = is_manager or flocks.all_changes(before.flocks, (_, was, now) => {

@@ -101,6 +101,43 @@ fn State.enter(edit self, id: Str, by: Str, record: Record) {
   @edit_flock(edited => edited.add(week, record))
 }
 
+// Gives one more chick to a flock, which is `new` if it isn't there yet.
+fn State.add_chick(edit self, id: Str, grower: Str, new: Flock) {
+  var edited = @flocks.get(id).map(stored => opened(stored)) else new
+  edited.add(edited.placed_on, :placement(1))
+  added = Entry { ..new_entry("meg", :placement(1)), flock: id, date: edited.placed_on }
+  @entries.put("{@entries.size()}", Private(grower, added))
+  @flocks.put(id, Private(grower, edited))
+}
+
+test "a flock with no chicks gets none while its twin has some" {
+  rule = "a flock with no chicks gets none while its twin has some"
+  north = Flock.new("north", week)
+  (grower, other, expected) = each(
+    ("ann", north, rule),
+    ("ann", Flock.new(" NORTH ", week), rule),
+    ("ann", Flock.new("south", week), ""),
+    ("ann", Flock.new("north", time.Date { year: 2027, month: 1, day: 1 }), ""),
+    ("bo", north, ""),
+  )
+
+  var start = with_flock()
+  if each(false, true) { start.flocks.put("g", Private(grower, other)) }
+  expect broken_rule(start, "meg", :manager, state => state.add_chick("g", grower, other)) == ""
+  expect expected == broken_rule(start, "meg", :manager, state => {
+    state.add_chick("f", "ann", north)
+    state.add_chick("g", grower, other)
+  })
+
+  start.add_chick("f", "ann", north)
+  expect broken_rule(start, "meg", :manager, state => state.add_chick("g", grower, other))
+    == expected
+
+  // An older build may have given chicks to both.
+  start.add_chick("g", grower, other)
+  expect broken_rule(start, "meg", :manager, state => state.add_chick("g", grower, other)) == ""
+}
+
 const one_of_each: List<Record> = [:placement(1), :feed(1), :deaths(1), :delivery(1, 1), :loss(1)]
 
 test "an entry is made by someone who may, in their own name" {
