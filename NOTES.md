@@ -31,6 +31,8 @@ None.
 18. An adjustment's `changes` don't depend on the page or the filter that it was found by, and nothing
     that happens later alters them.
 19. No new load is saved that weighs less than 0.75 kg or more than 7 kg a bird.
+20. No request gives chicks to a flock that has none while its twin has some, even if two managers ask
+    at once.
 
 ## Other rules
 - A week can be closed once its Sunday is over in UTC, and once it has rates. Weeks may be closed in
@@ -51,6 +53,10 @@ None.
 - A count that takes a flock past its chicks is accepted, and the flock is held until it's put right.
 - A flock whose birds all died has no week, and earns nothing.
 - A flock's grower, house and placement date can't be changed. Void its placement and place it again.
+- The spaces that are ignored at the ends of a twin's house include tabs, line breaks and no-break
+  spaces. A house is saved and shown just as it was typed.
+- Twins that an earlier build gave chicks can each be given more. One whose placements are all voided
+  gets none back while the other has some.
 - A flock with no chicks placed isn't offered to plants. It's held until any deliveries are voided,
   and is then empty, whatever else was logged for it.
 - Any plant may post a delivery for any unpaid flock, even one in a closed week.

@@ -80,6 +80,10 @@ if it would be refused now.
 
 - **A new load must weigh from 0.75 to 7 kg a bird,** both included, with no rounding, even if a manager
   posts it. Otherwise it gets 400 `bad_weight`, with `field` as `kg`.
+- **A flock can't be placed twice.** Two flocks are twins if they have the same grower, placement date
+  and house, ignoring spaces at either end and the case of A to Z. While a flock has chicks placed, even
+  if it's paid, placing its twin gets 409 `already_placed`. So does adding chicks to a twin that has
+  none. A retry with the same `Idempotency-Key` still gets its first reply. A blank house gets 400.
 
 ## Why a flock was adjusted
 In `GET /payments`, each adjustment has `changes`. Settlements and reversals don't. This explains an
@@ -123,6 +127,7 @@ adjustment of -400, after a late flock joined the week:
 - **Growers report their own feed,** and nothing checks it. A false figure can earn the ceiling and
   wipe out the others' bonuses, so read the week first, and close it with that reading's version.
 - **A wrong weight that's inside the range is still paid.**
+- **A flock can still be placed twice under another date, or another spelling of its house.**
 - **A grower can still log a shortfall as deaths before a load is posted,** or while the flock's only
   load is voided.
 - **A correction may lower the pay of a grower who made no mistake,** since it can move the average.
@@ -152,7 +157,7 @@ retrying still work at the limit. Managers have no daily limit.
 | `PUT /rates/:week` | manager | The three rates, for that week and on until the next that has its own. They can be replaced, even for a closed week |
 | `GET /rates` | grower, manager | The last rates that were set for each week |
 | `GET /rates/:week/history` | manager | Every setting for just that week, newest first: `rates`, `by` and `at`. One from before these were kept has no `by` or `at` |
-| `POST /flocks` | manager | `grower` (an id), `house`, `placed_on`, `chicks` |
+| `POST /flocks` | manager | `grower` (an id), `house` (not blank), `placed_on`, `chicks` |
 | `GET /flocks`, `GET /flocks/:id` | its grower, manager | Totals, birds unaccounted for and pay. Filter by `grower`, or by `status`: undelivered, empty, unreconciled, ready or paid |
 | `GET /open-flocks` | plant, manager | The id, grower's name, house and placement date of each flock that has chicks placed, and isn't paid or empty |
 | `POST /flocks/:id/feed` | its grower, manager | `date`, `kg`, and like every entry, an optional `note` |
@@ -210,6 +215,8 @@ but nothing goes back to check the data that an older build saved.
 - While a flock has a delivery that isn't voided, only a manager logs or voids its deaths, and nothing
   that a grower does changes how many of its birds are unaccounted for.
 - No new load is saved that weighs less than 0.75 kg or more than 7 kg a bird.
+- No change gives chicks to a flock that has none while its twin has some. Which flocks count as twins
+  is only tested.
 - An entry can only be voided, by its author or a manager. None is added or voided while its flock is
   paid.
 - No payment or setting of rates is ever changed or removed.

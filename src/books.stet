@@ -7,7 +7,7 @@ import ./access { Found }
 import ./audit
 import ./calendar { Day }
 import ./entry { Entry, Note, Reason, Voiding }
-import ./flock { Flock, House }
+import ./flock { Flock, NewHouse, TwinKey }
 import ./roles { Role }
 import ./state { State }
 import ./tally { Heading, Record, SomeBirds }
@@ -26,7 +26,7 @@ pub fn place(
   edit state: State,
   edit tx: Tx,
   grower: Str,
-  house: House,
+  house: NewHouse,
   date: Day,
   chicks: SomeBirds,
 ) -> Text {
@@ -96,7 +96,11 @@ fn enter(
     fail error.conflict("You have made too many entries for this flock.", code: "too_many_entries")
   }
 
+  was = found.flock
   found.flock.add(date, record)
+  if record is :placement(_) and not was.has_chicks() {
+    require_no_twin(state, found.flock.twin_key(found.grower))
+  }
 
   // Every other refusal comes before these two.
   viewer = access.writer_for(tx)
@@ -110,6 +114,16 @@ fn enter(
   state.flocks.put(found.id, Private(found.grower, found.flock))
   proof audit.passes_after_entry(old state, state, added.flock, id, added, counted)
   (id, added)
+}
+
+// Fails if a flock with this key has chicks, even one that's paid.
+fn require_no_twin(state: State, key: TwinKey) {
+  if state.flocks.count_by(it => it.with_chicks, key) > 0 {
+    fail error.conflict(
+      "That grower already has a flock in that house, placed on that date.",
+      code: "already_placed",
+    )
+  }
 }
 
 // Marks an entry as a mistake. It stays in the flock's records, but no longer counts.

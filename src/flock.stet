@@ -6,7 +6,9 @@ import ./calendar { Day, Week }
 import ./pay { Money }
 import ./tally { Heading, Kg, Record, SomeBirds, SomeMass, Tally }
 
+// Older builds saved blank houses, so only a new one is tested for that.
 pub type House = Text where 1 <= it.char_count() <= 80
+pub type NewHouse = House where not it.is_blank(), "can't be blank"
 
 pub type Flock {
   pub readonly house: House,

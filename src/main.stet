@@ -15,6 +15,7 @@
 // - An adjustment's changes don't add up to its amount, or alter later. `changes_for` in
 //   routes/payments.stet checks the sum, and reads just two payments, which never change.
 // - A load is saved that weighs under 0.75 or over 7 kg a bird. `State.rules` refuses it.
+// - A flock is placed twice. `State.rules` gives no flock its first chicks while its twin has some.
 // - A grower clears a delivered flock's shortfall. See `audit.keeps_shortfalls`.
 // - A payment is in two standing payouts, or a payout differs from the payments that it covers. See
 //   `covers_once` and `adds_up` in payout_audit.stet.

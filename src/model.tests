@@ -47,6 +47,7 @@ type Actor = manager | owner
 
 type Step =
   | raise(Grower, Week, Feed)
+  | twin(Pick)
   | feed(Pick)
   | death(Pick, Actor)
   | chick(Pick)
@@ -271,6 +272,12 @@ fn Model.take_step(edit self, step: Step) {
 
       made = deliver(plant, path, 5_000, 10_000, week.load_date)
       @record(at, Line { made, birds: -5_000, weight: 10_000, week })
+    }
+    :twin(pick) => {
+      flock = @flocks[@pick(pick)]
+      house = meg.get(flock.path).text_at("house").upper_ascii()
+      refused = scenes.try_place(meg, @growers[Int(flock.grower)], 5_000, house: house)
+      expect refused.text_at("error") == "already_placed"
     }
     :feed(pick) => {
       at = @pick(pick)

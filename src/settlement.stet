@@ -169,6 +169,11 @@ fn pay_what_is_due(edit state: State, edit tx: Tx, week: Week, version: Text?) -
     invariant if payout_audit.adds_up(start) { payout_audit.adds_up(state) }
     invariant audit.is_settled_so_far(start, state, week, ids, at)
 
+    // Paying changes no totals, so it can't give chicks to a twin.
+    invariant every id: Text {
+      audit.flock_at(state, id)?.tally == audit.flock_at(start, id)?.tally
+    }
+
     prove line.is_for(start, week, ids[at])
     spec was = state
     if line.statement is none { summary.held.push(line.found.id) }

@@ -7,7 +7,7 @@ import /src/access { Found }
 import /src/books
 import /src/calendar { Day }
 import /src/entry { Why }
-import /src/flock { House, Status }
+import /src/flock { NewHouse, Status }
 import /src/paging { Listing, PageSize, Paging }
 import /src/pay { Money }
 import /src/settlement
@@ -53,7 +53,7 @@ fn view(found: Found) -> FlockView {
   }
 }
 
-data NewFlock is Json { grower: Text, house: House, placed_on: Day, chicks: SomeBirds }
+data NewFlock is Json { grower: Text, house: NewHouse, placed_on: Day, chicks: SomeBirds }
 
 fn place(caller: Staff<Text>, request: Request, new: NewFlock) -> Response {
   database.write(request, caller, (state, tx) => {
