@@ -261,6 +261,26 @@ def check_data_before_pay_runs():
     call(token, "POST", "/weeks/2026-12-21/close")
 
 
+def upgrade(token, sent):
+    """Follows README.md's steps for a build with no pay runs. `sent` has what each grower was sent."""
+    run_pay(token)
+    for balance in call(token, "GET", "/balances")["items"]:
+        overpaid = sent[balance["name"]] - balance["paid_out"]
+        if overpaid > 0:
+            advance = {"grower": balance["grower"], "amount": float(overpaid), "note": "overpaid"}
+            call(token, "POST", "/advances", advance)
+
+
+def check_upgrade():
+    """In before-pay-runs.zip, say that Ann and Bob were both sent their pay. Neither is sent it again."""
+    vars(connections).clear()
+    token = log_in("meg")["token"]
+    upgrade(token, {"ann": 10_500, "bob": 10_000})
+    call(token, "POST", "/weeks/2026-12-14/corrections", {"reason": "Bob's flock was reopened"})
+    assert call(token, "GET", "/pay-runs/next")["payouts"] == []
+    assert [(it["owed"], it["debt"]) for it in call(token, "GET", "/balances")["items"]] == [(0, 0), (0, 0)]
+
+
 def check_data_before_changes():
     """before-changes.zip is from the last build whose adjustments had no `changes`. It settled Ann, Bob
     and Cy, and then corrected their week for Dee's late flock, and again for a lower ceiling."""
@@ -319,11 +339,13 @@ try:
     for name, check in [
         ("old-data", check_old_data),
         ("before-pay-runs", check_data_before_pay_runs),
+        ("before-pay-runs", check_upgrade),
         ("before-changes", check_data_before_changes),
     ]:
         server.terminate()
         assert server.wait(30) == 0
 
+        shutil.rmtree(name, ignore_errors=True)
         shutil.unpack_archive(Path(__file__).with_name(f"{name}.zip"), name)
         server = start(name)
         check()
