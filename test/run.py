@@ -15,7 +15,7 @@ import time
 from collections import Counter
 from concurrent.futures import ThreadPoolExecutor
 from fractions import Fraction
-from functools import cache
+from functools import cache, partial
 from pathlib import Path
 
 PORT = int(os.environ["PORT"])
@@ -261,12 +261,30 @@ def check_data_before_pay_runs():
     call(token, "POST", "/weeks/2026-12-21/close")
 
 
+def pay_again(token, flock_id):
+    """Approves the loss of any missing birds, and then settles the flock's week, if it has one."""
+    flock = call(token, "GET", f"/flocks/{flock_id}")
+    if flock["status"] == "unreconciled":
+        loss = {"date": flock["week"], "birds": flock["birds_unaccounted"], "note": "lost in catching"}
+        call(token, "POST", f"/flocks/{flock_id}/losses", loss)
+    if flock["week"] is None:
+        return
+    week = f"/weeks/{flock['week']}"
+    if call(token, "GET", week)["closed"]:
+        call(token, "POST", f"{week}/corrections", {"reason": "a flock was reopened"})
+    else:
+        call(token, "POST", f"{week}/close")
+
+
 def upgrade(token, sent):
-    """Follows README.md's steps for a build with no pay runs. `sent` has what each grower was sent."""
+    """Follows README.md's steps for a build with no pay runs. `sent` has what each grower has been sent."""
     run_pay(token)
     for balance in call(token, "GET", "/balances")["items"]:
         overpaid = sent[balance["name"]] - balance["paid_out"]
-        if overpaid > 0:
+        if not sent[balance["name"]]:
+            for payout in call(token, "GET", f"/payouts?grower={balance['grower']}")["items"]:
+                call(token, "POST", f"/payouts/{payout['id']}/void", {"reason": "never sent"})
+        elif overpaid > 0:
             advance = {"grower": balance["grower"], "amount": float(overpaid), "note": "overpaid"}
             call(token, "POST", "/advances", advance)
 
@@ -279,6 +297,36 @@ def check_upgrade():
     call(token, "POST", "/weeks/2026-12-14/corrections", {"reason": "Bob's flock was reopened"})
     assert call(token, "GET", "/pay-runs/next")["payouts"] == []
     assert [(it["owed"], it["debt"]) for it in call(token, "GET", "/balances")["items"]] == [(0, 0), (0, 0)]
+
+
+# What may have become of the load of Bob's reopened flock, and what he and Ann have then earned.
+RECOUNTS = [
+    ({"date": "2026-12-16", "birds": 19_400, "kg": 50_000}, {"ann": 10_500, "bob": 10_000}),
+    ({"date": "2026-12-16", "birds": 19_400, "kg": 60_000}, {"ann": 10_000, "bob": 13_200}),
+    ({"date": "2026-12-16", "birds": 19_400, "kg": 45_000}, {"ann": 11_500, "bob": 9_000}),
+    ({"date": "2026-12-16", "birds": 19_399, "kg": 50_000}, {"ann": 10_500, "bob": 10_000}),
+    ({"date": "2026-12-22", "birds": 19_400, "kg": 50_000}, {"ann": 10_000, "bob": 10_000}),
+    (None, {"ann": 10_000, "bob": 0}),
+]
+
+
+def check_upgrade_after_recount(load, earned, sent_to_bob):
+    """Once all is corrected, each grower is owed just what they haven't been sent, or owes the excess."""
+    vars(connections).clear()
+    token = log_in("meg")["token"]
+    bobs = call(token, "GET", "/flocks")["items"][0]["id"]
+    [first] = [it for it in call(token, "GET", f"/flocks/{bobs}/entries")["items"] if it["kind"] == "delivery"]
+    call(token, "POST", f"/entries/{first['id']}/void", {"reason": "a recount"})
+    if load:
+        call(token, "POST", f"/flocks/{bobs}/deliveries", load)
+
+    sent = {"ann": 10_500, "bob": sent_to_bob}
+    upgrade(token, sent)
+    pay_again(token, bobs)
+    call(token, "POST", "/weeks/2026-12-14/corrections", {"reason": "a recount"})
+    assert {it["name"]: (it["earned"], it["owed"], it["debt"]) for it in call(token, "GET", "/balances")["items"]} == {
+        name: (pay, max(pay - sent[name], 0), max(sent[name] - pay, 0)) for name, pay in earned.items()
+    }, (load, sent_to_bob)
 
 
 def check_data_before_changes():
@@ -340,6 +388,11 @@ try:
         ("old-data", check_old_data),
         ("before-pay-runs", check_data_before_pay_runs),
         ("before-pay-runs", check_upgrade),
+        *[
+            ("before-pay-runs", partial(check_upgrade_after_recount, load, earned, sent_to_bob))
+            for load, earned in RECOUNTS
+            for sent_to_bob in [10_000, 4_000, 0]
+        ],
         ("before-changes", check_data_before_changes),
     ]:
         server.terminate()
