@@ -45,11 +45,25 @@ curl -s 127.0.0.1:8080/balances -H "Authorization: Bearer $ann"
 Back up data/ first. This build opens an earlier build's data, but that build can't open it again
 afterwards.
 
-**If you're upgrading from a build with no pay runs, first record one run for the money that you've
-already sent.** Every earlier payment starts out as owed, so the next run would have you send it all
-again. Do that before you close another week or record an advance, and send nothing for it. Then void
-the payout of anyone who hadn't been sent anything, and record what's still borrowed or overpaid as
-advances.
+**If you're upgrading from a build with no pay runs,** every earlier payment starts out as owed, so a
+run would have you send it all again. Take these steps in order, before any other run or advance:
+
+1. **Settle every reopened flock again, and finish your corrections.** A reopened flock's newest payment
+   in `GET /payments` is a reversal. Put its records right, so that it's `ready`, and correct its week,
+   or close that week if it's still open. Leave out only a flock that's never to be paid. Then correct
+   each week that has `needs_correction` in `GET /weeks`. If a flock can't be settled yet, wait for it:
+   go on paying by hand, and count that as sent in step 3.
+2. **Record one run, and don't send its payouts.** It stands for the money that you've already sent.
+   If it gets `nothing_owed`, just go on.
+3. **Compare each grower's `paid_out` in `GET /balances` with all the pay that you've really sent them.**
+   Do it for everyone, since a correction can change the pay of any grower in its week.
+   - If they're equal, send nothing.
+   - If you've sent nothing at all, void their payout, and the next run will pay them.
+   - If you've sent less, as when a correction raised their pay, send just the difference now. The run
+     has recorded it already, so no later run will offer it.
+   - If you've sent more, as when a correction lowered their pay, record the difference as an advance.
+     Later runs recover it.
+4. **Record what each grower still owes on a loan as an advance.**
 
 ## How pay is worked out
 - **A flock's week** is that of its last delivery. Weeks run from Monday to Sunday, and are named by
@@ -265,7 +279,8 @@ version does, accounts, requests that race, and crashes.
 - test/run.py settles and corrects a week of 5,000 flocks on the built server, and compares their pay
   with a model in exact fractions. It checks each adjustment's changes, pays that week out, and checks
   each payout against its payments. It also floods the server from one plant, and opens data that was
-  saved before rates had a history, before there were pay runs, and before adjustments had changes.
+  saved before rates had a history, before there were pay runs, and before adjustments had changes. It
+  follows the first three steps for upgrading, with a reopened flock whose pay stays, rises or falls.
 - Measured by hand, a run that paid 5,000 growers for 300,000 payments took about 0.1 s. Closing a
   week of 30,000 flocks took about a second, which is near the most that a change is allowed. A week
   of 45,000 couldn't be closed: it got 422 `over_cpu`, and nothing was saved.

@@ -277,13 +277,24 @@ def pay_again(token, flock_id):
 
 
 def upgrade(token, sent):
-    """Follows README.md's steps for a build with no pay runs. `sent` has what each grower has been sent."""
+    """Follows README.md's steps for a build with no pay runs. `sent` has what each grower has been sent,
+    and gains what the steps say to send."""
+    newest = {it["flock"]: it["kind"] for it in reversed(call(token, "GET", "/payments")["items"])}
+    for flock_id, kind in newest.items():
+        if kind == "reversal":
+            pay_again(token, flock_id)
+    for week in call(token, "GET", "/weeks")["items"]:
+        if week["needs_correction"]:
+            call(token, "POST", f"/weeks/{week['week']}/corrections", {"reason": "an upgrade"})
+
     run_pay(token)
     for balance in call(token, "GET", "/balances")["items"]:
         overpaid = sent[balance["name"]] - balance["paid_out"]
         if not sent[balance["name"]]:
             for payout in call(token, "GET", f"/payouts?grower={balance['grower']}")["items"]:
                 call(token, "POST", f"/payouts/{payout['id']}/void", {"reason": "never sent"})
+        elif overpaid < 0:
+            sent[balance["name"]] -= overpaid
         elif overpaid > 0:
             advance = {"grower": balance["grower"], "amount": float(overpaid), "note": "overpaid"}
             call(token, "POST", "/advances", advance)
@@ -293,7 +304,9 @@ def check_upgrade():
     """In before-pay-runs.zip, say that Ann and Bob were both sent their pay. Neither is sent it again."""
     vars(connections).clear()
     token = log_in("meg")["token"]
-    upgrade(token, {"ann": 10_500, "bob": 10_000})
+    sent = {"ann": 10_500, "bob": 10_000}
+    upgrade(token, sent)
+    assert sent == {"ann": 10_500, "bob": 10_000}
     call(token, "POST", "/weeks/2026-12-14/corrections", {"reason": "Bob's flock was reopened"})
     assert call(token, "GET", "/pay-runs/next")["payouts"] == []
     assert [(it["owed"], it["debt"]) for it in call(token, "GET", "/balances")["items"]] == [(0, 0), (0, 0)]
@@ -320,8 +333,10 @@ def check_upgrade_after_recount(load, earned, sent_to_bob):
     if load:
         call(token, "POST", f"/flocks/{bobs}/deliveries", load)
 
-    sent = {"ann": 10_500, "bob": sent_to_bob}
+    sent_before = {"ann": 10_500, "bob": sent_to_bob}
+    sent = dict(sent_before)
     upgrade(token, sent)
+    assert all(sent[name] <= max(pay, sent_before[name]) for name, pay in earned.items())
     pay_again(token, bobs)
     call(token, "POST", "/weeks/2026-12-14/corrections", {"reason": "a recount"})
     assert {it["name"]: (it["earned"], it["owed"], it["debt"]) for it in call(token, "GET", "/balances")["items"]} == {
