@@ -70,6 +70,7 @@ test "a grower has the same limit, however many requests race for it, and it's t
       (log_birds(ann.client, growing, "deaths", 1, "2028-01-01"), "future_date"),
       (log_birds(ann.client, growing, "deaths", 1, "2026-01-01"), "before_placement"),
       (log_birds(ann.client, delivered, "deaths", 1), "needs_manager"),
+      (log_feed(ann.client, delivered, 1, "2027-02-25"), "flock_finished"),
       (log_birds(ann.client, growing, "losses", 1), "not_allowed"),
       (log_feed(ann.client, growing, 10_000_000), "too_large"),
       (log_feed(ann.client, anns.path, 1), "flock_paid"),

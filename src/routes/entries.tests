@@ -274,3 +274,105 @@ test "a load weighs from 0.75 to 7 kg a bird, to the gram" {
     }
   })
 }
+
+test "a stray load or late feed can't move a finished flock's week or pay" {
+  with_server(() => {
+    Grown { people, anns, bos, cys } = december.grown()
+    Company { meg, ann, plant, .. } = people
+    for flock in [anns, bos, cys] { december.collect(people, flock) }
+    before = meg.get("{anns}/entries").body
+    for refused in [
+      deliver(plant.client, anns, 1, 2, "2027-01-05"),
+      deliver(plant.client, anns, 1, 2, "2026-12-17"),
+      log_feed(ann.client, anns, 8_000, "2026-12-17"),
+    ] {
+      expect refused.status() == 409 and refused.text_at("error") == "flock_finished"
+    }
+
+    expect meg.get("{anns}/entries").body == before
+    expect log_feed(ann.client, anns, 1_000, "2026-12-16").status() == 201
+    expect log_feed(meg, anns, 1_000, "2026-12-17").status() == 201
+    _ = close_week(meg, december.week)
+    expect [anns, bos, cys].map(it => people.paid(it)) == ["10400.00", "10000.00", "10000.00"]
+    expect deliver(plant.client, anns, 1, 2, "2027-01-05").text_at("error") == "flock_paid"
+
+    _ = reopen_flock(meg, anns)
+    expect deliver(plant.client, anns, 1, 2, "2027-01-05").text_at("error") == "flock_finished"
+    expect deliver(meg, anns, 1, 2, "2027-01-05").status() == 201
+  })
+}
+
+test "a flock is finished by its last load, and only while that stands" {
+  with_server(() => {
+    Grown { people, anns, .. } = december.grown()
+    Company { ann, plant, .. } = people
+    _ = deliver(plant.client, anns, 9_400, 20_000, "2026-12-16")
+    expect log_feed(ann.client, anns, 500, "2026-12-18").status() == 201
+    last = deliver(plant.client, anns, 10_000, 30_000, "2026-12-22")
+    shown = ann.client.get(anns)
+    expect shown.text_at("status") == "ready" and shown.text_at("week") == "2026-12-21"
+
+    expect log_feed(ann.client, anns, 500, "2026-12-22").status() == 201
+    expect log_feed(ann.client, anns, 500, "2026-12-23").text_at("error") == "flock_finished"
+    _ = void_entry(plant.client, last)
+    expect log_feed(ann.client, anns, 500, "2026-12-23").status() == 201
+
+    // A voided load doesn't count as the last, and nor does another flock's.
+    _ = deliver(plant.client, anns, 10_000, 30_000, "2026-12-17")
+    _ = people.raise(ann, 17_000)
+    expect log_feed(ann.client, anns, 500, "2026-12-18").text_at("error") == "flock_finished"
+  })
+}
+
+test "a flock isn't finished with too many birds counted, or with none delivered" {
+  with_server(() => {
+    Grown { people, anns, bos, .. } = december.grown()
+    Company { ann, bo, plant, .. } = people
+    december.collect(people, anns)
+    expect deliver(plant.client, anns, 1, 2, "2026-12-16").status() == 201
+    expect log_feed(ann.client, anns, 1, "2027-01-05").status() == 201
+
+    _ = log_birds(bo.client, bos, "deaths", 19_400, december.week)
+    expect log_feed(bo.client, bos, 1, "2027-01-05").status() == 201
+    expect deliver(plant.client, bos, 1, 2, "2027-01-05").status() == 201
+  })
+}
+
+test "other refusals come before a finished flock's" {
+  with_server(() => {
+    Grown { people, anns, .. } = december.grown()
+    Company { ann, bo, plant, .. } = people
+    december.collect(people, anns)
+    for (refused, code) in [
+      (deliver(plant.client, anns, 1, 8, "2027-01-05"), "bad_weight"),
+      (deliver(plant.client, anns, 1, 2, "2028-01-05"), "future_date"),
+      (log_feed(ann.client, anns, 1, "2028-01-05"), "future_date"),
+      (log_feed(bo.client, anns, 1, "2027-01-05"), "not_found"),
+      (deliver(ann.client, anns, 1, 2, "2027-01-05"), "not_allowed"),
+      (log_birds(ann.client, anns, "deaths", 1, "2027-01-05"), "needs_manager"),
+    ] {
+      expect refused.text_at("error") == code
+    }
+  })
+}
+
+test "late feed that's logged as the last load arrives is saved before it, or refused" {
+  with_server(() => {
+    Grown { people, anns, .. } = december.grown()
+    statuses = simulate(only: [], () => tasks.map_index(3, i => {
+      reply = if i == 0 {
+        deliver(people.plant.client, anns, 19_400, 50_000, "2026-12-16")
+      } else {
+        log_feed(people.ann.client, anns, 8_000, "2027-01-05")
+      }
+
+      Int(reply.status())
+    }))
+
+    accepted = statuses[1..].count(status => status == 201)
+    expect statuses[0] == 201 and statuses.count(status => status == 409) == 2 - accepted
+    listed = people.meg.get("{anns}/entries")
+    expect listed.int_at("items.size") == accepted + 4
+    expect listed.text_at("items.{accepted + 3}.kind") == "delivery"
+  })
+}
