@@ -98,6 +98,22 @@ pub spec fn keeps_shortfalls(before: State, after: State) -> Bool {
   }
 }
 
+// No new feed or load is dated after the last standing delivery of a flock that was finished.
+pub spec fn adds_nothing_late(before: State, after: State) -> Bool {
+  every id: Text {
+    if before.entries.row(id) is none and entry_at(after, id) is some(made) {
+      is_in_time(before, made.flock, made.date, made.record)
+    }
+  }
+}
+
+pub spec fn is_in_time(state: State, flock_id: Text, date: Day, record: Record) -> Bool {
+  is_finished = flock_at(state, flock_id)?.week is not none and shortfall(state, flock_id) == 0
+  if is_finished and record is :feed(_) | :delivery(_, _) {
+    any load: Text { delivered_on(state, load, flock_id) is some(day) and date <= day }
+  }
+}
+
 spec fn shortfall(state: State, id: Text) -> Int {
   total(state, id, :chicks_placed)
     - total(state, id, :deaths)

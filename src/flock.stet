@@ -50,6 +50,9 @@ pub fn Flock.status(self) -> Status {
   if @tally.is_reconciled() { :ready } else { :unreconciled }
 }
 
+// Whether it has a standing delivery, and just as many birds have been counted as were placed.
+pub fn Flock.is_finished(self) -> Bool { @week is not none and @tally.is_reconciled() }
+
 // Whether plants are offered it, as a flock that a load may have come from.
 pub fn Flock.is_open(self) -> Bool {
   claim if result { @paid is none and @tally.chicks_placed > 0 }

@@ -278,6 +278,12 @@ pub State is saved_state.Stored {
       tx.keeps_rule("only a manager changes a delivered flock's deaths", deaths_need_manager)
     proved require kept_deaths_need_manager
 
+    late_needs_manager = is_manager or entries.all_changes(before.entries, (_, was, now) => {
+      was is not none or not is_late(before, opened(now else return true))
+    })
+
+    tx.guard_rule("only a manager adds later feed or loads to a finished flock", late_needs_manager)
+
     payments_stay = payments.all_changes(before.payments, (_, was, _) => was is none and is_manager)
     kept_payments_stay =
       tx.keeps_rule("a manager makes a payment, and it never changes", payments_stay)
@@ -451,6 +457,7 @@ pub State is saved_state.Stored {
       proved require audit.pays_only_on_record(before, after)
       proved require audit.pays_weeks_in_full(before, after)
       proved require if tx.role == Role.grower.level { audit.keeps_shortfalls(before, after) }
+      proved require is_manager or audit.adds_nothing_late(before, after)
       proved require if payout_audit.covers_once(before) { payout_audit.covers_once(after) }
       proved require if payout_audit.makes_no_run(before, after) and payout_audit.adds_up(before) {
         payout_audit.adds_up(after)
@@ -492,9 +499,20 @@ fn is_managers_voiding(tx: Tx, voided: Voiding?) -> Bool {
 
 fn has_right_week(state: State, flock_id: Str) -> Bool {
   stored = state.flocks.get(flock_id) else return false
+  opened(stored).week == last_delivery(state, flock_id).map(date => calendar.week_of(date))
+}
+
+fn last_delivery(state: State, flock_id: Str) -> Day? {
   deliveries = state.entries.all_by(it => it.standing_delivery).under(flock_id)
-  last = deliveries.reversed().limit(1).values().first()
-  opened(stored).week == last.map(delivery => calendar.week_of(opened(delivery).date))
+  deliveries.reversed().limit(1).values().first().map(delivery => opened(delivery).date)
+}
+
+// Whether it's feed or a load for a finished flock, and is dated after that flock's last delivery.
+fn is_late(state: State, added: Entry) -> Bool {
+  added.record is :feed(_) | :delivery(_, _)
+    and opened(state.flocks.get(added.flock) else return false).is_finished()
+    and last_delivery(state, added.flock) is some(last)
+    and added.date > last
 }
 
 fn is_closing(tx: Tx, week: Week, closed: ClosedWeek) -> Bool {

@@ -317,6 +317,27 @@ test "only a manager changes a delivered flock's deaths" {
   })
 }
 
+test "only a manager adds later feed or loads to a finished flock" {
+  rule = "only a manager adds later feed or loads to a finished flock"
+  (name, role, record) = each(
+    ("ann", Role.grower, Record.feed(1)),
+    ("plant", Role.plant, Record.delivery(1, 2)),
+    ("meg", Role.manager, Record.feed(1)),
+    ("meg", Role.manager, Record.delivery(1, 2)),
+  )
+
+  // Five chicks were placed, and the load came on the 22nd.
+  (birds_received, day) = (each(4, 5, 6), each(22, 23))
+  date: Day = time.Date { year: 2027, month: 2, day }
+  broken = broken_rule(with_delivered_flock(birds_received), name, role, state => {
+    state.entries.put("e", Private("ann", Entry { ..new_entry(name, record), date }))
+    state.edit_flock(edited => edited.add(date, record))
+  })
+
+  expect broken
+    == if birds_received == 5 and day == 23 and role is not :manager { rule } else { "" }
+}
+
 fn State.put_payment(edit self, id: Str, grower: Str, amount: Money) {
   statement = Statement {
     totals: Tally {},
