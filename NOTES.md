@@ -33,6 +33,8 @@ None.
 19. No new load is saved that weighs less than 0.75 kg or more than 7 kg a bird.
 20. No request gives chicks to a flock that has none while its twin has some, even if two managers ask
     at once.
+21. While a flock is finished, only a manager can add feed or a load that's dated after its last
+    standing delivery.
 
 ## Other rules
 - A week can be closed once its Sunday is over in UTC, and once it has rates. Weeks may be closed in
@@ -59,7 +61,8 @@ None.
   gets none back while the other has some.
 - A flock with no chicks placed isn't offered to plants. It's held until any deliveries are voided,
   and is then empty, whatever else was logged for it.
-- Any plant may post a delivery for any unpaid flock, even one in a closed week.
+- Any plant may post a delivery for any unpaid flock, even one in a closed week, unless rule 21 stops it.
+  Plants are still offered a finished flock until it's paid, and a reopened flock is still finished.
 - If a week is corrected while a reopened flock doesn't reconcile, that flock is held like any other,
   and is out of the average until a later correction.
 - A correction makes no payment for a flock whose pay comes out the same.
@@ -71,7 +74,8 @@ None.
 - A grower sees why their own flock was reopened, but not why a week was corrected.
 - Accounts are disabled and never removed, and a disabled grower's flocks are still paid. A manager
   can't disable their own account, or reset another manager's password.
-- An entry gets `daily_limit` only if there's no other reason to refuse it, `needs_manager` included.
+- An entry gets `daily_limit` only if there's no other reason to refuse it. Apart from that,
+  `needs_manager`, `already_placed` and `flock_finished` come last.
 - A load of the wrong weight for a paid flock gets `flock_paid`.
 - Weights are kilograms with up to three decimal places. Rates have up to four, and are at most 1,000.
 - Each of a flock's totals is at most ten million, and one account may make 5,000 entries for it.

@@ -78,8 +78,9 @@ run would have you send it all again. Take these steps in order, before any othe
 - **If nobody else delivered,** or the flock has no feed logged, it gets base pay alone.
 - **A flock that doesn't reconcile is held,** and the rest of the week is paid without it.
 - **While a flock has a delivery that isn't voided, only a manager can log or void its deaths,**
-  whatever their date. Its grower gets 409 `needs_manager`, but can still log feed. That covers a
-  flock that's only partly collected, too, so a manager logs any deaths after its first load.
+  whatever their date. Its grower gets 409 `needs_manager`, but can still log feed (see the slips
+  below). That covers a flock that's only partly collected, too, so a manager logs any deaths after its
+  first load.
 - **To pay just what you read,** send the week's `version` back with the close or the correction. It
   goes ahead only if the week would read just the same now. Otherwise it gets 409 `week_changed`, and
   saves nothing. Without a version, it pays by the records as they are then, seen or not.
@@ -98,6 +99,10 @@ if it would be refused now.
   and house, ignoring spaces at either end and the case of A to Z. While a flock has chicks placed, even
   if it's paid, placing its twin gets 409 `already_placed`. So does adding chicks to a twin that has
   none. A retry with the same `Idempotency-Key` still gets its first reply. A blank house gets 400.
+- **A finished flock takes no later load or feed, except from a manager.** A flock is finished while it
+  has a standing delivery and exactly 0 birds unaccounted for. A plant's delivery or a grower's feed
+  that's dated after its last standing delivery gets 409 `flock_finished`. A paid flock gets
+  `flock_paid` instead, a 400 comes first, and `daily_limit` comes last.
 
 ## Why a flock was adjusted
 In `GET /payments`, each adjustment has `changes`. Settlements and reversals don't. This explains an
@@ -142,11 +147,15 @@ adjustment of -400, after a late flock joined the week:
   wipe out the others' bonuses, so read the week first, and close it with that reading's version.
 - **A wrong weight that's inside the range is still paid.**
 - **A flock can still be placed twice under another date, or another spelling of its house.**
+- **Feed that's logged before a flock finishes isn't checked again,** so it counts whatever its date.
+- **A stray load that's dated on or before a finished flock's last delivery is accepted.** The flock is
+  then held, and takes later loads and feed until its birds reconcile again.
 - **A grower can still log a shortfall as deaths before a load is posted,** or while the flock's only
   load is voided.
 - **A correction may lower the pay of a grower who made no mistake,** since it can move the average.
 - **Plants aren't kept apart as strictly as growers.** One can work out what others delivered from a
-  flock, by posting huge loads until the limit on its totals refuses one.
+  flock, by posting huge loads until the limit on its totals refuses one. It can also learn from a
+  refusal that a flock is finished, and so when its last load came.
 - **Managers choose first passwords,** and nobody is made to change one. When a manager leaves, each
   account whose password they chose must change it or be disabled. The server doesn't see to that.
 
@@ -174,9 +183,9 @@ retrying still work at the limit. Managers have no daily limit.
 | `POST /flocks` | manager | `grower` (an id), `house` (not blank), `placed_on`, `chicks` |
 | `GET /flocks`, `GET /flocks/:id` | its grower, manager | Totals, birds unaccounted for and pay. Filter by `grower`, or by `status`: undelivered, empty, unreconciled, ready or paid |
 | `GET /open-flocks` | plant, manager | The id, grower's name, house and placement date of each flock that has chicks placed, and isn't paid or empty |
-| `POST /flocks/:id/feed` | its grower, manager | `date`, `kg`, and like every entry, an optional `note` |
+| `POST /flocks/:id/feed` | its grower, manager | `date`, `kg`, and like every entry, an optional `note`. Only a manager, if it's dated after the flock finished |
 | `POST /flocks/:id/deaths` | its grower, manager | `date`, `birds`. Only a manager, while a delivery stands |
-| `POST /flocks/:id/deliveries` | plant, manager | `date`, `birds`, `kg` (0.75 to 7 a bird) |
+| `POST /flocks/:id/deliveries` | plant, manager | `date`, `birds`, `kg` (0.75 to 7 a bird). Only a manager, if it's dated after the flock finished |
 | `POST /flocks/:id/losses` | manager | `date`, `birds`, and a `note` that says why it's approved |
 | `POST /flocks/:id/placements` | manager | `date`, `birds`, for more chicks or a corrected count |
 | `GET /flocks/:id/entries` | its grower, manager, plant | A plant sees only its own |
@@ -231,6 +240,8 @@ but nothing goes back to check the data that an older build saved.
 - No new load is saved that weighs less than 0.75 kg or more than 7 kg a bird.
 - No change gives chicks to a flock that has none while its twin has some. Which flocks count as twins
   is only tested.
+- While a flock is finished, only a manager adds feed or a load that's dated after its last standing
+  delivery.
 - An entry can only be voided, by its author or a manager. None is added or voided while its flock is
   paid.
 - No payment or setting of rates is ever changed or removed.

@@ -149,6 +149,21 @@ pub fn Viewer.permit_changing(self, changed: Flock, record: Record) {
   }
 }
 
+// Fails unless the viewer may add a record with this date to the flock, as it is before that. Feed
+// or a load that comes after the last bird has left was most likely meant for another flock.
+pub fn permit_date(state: State, viewer: Viewer, found: Found, date: Day, record: Record) {
+  if viewer.role is :manager or record is not (:feed(_) | :delivery(_, _)) { return }
+  if not found.flock.is_finished() { return }
+
+  last = last_delivery(state, viewer, found.id) else panic("a finished flock has a delivery")
+  if date > last {
+    fail error.conflict(
+      "That flock was finished before that date, so only a manager can enter this.",
+      code: "flock_finished",
+    )
+  }
+}
+
 const max_entries_per_day = 1_000
 
 // No entry is ever removed, so without this one account could soon fill the server.
@@ -198,9 +213,9 @@ pub fn entry_to_void(state: State, viewer: Viewer, id: Str) -> (Entry, Found) {
   (opened, found)
 }
 
-// The date of a flock's latest delivery, apart from one entry. It counts those that a plant may not
-// see.
-pub fn last_delivery(state: State, viewer: Viewer, flock_id: Str, except: Str) -> Day? {
+// The date of a flock's latest delivery, apart from any one entry. It counts those that a plant may
+// not see.
+pub fn last_delivery(state: State, viewer: Viewer, flock_id: Str, except: Str = "") -> Day? {
   claim if succeeds { audit.is_last_day(state, flock_id, except, result) }
   claim if succeeds {
     every id: Text {

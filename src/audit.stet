@@ -107,10 +107,12 @@ pub spec fn adds_nothing_late(before: State, after: State) -> Bool {
   }
 }
 
-pub spec fn is_in_time(state: State, flock_id: Text, date: Day, record: Record) -> Bool {
+spec fn is_in_time(state: State, flock_id: Text, date: Day, record: Record) -> Bool {
   is_finished = flock_at(state, flock_id)?.week is not none and shortfall(state, flock_id) == 0
   if is_finished and record is :feed(_) | :delivery(_, _) {
-    any load: Text { delivered_on(state, load, flock_id) is some(day) and date <= day }
+    any load: Text {
+      delivered_on(state, load, flock_id) is some(day) and date <= day
+    }
   }
 }
 

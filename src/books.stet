@@ -96,15 +96,16 @@ fn enter(
     fail error.conflict("You have made too many entries for this flock.", code: "too_many_entries")
   }
 
-  was = found.flock
+  was = found
   found.flock.add(date, record)
-  if record is :placement(_) and not was.has_chicks() {
+  if record is :placement(_) and not was.flock.has_chicks() {
     require_no_twin(state, found.flock.twin_key(found.grower))
   }
 
-  // Every other refusal comes before these two.
+  // Every other refusal comes before these three.
   viewer = access.writer_for(tx)
   viewer.permit_changing(found.flock, record)
+  access.permit_date(state, viewer, was, date, record)
   access.permit_another_entry(state, viewer, tx.now)
 
   spec counted = found.flock

@@ -20,7 +20,8 @@ test "a plant makes 1,000 entries in a UTC day, over all flocks, and can then on
     (Company { meg, ann, plant, .. }, anns, bos) = december.set_up()
     second = add_account(meg, "second", "plant").client
     for i in 0..999 {
-      expect deliver(second, if i < 500 { anns.path } else { bos.path }, 1, 2).status() == 201
+      flock = if i < 500 { anns.path } else { bos.path }
+      expect deliver(second, flock, 1, 2, "2026-12-16").status() == 201
     }
 
     // A refused request doesn't count.

@@ -16,6 +16,8 @@
 //   routes/payments.stet checks the sum, and reads just two payments, which never change.
 // - A load is saved that weighs under 0.75 or over 7 kg a bird. `State.rules` refuses it.
 // - A flock is placed twice. `State.rules` gives no flock its first chicks while its twin has some.
+// - A plant or a grower adds a later load or feed to a finished flock. See
+//   `audit.adds_nothing_late`.
 // - A grower clears a delivered flock's shortfall. See `audit.keeps_shortfalls`.
 // - A payment is in two standing payouts, or a payout differs from the payments that it covers. See
 //   `covers_once` and `adds_up` in payout_audit.stet.

@@ -44,15 +44,17 @@ table Loan | cents: Int {
 type Pick = Int where 0 <= it <= 3
 
 type Actor = manager | owner
+type Sender = manager | plant
 
 type Step =
   | raise(Grower, Week, Feed)
   | twin(Pick)
   | feed(Pick)
+  | feed_on_load_date(Pick, Week, Actor)
   | death(Pick, Actor)
   | chick(Pick)
   | loss(Pick)
-  | load(Pick, Week)
+  | load(Pick, Week, Sender)
   | overweight_load(Pick, Week)
   | void(Pick, Pick, Actor)
   | reopen(Pick)
@@ -71,13 +73,15 @@ type Step =
 
 type Steps = List<Step> where it.size <= 24
 
-// `birds` is how many it adds to those that are unaccounted for.
+// `birds` is how many it adds to those that are unaccounted for. `dated` is the week on whose load
+// date a plant or the owner says that it happened.
 data Line {
   made: Reply,
   birds: Int = 0,
   feed: Int = 0,
   weight: Int = 0,
   week: Week? = none,
+  dated: Week? = none,
   is_owners: Bool = false,
 }
 
@@ -87,6 +91,10 @@ fn Batch.unaccounted(self) -> Int { 5_000 + @lines.sum(it => it.birds) }
 fn Batch.feed(self) -> Int { @lines.sum(it => it.feed) }
 fn Batch.weight(self) -> Int { @lines.sum(it => it.weight) }
 fn Batch.week(self) -> Week? { @lines.filter_map(it => it.week).max_by(it => Int(it)) }
+
+fn Batch.is_finished_before(self, week: Week) -> Bool {
+  @unaccounted() == 0 and @week() is some(last) and Int(last) < Int(week)
+}
 
 // The error for adding or voiding a line, if there should be one.
 fn Batch.refusal(self, line: Line, by_owner: Bool) -> Text? {
@@ -241,6 +249,8 @@ fn Model.next_run(self) -> List<Sent> {
 fn Model.record(edit self, at: Int, take line: Line) {
   if @flocks[at].refusal(line, line.is_owners) is some(code) {
     expect line.made.status() == 409 and line.made.text_at("error") == code
+  } else if line.dated is some(week) and @flocks[at].is_finished_before(week) {
+    expect line.made.status() == 409 and line.made.text_at("error") == "flock_finished"
   } else {
     expect line.made.status() == 201
     @flocks[at].lines.push(line)
@@ -287,6 +297,12 @@ fn Model.take_step(edit self, step: Step) {
         is_owners: true,
       })
     }
+    :feed_on_load_date(pick, week, actor) => {
+      at = @pick(pick)
+      made = log_feed(@client(actor, at), @flocks[at].path, 53, week.load_date)
+      dated = if actor is :owner { some(week) } else { none }
+      @record(at, Line { made, feed: 53, dated, is_owners: actor is :owner })
+    }
     :death(pick, actor) => {
       at = @pick(pick)
       made = log_birds(@client(actor, at), @flocks[at].path, "deaths", 1)
@@ -300,10 +316,12 @@ fn Model.take_step(edit self, step: Step) {
       at = @pick(pick)
       @record(at, Line { made: log_birds(meg, @flocks[at].path, "losses", 1), birds: -1 })
     }
-    :load(pick, week) => {
+    :load(pick, week, sender) => {
       at = @pick(pick)
-      made = deliver(plant, @flocks[at].path, 1, 3, week.load_date)
-      @record(at, Line { made, birds: -1, weight: 3, week })
+      by = if sender is :plant { plant } else { meg }
+      made = deliver(by, @flocks[at].path, 1, 3, week.load_date)
+      dated = if sender is :plant { some(week) } else { none }
+      @record(at, Line { made, birds: -1, weight: 3, week, dated })
     }
     :overweight_load(pick, week) => {
       flock = @flocks[@pick(pick)]
@@ -532,12 +550,12 @@ test "the server agrees with the model as a paid flock is reopened, moved and pa
     :feed(1),
     :void(1, 0, :manager),
     :reopen(1),
-    :load(1, :first),
+    :load(1, :first, :plant),
     :correct(:second),
     :void(1, 1, :manager),
     :crash,
     :raise(:ann, :first, :more),
-    :load(0, :second),
+    :load(0, :second, :manager),
     :chick(0),
     :rates(:second, :high),
     :correct(:second),
@@ -555,10 +573,29 @@ test "the server agrees with the model as a grower's deaths are locked and unloc
     :void(0, 0, :owner),
     :void(0, 0, :manager),
     :death(0, :owner),
-    :load(0, :first),
+    :load(0, :first, :plant),
     :void(0, 1, :owner),
     :void(0, 0, :manager),
     :void(0, 0, :owner),
+  ])
+}
+
+test "the server agrees with the model as a flock is finished, unsettled and finished again" {
+  run_both([
+    :raise(:cy, :first, :usual),
+    :load(0, :second, :plant),
+    :feed_on_load_date(0, :second, :owner),
+    :feed_on_load_date(0, :first, :owner),
+    :feed_on_load_date(0, :second, :manager),
+    :chick(0),
+    :feed_on_load_date(0, :second, :owner),
+    :load(0, :second, :plant),
+    :feed_on_load_date(0, :second, :owner),
+    :void(0, 1, :manager),
+    :loss(0),
+    :load(0, :second, :plant),
+    :overweight_load(0, :second),
+    :twin(0),
   ])
 }
 
@@ -584,7 +621,7 @@ const after_reading: List<List<Step>> = [
   [:void(1, 0, :manager)],
   [:chick(1)],
   [:chick(1), :loss(1)],
-  [:load(0, :second)],
+  [:load(0, :second, :plant)],
   [:raise(:cy, :second, :nothing)],
   [:reopen(2)],
   [:rates(:first, :high)],
