@@ -55,11 +55,11 @@ def call(token, method, path, body=None, statuses=(200, 201)):
     return json.loads(text, parse_float=Fraction)
 
 
-def timed(token, method, path, body=None):
+def timed(token, method, path, body=None, statuses=(200, 201)):
     """Like `call`, on a new connection, since the last one may have been idle or its server killed."""
     vars(connections).clear()
     began = time.monotonic()
-    reply = call(token, method, path, body)
+    reply = call(token, method, path, body, statuses)
     print(f"{method} {path}: {time.monotonic() - began:.2f} s")
     return reply
 
@@ -191,6 +191,10 @@ def fill_quota():
     load = call(plant, "POST", f"{flock}/deliveries", {"date": date, "birds": 1, "kg": 0.75})
     assert call(meg, "GET", flock)["conversion"] == Fraction("13333333.333")
     assert len(timed(plant, "GET", f"{flock}/entries")["items"]) == 1
+
+    timed(plant, "POST", f"{flock}/deliveries", {"date": date, "birds": 99, "kg": 693})
+    stray = {"date": "2025-04-02", "birds": 1, "kg": 2}
+    assert timed(plant, "POST", f"{flock}/deliveries", stray, [409])["error"] == "flock_finished"
     timed(plant, "POST", f"/entries/{load['id']}/void", {"reason": "the scale was off"})
 
 
@@ -365,6 +369,35 @@ def check_data_before_changes():
     assert call(ann["token"], "GET", "/payments")["items"] == [payments[1], payments[3], payments[6]]
 
 
+def check_data_with_slips():
+    """before-refused-slips.zip is from the last build that accepted them. It has twins of Ann's, a load
+    of 500,000 kg for Cy, and a flock of Bob's in a blank house, with feed that's dated after it left."""
+    vars(connections).clear()
+    token = log_in("meg")["token"]
+    flocks = call(token, "GET", "/flocks")["items"][::-1]
+    assert [(it["house"], it["status"]) for it in flocks] == [
+        ("north", "ready"), ("north", "undelivered"), ("north", "ready"), ("north", "ready"), ("   ", "ready"),
+    ]
+    paths = _, _, cys, twin, blank = [f"/flocks/{it['id']}" for it in flocks]
+    entries = {path: call(token, "GET", f"{path}/entries")["items"] for path in paths}
+    assert [[it.get("birds", it.get("kg")) for it in entries[path]] for path in paths] == [
+        [20_000, 600, 85_000, 19_400], [20_000, 600, 90_000], [20_000, 600, 92_000, 19_400],
+        [20_000, 600, 85_000, 19_400], [100, 100, 400],
+    ]
+    call(token, "POST", "/weeks/2026-12-14/close")
+    call(token, "POST", "/weeks/2026-12-21/close")
+    assert [call(token, "GET", path)["paid"] for path in paths] == [10_000, None, 125_000, 10_000, 50]
+
+    # Each slip can still be undone. A twin can have more chicks, until its own are all voided.
+    why, chick = {"reason": "a slip"}, {"date": "2026-11-02", "birds": 1}
+    for path in [cys, twin, blank]:
+        call(token, "POST", f"{path}/reopen", why)
+    added = call(token, "POST", f"{twin}/placements", chick)
+    for entry in [entries[cys][3], entries[blank][2], entries[twin][0], added]:
+        call(token, "POST", f"/entries/{entry['id']}/void", why)
+    assert call(token, "POST", f"{twin}/placements", chick, [409])["error"] == "already_placed"
+
+
 server = start()
 try:
     meg = log_in("meg")["token"]
@@ -409,6 +442,7 @@ try:
             for sent_to_bob in [10_000, 4_000, 0]
         ],
         ("before-changes", check_data_before_changes),
+        ("before-refused-slips", check_data_with_slips),
     ]:
         server.terminate()
         assert server.wait(30) == 0
