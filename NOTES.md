@@ -76,7 +76,7 @@ None.
   can't disable their own account, or reset another manager's password.
 - An entry gets `daily_limit` only if there's no other reason to refuse it. Apart from that,
   `needs_manager`, `already_placed` and `flock_finished` come last.
-- A load of the wrong weight for a paid flock gets `flock_paid`.
+- A load that's too light or heavy for its birds gets `flock_paid`, and not 400, if its flock is paid.
 - Weights are kilograms with up to three decimal places. Rates have up to four, and are at most 1,000.
 - Each of a flock's totals is at most ten million, and one account may make 5,000 entries for it.
   A house's name has at most 80 characters, and a note or a reason 500.

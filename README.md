@@ -94,7 +94,7 @@ A refused request saves nothing. What an earlier build saved is read, voided and
 if it would be refused now.
 
 - **A new load must weigh from 0.75 to 7 kg a bird,** both included, with no rounding, even if a manager
-  posts it. Otherwise it gets 400 `bad_weight`, with `field` as `kg`.
+  posts it. Otherwise it gets 400, with `field` as `kg` and a message that gives the range.
 - **A flock can't be placed twice.** Two flocks are twins if they have the same grower, placement date
   and house, ignoring spaces at either end and the case of A to Z. While a flock has chicks placed, even
   if it's paid, placing its twin gets 409 `already_placed`. So does adding chicks to a twin that has

@@ -77,8 +77,7 @@ fn require_likely_weight(birds: SomeBirds, weight: SomeMass) {
   claim succeeds == (750 * birds <= weight.units <= 7_000 * birds)
 
   if weight < min_kg_per_bird * birds or weight > max_kg_per_bird * birds {
-    refusal = error.bad_request("A load must weigh from 0.75 to 7 kg a bird.", code: "bad_weight")
-    fail error.with_field(refusal, "kg")
+    fail error.with_field(error.bad_request("must be from 0.75 to 7 kg a bird"), "kg")
   }
 }
 

@@ -49,9 +49,13 @@ fn view(id: Str, shown: Entry) -> EntryView {
   EntryView { id, flock, kind, date, birds, kg, note, by, at, voided }
 }
 
+// A `SomeMass`, whose refusal also gives the range that `Flock.add` goes on to test.
+type LoadKg = Kg
+  where 0.001 <= it <= 10_000_000, "must be from 0.75 to 7 kg a bird, and at most 10000000 in all"
+
 data NewCount is Json { date: Day, birds: SomeBirds, note: Note = "" }
 data NewFeed is Json { date: Day, kg: SomeMass, note: Note = "" }
-data NewDelivery is Json { date: Day, birds: SomeBirds, kg: SomeMass, note: Note = "" }
+data NewDelivery is Json { date: Day, birds: SomeBirds, kg: LoadKg, note: Note = "" }
 data NewLoss is Json { date: Day, birds: SomeBirds, note: Reason }
 
 fn add_placement(caller: SignedIn<Text>, request: Request, id: Str, new: NewCount) -> Response {

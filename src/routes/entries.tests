@@ -251,7 +251,7 @@ test "a mistyped weight is refused, even from a manager, and moves nobody's pay"
     for flock in [anns, bos] { december.collect(people, flock) }
     before = people.meg.get("{cys}/entries").body
     for by in [people.plant.client, people.meg] {
-      for kg in [500_000, 50] {
+      for kg in [500_000, 50, 50_000_000, 0] {
         refused = deliver(by, cys, 19_400, kg, "2026-12-16")
         expect refused.status() == 400 and refused.text_at("field") == "kg"
         expect refused.text_at("message").contains("0.75 to 7 kg a bird")
@@ -344,7 +344,7 @@ test "other refusals come before a finished flock's" {
     Company { ann, bo, plant, .. } = people
     december.collect(people, anns)
     for (refused, code) in [
-      (deliver(plant.client, anns, 1, 8, "2027-01-05"), "bad_weight"),
+      (deliver(plant.client, anns, 1, 8, "2027-01-05"), "bad_request"),
       (deliver(plant.client, anns, 1, 2, "2028-01-05"), "future_date"),
       (log_feed(ann.client, anns, 1, "2028-01-05"), "future_date"),
       (log_feed(bo.client, anns, 1, "2027-01-05"), "not_found"),
