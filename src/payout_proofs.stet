@@ -156,6 +156,7 @@ pub proof fn kept_by_voiding(before: State, after: State, grower: Text, id: Text
 
   prove if covers_once(before) { covers_once(after) }
   if adds_up(before) {
+    // The two rows that the voiding changes.
     prove ledger_adds_up(before, grower) and payout_adds_up(before, id)
 
     // It was standing, so none of its periods was owed already.
