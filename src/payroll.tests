@@ -5,7 +5,7 @@ import ./december
 import ./ledger { Balance }
 import ./scenes {
   Company, balance_of, columns, correct_week, covered_by, last_payout, next_payouts, next_version,
-  reopen_flock, run_as_read, run_pay, void_entry, with_server,
+  refusal, reopen_flock, run_as_read, run_pay, void_entry, with_server,
 }
 
 with scenarios
@@ -127,6 +127,27 @@ test "only a manager voids an advance or a payout" {
       expect meg.post("{list}/nonsense/void", `{"reason":"a slip"}`).status() == 404
       id = meg.get(list).text_at("items.0.id")
       expect meg.post("{list}/{id}/void", `{"reason":" "}`).status() == 400
+    }
+  })
+}
+
+test "voiding something for a second time says so" {
+  with_server(() => {
+    Company { meg, ann, .. } = december.settled().0
+    _ = run_pay(meg)
+    payout = last_payout(meg, ann)
+    loan = scenes.lend(meg, ann, "1")
+    feed = scenes.log_feed(meg, scenes.place(meg, ann, 100), 1)
+    expect void_entry(meg, feed).status() == 200
+    expect scenes.void_advance(meg, loan).status() == 200
+    expect scenes.void_payout(meg, payout).status() == 200
+
+    for (again, message) in [
+      (void_entry(meg, feed), "That entry has been voided already."),
+      (scenes.void_advance(meg, loan), "That has been voided already."),
+      (scenes.void_payout(meg, payout), "That has been voided already."),
+    ] {
+      expect refusal(again) == "409 already_voided" and again.text_at("message") == message
     }
   })
 }

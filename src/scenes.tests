@@ -193,3 +193,6 @@ pub fn void_payout(by: TestClient, id: Str) -> Reply {
 pub fn void_advance(by: TestClient, made: Reply) -> Reply {
   by.post("/advances/{made.text_at("id")}/void", `{"reason":"a slip"}`)
 }
+
+// A reply's status and error code, as in "409 flock_paid".
+pub fn refusal(reply: Reply) -> Text { "{reply.status()} {reply.text_at("error")}" }

@@ -1,6 +1,9 @@
 import tasks
 import server/scenarios { anonymous, as_user }
-import /src/scenes { add_account, logged_in, set_rates, try_add_account, try_log_in, with_server }
+import /src/december { Grown }
+import /src/scenes {
+  close_week, refusal, add_account, logged_in, set_rates, try_add_account, try_log_in, with_server,
+}
 
 with scenarios
 
@@ -77,5 +80,24 @@ test "there's always a manager left, even if two disable each other at once" {
     }))
 
     expect statuses.count(status => status == 204) == 1
+  })
+}
+
+test "a manager can't disable or enable their own account" {
+  with_server(() => {
+    (meg, meg_id) = (logged_in("meg"), try_log_in("meg", "meg password").text_at("id"))
+    for action in ["disable", "enable"] {
+      expect refusal(meg.post("/accounts/{meg_id}/{action}", "")) == "403 own_account"
+    }
+  })
+}
+
+test "a disabled grower's flock is still paid" {
+  with_server(() => {
+    Grown { people, anns, bos, cys } = december.grown()
+    for flock in [anns, bos, cys] { december.collect(people, flock) }
+    expect people.meg.post("/accounts/{people.ann.id}/disable", "").status() == 204
+    expect close_week(people.meg, december.week).json_at("total") == "30600.00"
+    expect people.paid(anns) == "10600.00"
   })
 }

@@ -3,7 +3,7 @@ import server/scenarios
 import /src/december { Grown }
 import /src/scenes {
   Company, add_account, close_week, company, reopen_flock, deliver, log_birds, log_feed, place,
-  void_entry, with_server,
+  refusal, void_entry, with_server,
 }
 
 with scenarios
@@ -374,5 +374,58 @@ test "late feed that's logged as the last load arrives is saved before it, or re
     listed = people.meg.get("{anns}/entries")
     expect listed.int_at("items.size") == accepted + 4
     expect listed.text_at("items.{accepted + 3}.kind") == "delivery"
+  })
+}
+
+test "a wrong load gets the first of its refusals, on a paid flock and on a reopened one" {
+  with_server(() => {
+    Grown { people, anns, bos, cys } = december.grown()
+    Company { meg, plant, .. } = people
+    for flock in [anns, bos, cys] { december.collect(people, flock) }
+    _ = close_week(meg, december.week)
+
+    expect refusal(deliver(plant.client, anns, 1, 2, "2099-01-05")) == "400 future_date"
+    expect refusal(deliver(plant.client, anns, 1, 2, "2026-11-01")) == "409 flock_paid"
+    expect refusal(deliver(plant.client, anns, 1, 8, "2026-12-16")) == "409 flock_paid"
+    weightless = deliver(plant.client, anns, 1, 0, "2026-12-16")
+    expect weightless.status() == 400
+    expect weightless.text_at("message")
+      == "kg: must be from 0.75 to 7 kg a bird, and at most 10000000 in all"
+
+    _ = reopen_flock(meg, anns)
+    expect refusal(deliver(plant.client, anns, 1, 8, "2026-11-01")) == "400 before_placement"
+    heavy = deliver(plant.client, anns, 1, 8, "2026-12-16")
+    expect heavy.status() == 400
+    expect heavy.text_at("message") == "kg: must be from 0.75 to 7 kg a bird"
+  })
+}
+
+test "an approved loss finishes a flock, as of its last load, until that loss is voided" {
+  with_server(() => {
+    Grown { people, anns, bos, cys } = december.grown()
+    Company { meg, ann, plant, .. } = people
+    _ = deliver(plant.client, anns, 19_300, 50_000, "2026-12-16")
+    for flock in [bos, cys] { december.collect(people, flock) }
+    loss = log_birds(meg, anns, "losses", 100, "2026-12-20")
+    expect refusal(log_feed(ann.client, anns, 1_000, "2026-12-18")) == "409 flock_finished"
+
+    _ = void_entry(meg, loss)
+    expect log_feed(ann.client, anns, 1_000, "2026-12-18").status() == 201
+    expect "/flocks/{close_week(meg, december.week).text_at("held.0")}" == anns
+    expect [anns, bos, cys].map(it => people.paid(it)) == ["null", "10200.00", "10000.00"]
+  })
+}
+
+test "a note has at most 500 characters, and a date is in 2000 or later" {
+  with_server(() => {
+    Company { meg, ann, .. } = company()
+    flock = place(meg, ann, 100)
+    for (size, status) in [(500, 201), (501, 400)] {
+      feed = json.object().put("date", "2026-12-14").put("kg", 1).put("note", "é".repeat(size))
+      expect ann.client.post("{flock}/feed", feed.finish()).status() == status
+    }
+
+    expect log_feed(ann.client, flock, 1, "2000-01-01").status() == 201
+    expect log_feed(ann.client, flock, 1, "1999-12-31").status() == 400
   })
 }

@@ -221,3 +221,11 @@ test "if two managers give chicks to twins at once, just one of them gets any" {
     expect meg.get("/flocks?status=undelivered").int_at("items.size") == 1
   })
 }
+
+test "a house has at most 80 characters" {
+  with_server(() => {
+    Company { meg, ann, .. } = company()
+    expect try_place(meg, ann, 100, house: "é".repeat(80)).status() == 201
+    expect try_place(meg, ann, 100, house: "é".repeat(81)).status() == 400
+  })
+}

@@ -1,8 +1,8 @@
 import server/scenarios { kill, start }
-import /src/december
+import /src/december { Grown }
 import /src/scenes {
-  Company, balance_of, correct_week, columns, lend, next_payouts, next_version, reopen_flock,
-  run_as_read, run_pay, with_server,
+  Company, add_account, close_week, refusal, balance_of, correct_week, columns, lend, next_payouts,
+  next_version, reopen_flock, run_as_read, run_pay, with_server,
 }
 
 with scenarios
@@ -100,5 +100,23 @@ test "whatever fails during a run, it saves all its payouts or none, and a retry
 
     expect run_as_read(keyed, version).status() == 201
     expect columns(meg.get("/payouts"), ["name", "amount"]) == ["bo 10000.00", "ann 10500.00"]
+  })
+}
+
+test "a run leaves out a late flock until its week is corrected, which spoils the run's version" {
+  with_server(() => {
+    Grown { people, anns, bos, cys } = december.grown()
+    meg = people.meg
+    for flock in [anns, bos, cys] { december.collect(people, flock) }
+    _ = close_week(meg, december.week)
+    _ = december.raise(people, add_account(meg, "dee", "grower"), 79_000, 19_400)
+    expect next_payouts(meg) == ["ann 0.00 10600.00", "bo 0.00 10000.00", "cy 0.00 10000.00"]
+    expect meg.get("/weeks").json_at("items.0.needs_correction") == "true"
+
+    stale = next_version(meg)
+    _ = correct_week(meg, december.week)
+    expect refusal(run_as_read(meg, stale)) == "409 run_changed"
+    expect next_payouts(meg)
+      == ["ann 0.00 10200.00", "bo 0.00 10000.00", "cy 0.00 10000.00", "dee 0.00 11000.00"]
   })
 }

@@ -93,3 +93,13 @@ test "rates that are set at the same time are all kept, and the newest of them a
     expect meg.get("/rates").json_at("items.0.rates.base_per_kg") == kept[0]
   })
 }
+
+test "a rate is at most 1,000" {
+  with_server(() => {
+    meg = logged_in("meg")
+    for (base, status) in [("1000", 200), ("1000.0001", 400)] {
+      sent = "\{\"base_per_kg\":{base},\"bonus_per_kg_saved\":0.1,\"max_bonus_per_kg\":0.05}"
+      expect meg.put("/rates/2026-12-14", sent).status() == status
+    }
+  })
+}
