@@ -284,6 +284,24 @@ spec fn is_payment_for(
     and (made.cause is :settlement(_)) == (flock.paid is none)
 }
 
+// Whether a change has kept each flock, with its grower, placement and totals, and has only added
+// payments, by that account at that time. The rules on flocks and payments are proved from this.
+pub spec fn only_pays(before: State, after: State, by: Text, at: Moment) -> Bool {
+  (every id: Text {
+    after.flocks.row(id)?.owner == before.flocks.row(id)?.owner
+      and flock_at(after, id)?.house == flock_at(before, id)?.house
+      and flock_at(after, id)?.placed_on == flock_at(before, id)?.placed_on
+      and flock_at(after, id)?.tally == flock_at(before, id)?.tally
+  })
+    and every id: Text {
+      if new_payment(before, after, id) is some(stored) and inside(stored) is some(made) {
+        made.by == by and made.at == at
+      } else {
+        identical(after.payments.row(id), before.payments.row(id))
+      }
+    }
+}
+
 // Whether every payment that a change has made is for this week.
 pub spec fn pays_just_one_week(before: State, after: State, week: Week) -> Bool {
   every id: Text {

@@ -141,6 +141,7 @@ fn pay_what_is_due(edit state: State, edit tx: Tx, week: Week, version: Text?) -
   }
 
   claim if succeeds { audit.pays_just_one_week(old state, state, week) }
+  claim if succeeds { audit.only_pays(old state, state, tx.user_id, tx.now) }
 
   // With a version, it pays only if that's the version of the week's report.
   claim if succeeds and version is some(seen) {
@@ -168,11 +169,7 @@ fn pay_what_is_due(edit state: State, edit tx: Tx, week: Week, version: Text?) -
     invariant if audit.passes(start) { audit.passes(state) }
     invariant if payout_audit.adds_up(start) { payout_audit.adds_up(state) }
     invariant audit.is_settled_so_far(start, state, week, ids, at)
-
-    // Paying changes no totals, so it can't give chicks to a twin.
-    invariant every id: Text {
-      audit.flock_at(state, id)?.tally == audit.flock_at(start, id)?.tally
-    }
+    invariant audit.only_pays(start, state, tx.user_id, tx.now)
 
     prove line.is_for(start, week, ids[at])
     spec was = state
