@@ -50,7 +50,7 @@ pub fn Viewer.require_manager(self) {
 }
 
 // A manager may disable or enable any account but their own, so that there's always one left.
-pub fn Viewer.permit_disabling(self, account_id: Str) -> members.Permission {
+pub fn Viewer.permit_disabling_or_enabling(self, account_id: Str) -> members.Permission {
   @require_manager()
   if account_id == @id {
     fail error.forbidden("Ask another manager.", code: "own_account")
@@ -138,9 +138,9 @@ pub fn flock_to_record(state: State, viewer: Viewer, id: Str, record: Record) ->
   Found { id, grower: stored.owner, flock: error.found(open(viewer, stored)) }
 }
 
-// Fails unless the viewer may add or void this record now. Once a load stands, its count shows
-// the grower any shortfall, which they could then pass off as deaths.
-pub fn Viewer.permit_changing(self, changed: Flock, record: Record) {
+// Only a manager adds or voids deaths while a load stands. Its count shows the grower any
+// shortfall, which they could otherwise pass off as deaths.
+pub fn Viewer.permit_changing_deaths(self, changed: Flock, record: Record) {
   if record is :deaths(_) and changed.week is not none and @role is not :manager {
     fail error.conflict(
       "That flock has a delivery, so only a manager can log or void its deaths.",
@@ -149,9 +149,15 @@ pub fn Viewer.permit_changing(self, changed: Flock, record: Record) {
   }
 }
 
-// Fails unless the viewer may add a record with this date to the flock, as it is before that. Feed
-// or a load that comes after the last bird has left was most likely meant for another flock.
-pub fn permit_date(state: State, viewer: Viewer, found: Found, date: Day, record: Record) {
+// Only a manager adds feed or a load that's dated after a finished flock's last delivery, since it
+// was most likely meant for another flock.
+pub fn permit_adding_to_finished_flock(
+  state: State,
+  viewer: Viewer,
+  found: Found,
+  date: Day,
+  record: Record,
+) {
   if viewer.role is :manager or record is not (:feed(_) | :delivery(_, _)) { return }
   if not found.flock.is_finished() { return }
 
@@ -167,7 +173,7 @@ pub fn permit_date(state: State, viewer: Viewer, found: Found, date: Day, record
 const max_entries_per_day = 1_000
 
 // No entry is ever removed, so without this one account could soon fill the server.
-pub fn permit_another_entry(state: State, viewer: Viewer, now: Moment) {
+pub fn permit_another_entry_today(state: State, viewer: Viewer, now: Moment) {
   if viewer.role is :manager { return }
   made_today = state.entries.count_by(it => it.author_and_day, (viewer.id, time.date(now)))
   if made_today >= max_entries_per_day {
@@ -213,9 +219,9 @@ pub fn entry_to_void(state: State, viewer: Viewer, id: Str) -> (Entry, Found) {
   (opened, found)
 }
 
-// The date of a flock's latest delivery, apart from any one entry. It counts those that a plant may
-// not see.
-pub fn last_delivery(state: State, viewer: Viewer, flock_id: Str, except: Str = "") -> Day? {
+// The date of a flock's latest standing delivery, leaving out the entry `except` if there is one.
+// It counts those that a plant may not see.
+pub fn last_delivery(state: State, viewer: Viewer, flock_id: Str, except: Text? = none) -> Day? {
   claim if succeeds { audit.is_last_day(state, flock_id, except, result) }
   claim if succeeds {
     every id: Text {

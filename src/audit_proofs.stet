@@ -59,8 +59,8 @@ proof fn week_follows_new_entry(before: State, after: State, flock_id: Text, ent
   }
 }
 
-// Whether `last` is the date of the flock's last delivery, leaving out one entry.
-pub spec fn is_last_day(state: State, flock_id: Text, except: Text, last: Day?) -> Bool {
+// Whether `last` is the date of the flock's last delivery, leaving out any entry `except`.
+pub spec fn is_last_day(state: State, flock_id: Text, except: Text?, last: Day?) -> Bool {
   (last is none or any entry_id: Text {
     entry_id != except and delivered_on(state, entry_id, flock_id) == last
   })

@@ -7,13 +7,11 @@ import ./access { Found }
 import ./audit
 import ./calendar { Day }
 import ./entry { Entry, Note, Reason, Voiding }
-import ./flock { Flock, NewHouse, TwinKey }
+import ./flock { Flock, NewHouse }
+import ./refusals
 import ./roles { Role }
 import ./state { State }
 import ./tally { Heading, Record, SomeBirds }
-
-// The quota is for each account, so that one can't use up another's.
-const max_entries_per_flock = 5_000
 
 pub fn require_grower(tx: Tx, id: Str) {
   if tx.members.get(id)?.role != Role.grower.level {
@@ -56,7 +54,7 @@ pub fn add_entry(
 fn enter(
   edit state: State,
   edit tx: Tx,
-  take found: Found,
+  found: Found,
   date: Day,
   record: Record,
   note: Note,
@@ -69,9 +67,9 @@ fn enter(
   proved require audit.flock_at(state, found.id)?.paid == found.flock.paid
   claim if succeeds and audit.passes(old state) { audit.passes(state) }
   claim if succeeds {
-    audit.adds_one_entry(old state, state, result.0, result.1, old found.grower, old found.flock)
+    audit.adds_one_entry(old state, state, result.0, result.1, found.grower, found.flock)
       and identical(result.1, Entry {
-        flock: old found.id,
+        flock: found.id,
         date,
         record,
         note,
@@ -82,49 +80,22 @@ fn enter(
 
   claim if succeeds {
     every heading: Heading {
-      audit.total(state, old found.id, heading)
-        == audit.total(old state, old found.id, heading) + record.tally().under(heading)
+      audit.total(state, found.id, heading)
+        == audit.total(old state, found.id, heading) + record.tally().under(heading)
     }
   }
 
-  if calendar.is_in_future(date, tx.now) {
-    fail error.bad_request("That date is still to come.", code: "future_date")
-  }
+  refusals.check_new_entry(state, tx, found, date, record)
 
-  if state.entries.count_by(it => it.flock_and_author, (found.id, tx.user_id))
-      >= max_entries_per_flock {
-    fail error.conflict("You have made too many entries for this flock.", code: "too_many_entries")
-  }
-
-  was = found
-  found.flock.add(date, record)
-  if record is :placement(_) and not was.flock.has_chicks() {
-    require_no_twin(state, found.flock.twin_key(found.grower))
-  }
-
-  // Every other refusal comes before these three.
-  viewer = access.writer_for(tx)
-  viewer.permit_changing(found.flock, record)
-  access.permit_date(state, viewer, was, date, record)
-  access.permit_another_entry(state, viewer, tx.now)
-
-  spec counted = found.flock
+  var counted = found.flock
+  counted.add(date, record)
+  spec now = counted
   id = tx.new_id()
   added = Entry { flock: found.id, date, record, note, by: tx.user_id, at: tx.now }
   state.entries.insert(id, Private(found.grower, added))
-  state.flocks.put(found.id, Private(found.grower, found.flock))
-  proof audit.passes_after_entry(old state, state, added.flock, id, added, counted)
+  state.flocks.put(found.id, Private(found.grower, counted))
+  proof audit.passes_after_entry(old state, state, added.flock, id, added, now)
   (id, added)
-}
-
-// Fails if a flock with this key has chicks, even one that's paid.
-fn require_no_twin(state: State, key: TwinKey) {
-  if state.flocks.count_by(it => it.with_chicks, key) > 0 {
-    fail error.conflict(
-      "That grower already has a flock in that house, placed on that date.",
-      code: "already_placed",
-    )
-  }
 }
 
 // Marks an entry as a mistake. It stays in the flock's records, but no longer counts.
@@ -147,7 +118,7 @@ pub fn void_entry(edit state: State, tx: Tx, id: Str, reason: Reason) -> Entry {
   var corrected = found.flock
   last_delivery = access.last_delivery(state, viewer, found.id, except: id)
   corrected.remove(standing.record, last_delivery)
-  viewer.permit_changing(found.flock, standing.record)
+  viewer.permit_changing_deaths(found.flock, standing.record)
   spec now = corrected
   state.entries.put(id, Private(found.grower, voided))
   state.flocks.put(found.id, Private(found.grower, corrected))

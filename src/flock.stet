@@ -4,7 +4,7 @@ import unicode
 import server/store
 import ./calendar { Day, Week }
 import ./pay { Money }
-import ./tally { Heading, Kg, Record, SomeBirds, SomeMass, Tally }
+import ./tally { Heading, Record, Tally }
 
 // Older builds saved blank houses, so only a new one is tested for that.
 pub type House = Text where 1 <= it.char_count() <= 80
@@ -63,53 +63,28 @@ pub fn Flock.is_open(self) -> Bool {
   @tally.chicks_placed > 0 and @status() is not (:paid | :empty)
 }
 
-fn Flock.require_unpaid(self) {
+pub fn Flock.require_unpaid(self) {
   if @paid is not none {
     fail error.conflict("That flock has been paid. A manager can reopen it.", code: "flock_paid")
   }
 }
 
-const min_kg_per_bird: Kg = 0.75
-const max_kg_per_bird: Kg = 7
-
-// Base pay has no ceiling, so an extra digit would be paid in full.
-fn require_likely_weight(birds: SomeBirds, weight: SomeMass) {
-  claim succeeds == (750 * birds <= weight.units <= 7_000 * birds)
-
-  if weight < min_kg_per_bird * birds or weight > max_kg_per_bird * birds {
-    fail error.with_field(error.bad_request("must be from 0.75 to 7 kg a bird"), "kg")
-  }
-}
-
 // Counts a record. It may count more birds than were placed: nobody knows yet whose count is wrong,
-// and the flock isn't paid until that's put right.
+// and the flock isn't paid until that's put right. refusals.stet says which records may be added.
 pub fn Flock.add(edit self, date: Day, record: Record) {
-  claim if succeeds {
-    every heading: Heading {
-      @tally.under(heading) == (old @tally).under(heading) + record.tally().under(heading)
+  require @paid is none
+  claim every heading: Heading {
+    @tally.under(heading) == (old @tally).under(heading) + record.tally().under(heading)
+  }
+
+  claim @week
+    == if record is :delivery(_, _) {
+      calendar.later(old @week, calendar.week_of(date))
+    } else {
+      old @week
     }
-  }
 
-  claim if succeeds {
-    @week
-      == if record is :delivery(_, _) {
-        calendar.later(old @week, calendar.week_of(date))
-      } else {
-        old @week
-      }
-  }
-
-  @require_unpaid()
-
-  // Feed is often brought in before the chicks.
-  if date < @placed_on and record is not :feed(_) {
-    fail error.bad_request("The flock hadn't been placed by then.", code: "before_placement")
-  }
-
-  if record is :delivery(birds, weight) { require_likely_weight(birds, weight) }
-
-  @tally = @tally.plus(record.tally())
-    else fail error.conflict("A flock's totals can't pass ten million.", code: "too_large")
+  @tally = @tally.plus(record.tally()) else panic("a record that doesn't fit has been refused")
   if record is :delivery(_, _) {
     week = calendar.week_of(date)
     if not (@week is some(latest) and latest > week) { @week = week }

@@ -1,7 +1,7 @@
 // A service that records broiler flocks, reconciles their bird counts and settles their pay.
 // routes/ has the handlers, state.stet has the data, and access.stet says who may do what.
-// books.stet changes a flock's records, and settlement.stet pays for it. payroll.stet records the
-// money that growers are lent and sent.
+// books.stet changes a flock's records, refusals.stet says why a new entry is refused, and
+// settlement.stet pays for a flock. payroll.stet records the money that growers are lent and sent.
 //
 // What must never happen, and what stops it:
 // - A flock is paid before its birds reconcile. The claim on `Flock` rules that out.

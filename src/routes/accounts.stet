@@ -82,7 +82,7 @@ fn reset_password(caller: Staff<Text>, request: Request, id: Str, new: NewPasswo
 
 fn disable(caller: Staff<Text>, request: Request, id: Str) -> Response {
   database.write(request, caller, (_, tx) => {
-    permission = access.writer_for(tx).permit_disabling(id)
+    permission = access.writer_for(tx).permit_disabling_or_enabling(id)
     members.disable(edit tx, id, permission, database)
     http.empty(204)
   })
@@ -90,7 +90,7 @@ fn disable(caller: Staff<Text>, request: Request, id: Str) -> Response {
 
 fn enable(caller: Staff<Text>, request: Request, id: Str) -> Response {
   database.write(request, caller, (_, tx) => {
-    permission = access.writer_for(tx).permit_disabling(id)
+    permission = access.writer_for(tx).permit_disabling_or_enabling(id)
     members.enable(edit tx, id, permission, database)
     http.empty(204)
   })

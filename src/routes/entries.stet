@@ -8,6 +8,7 @@ import /src/books
 import /src/calendar { Day }
 import /src/entry { Entry, Note, Reason, Voiding, Why }
 import /src/paging { Listing, Paging }
+import /src/refusals { LoadKg }
 import /src/state { database }
 import /src/tally { Kg, Record, SomeBirds, SomeMass }
 
@@ -48,10 +49,6 @@ fn view(id: Str, shown: Entry) -> EntryView {
 
   EntryView { id, flock, kind, date, birds, kg, note, by, at, voided }
 }
-
-// A `SomeMass`, whose refusal also gives the range that `Flock.add` goes on to test.
-type LoadKg = Kg
-  where 0.001 <= it <= 10_000_000, "must be from 0.75 to 7 kg a bird, and at most 10000000 in all"
 
 data NewCount is Json { date: Day, birds: SomeBirds, note: Note = "" }
 data NewFeed is Json { date: Day, kg: SomeMass, note: Note = "" }
