@@ -68,9 +68,3 @@ pub fn collect(people: Company, flock: Str) {
 }
 
 pub fn read_week(manager: TestClient) -> Reply { manager.get("/weeks/{week}") }
-
-// Replaces the week's rates with ones that differ only in their base.
-pub fn set_base_rate(manager: TestClient, base: Str) -> Reply {
-  rates = "\{\"base_per_kg\":{base},\"bonus_per_kg_saved\":0.1,\"max_bonus_per_kg\":0.05}"
-  manager.put("/rates/{week}", rates)
-}

@@ -2,6 +2,7 @@
 // anything different, by any route, including one that's added later.
 import server/scenarios { TestClient, anonymous }
 import server/two_worlds
+import ./samples { with_base }
 import ./scenes {
   Company, add_account, close_week, company, correct_week, deliver, last_payout, lend, log_birds,
   log_feed, payments_to, place, reopen_flock, run_pay, set_rates, void_advance, void_entry,
@@ -10,14 +11,12 @@ import ./scenes {
 
 with scenarios
 
-const higher_rates = `{"base_per_kg":0.21,"bonus_per_kg_saved":0.1,"max_bonus_per_kg":0.05}`
-
 // Closes the week, reverses and repays the flock, and then adjusts everyone to higher rates.
 fn settle_and_correct(meg: TestClient, flock: Str) {
   expect close_week(meg).status() == 200
   expect reopen_flock(meg, flock).status() == 200
   expect correct_week(meg).status() == 200
-  expect meg.put("/rates/2027-01-04", higher_rates).status() == 200
+  expect set_rates(meg, "2027-01-04", with_base(0.21)).status() == 200
   expect correct_week(meg).status() == 200
 }
 
@@ -69,7 +68,7 @@ test "an adjustment doesn't tell a grower what a hidden average was, or whether 
       () => log_feed(ann.client, anns, 1_000),
     )
 
-    _ = meg.put("/rates/2027-01-04", higher_rates)
+    _ = set_rates(meg, "2027-01-04", with_base(0.21))
     _ = correct_week(meg)
 
     // The average that he's then shown is the same in both, but the one before it wasn't.

@@ -4,7 +4,8 @@ import json
 import server/scenarios { Reply, TestClient, anonymous, as_user }
 import ./ledger { Balance }
 import ./main
-import ./samples { rates }
+import ./pay { Rates }
+import ./samples
 
 // The server starts with one account, for a manager called meg.
 pub fn with_server(scene: fn()) {
@@ -19,7 +20,7 @@ pub fn logged_in(name: Str) -> TestClient {
   as_user(name).with_login(try_log_in(name, "{name} password"))
 }
 
-pub fn set_rates(manager: TestClient, week: Str) -> Reply {
+pub fn set_rates(manager: TestClient, week: Str, rates: Rates = samples.rates) -> Reply {
   manager.put("/rates/{week}", json.encode(rates))
 }
 
@@ -129,12 +130,7 @@ pub fn reopen_flock(by: TestClient, flock: Str) -> Reply {
 
 // Each of the grower's payments, oldest first, as in "settlement 2100.00".
 pub fn payments_to(grower: Person) -> List<Text> {
-  listed = grower.client.get("/payments")
-  List
-    .filled_by(listed.int_at("items.size"), i => {
-      "{listed.text_at("items.{i}.kind")} {listed.json_at("items.{i}.amount")}"
-    })
-    .reversed()
+  columns(grower.client.get("/payments"), ["kind", "amount"]).reversed()
 }
 
 // What the flock has been settled at, or "null".

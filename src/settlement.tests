@@ -1,6 +1,7 @@
 // Corrections after a week has closed.
 import tasks
 import server/scenarios
+import ./samples { with_base }
 import ./scenes {
   Company, add_account, close_week, company, correct_week, deliver, log_birds, log_feed,
   payments_to, place, reopen_flock, set_rates, void_entry, with_server,
@@ -77,11 +78,10 @@ test "new rates change a closed week's pay only if they cover it and it's correc
   with_server(() => {
     (Company { meg, bo, .. }, _, _) = two_flocks()
     _ = close_week(meg)
-    higher = `{"base_per_kg":0.21,"bonus_per_kg_saved":0.1,"max_bonus_per_kg":0.05}`
-    _ = meg.put("/rates/2027-03-01", higher)
+    _ = set_rates(meg, "2027-03-01", with_base(0.21))
     expect correct_week(meg).int_at("payments") == 0
 
-    _ = meg.put("/rates/2027-02-22", higher)
+    _ = set_rates(meg, "2027-02-22", with_base(0.21))
     expect payments_to(bo) == ["settlement 2000.00"]
     _ = correct_week(meg)
     expect payments_to(bo) == ["settlement 2000.00", "adjustment 100.00"]

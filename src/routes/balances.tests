@@ -1,9 +1,10 @@
 import server/scenarios { kill, start }
 import /src/december
 import /src/ledger { Balance }
+import /src/samples { with_base }
 import /src/scenes {
   Company, add_account, balance_of, close_week, columns, company, correct_week, lend, reopen_flock,
-  with_server,
+  set_rates, with_server,
 }
 
 with scenarios
@@ -16,7 +17,7 @@ test "a balance counts settlements, adjustments, reversals and advances" {
     expect meg.get("/balances").json_at("items.0").replace(ann.id, "ID")
       == `{"grower":"ID","name":"ann","earned":10500.00,"paid_out":0.00,"recovered":0.00,"owed":10500.00,"debt":0.00}`
 
-    _ = december.set_base_rate(meg, "0.19")
+    _ = set_rates(meg, december.week, with_base(0.19))
     _ = correct_week(meg, december.week)
     _ = reopen_flock(meg, bos.path)
     for amount in ["40", "0.05"] { _ = lend(meg, ann, amount) }
@@ -34,7 +35,7 @@ test "a grower is listed once they've had a payment, even of nothing" {
       expect client.get("/balances").body == `{"items":[],"next":null}`
     }
 
-    _ = december.set_base_rate(meg, "0")
+    _ = set_rates(meg, december.week, with_base(0))
     _ = close_week(meg, december.week)
     expect columns(meg.get("/balances"), ["name", "earned"]) == ["ann 500.00", "bo 0.00"]
   })

@@ -1,7 +1,7 @@
 import server/scenarios { TestClient, kill, move_clock, start }
 import /src/december
 import /src/pay { Rates }
-import /src/samples
+import /src/samples { with_base }
 import /src/scenes {
   Company, Person, add_account, close_week, columns, company, correct_week, last_payout, log_feed,
   payments_to, reopen_flock, run_pay, set_rates, with_server,
@@ -77,7 +77,7 @@ fn add_latecomer(people: Company, name: Str, feed_kg: Int) -> Person {
 
 // Corrects the December week, at these rates. Returns how many payments that made.
 fn correct_at(manager: TestClient, rates: Rates) -> Int {
-  expect manager.put("/rates/{december.week}", json.encode(rates)).status() == 200
+  expect set_rates(manager, december.week, rates).status() == 200
   correct_week(manager, december.week).int_at("payments")
 }
 
@@ -99,7 +99,7 @@ fn adjustment(people: Company, grower: Person, back: Int = 0) -> List<Text> {
 test "a new base rate is listed on each adjustment, and settlements have no changes" {
   with_server(() => {
     (Company { meg, ann, .. }, _, _) = three_settled()
-    expect correct_at(meg, Rates { ..samples.rates, base_per_kg: 0.19 }) == 3
+    expect correct_at(meg, with_base(0.19)) == 3
 
     expected = `[{"figure":"base_per_kg","was":0.2000,"now":0.1900},{"figure":"base","was":10000.00,"now":9500.00}]`
     listed = meg.get("/payments")
@@ -206,7 +206,7 @@ test "changes read the same by any filter, on any page and after a restart" {
     (people, anns, _) = three_settled()
     Company { meg, ann, .. } = people
     _ = run_pay(meg)
-    _ = correct_at(meg, Rates { ..samples.rates, base_per_kg: 0.21 })
+    _ = correct_at(meg, with_base(0.21))
     _ = run_pay(meg)
     expect adjustment(people, ann)
       == ["500.00", "base_per_kg 0.2000 0.2100", "base 10000.00 10500.00"]
@@ -260,13 +260,13 @@ test "an adjustment made after the clock goes back doesn't alter an earlier one"
   with_server(() => {
     (people, _, _) = three_settled()
     move_clock(2h)
-    _ = correct_at(people.meg, Rates { ..samples.rates, base_per_kg: 0.21 })
+    _ = correct_at(people.meg, with_base(0.21))
     first = adjustment(people, people.ann)
 
     kill()
     move_clock(-1h)
     start([])
-    _ = correct_at(people.meg, Rates { ..samples.rates, base_per_kg: 0.19 })
+    _ = correct_at(people.meg, with_base(0.19))
     expect adjustment(people, people.ann)
       == ["-1000.00", "base_per_kg 0.2100 0.1900", "base 10500.00 9500.00"]
     expect adjustment(people, people.ann, back: 1) == first

@@ -1,9 +1,10 @@
 import server/scenarios
 import /src/december
 import /src/ledger { Balance }
+import /src/samples { with_base }
 import /src/scenes {
   Company, balance_of, close_week, columns, correct_week, covered_by, last_payout, lend, run_pay,
-  with_server,
+  set_rates, with_server,
 }
 
 with scenarios
@@ -14,7 +15,7 @@ test "an overpayment is carried forward against later pay" {
     Company { meg, ann, bo, .. } = people
     first = run_pay(meg).text_at("id")
     first_payout = last_payout(meg, ann)
-    _ = december.set_base_rate(meg, "0.19")
+    _ = set_rates(meg, december.week, with_base(0.19))
     _ = correct_week(meg, december.week)
     expect columns(meg.get("/balances"), ["owed"]) == ["-500.00", "-500.00"]
 

@@ -1,6 +1,8 @@
 import tasks
 import server/scenarios { anonymous, kill, start, wait }
 import /src/december
+import /src/pay { Rate }
+import /src/samples { with_base }
 import /src/scenes { Company, add_account, close_week, company, logged_in, set_rates, with_server }
 
 with scenarios
@@ -34,7 +36,7 @@ test "replaced rates stay in their week's history, with who set them and when" {
     second = add_account(meg, "max", "manager")
     if each(false, true) { expect close_week(meg, december.week).status() == 200 }
     wait(1m)
-    expect december.set_base_rate(second.client, "0.10").status() == 200
+    expect set_rates(second.client, december.week, with_base(0.10)).status() == 200
     kill()
     start([])
 
@@ -70,14 +72,14 @@ fn paged(by: scenarios.TestClient, path: Str, field: Str) -> List<Text> {
 test "a history has every setting of just its week, and the list of rates only each week's last" {
   with_server(() => {
     meg = logged_in("meg")
-    bases = ["1", "2", "2", "3", "4", "5", "6", "7", "8", "9", "10", "1"]
+    bases: List<Rate> = [1, 2, 2, 3, 4, 5, 6, 7, 8, 9, 10, 1]
     for base in bases {
-      _ = december.set_base_rate(meg, base)
+      _ = set_rates(meg, december.week, with_base(base))
       for week in ["2026-12-07", "2026-12-21"] { _ = set_rates(meg, week) }
     }
 
     expect paged(meg, "/rates/{december.week}/history", "rates.base_per_kg")
-      == bases.map(base => "{base}.0000").reversed()
+      == bases.map(base => "{base}").reversed()
     expect paged(meg, "/rates", "rates.base_per_kg") == ["0.2000", "1.0000", "0.2000"]
   })
 }
@@ -85,11 +87,14 @@ test "a history has every setting of just its week, and the list of rates only e
 test "rates that are set at the same time are all kept, and the newest of them apply" {
   with_server(() => {
     meg = logged_in("meg")
-    bases: List<Text> = ["0.1000", "0.2000", "0.3000"]
-    _ = simulate(only: [], () => tasks.map_index(3, i => december.set_base_rate(meg, bases[i])))
+    bases: List<Rate> = [0.1, 0.2, 0.3]
+    _ = simulate(
+      only: [],
+      () => tasks.map(bases, it => set_rates(meg, december.week, with_base(it))),
+    )
 
     kept = paged(meg, "/rates/{december.week}/history", "rates.base_per_kg")
-    expect kept.sorted() == bases
+    expect kept.sorted() == ["0.1000", "0.2000", "0.3000"]
     expect meg.get("/rates").json_at("items.0.rates.base_per_kg") == kept[0]
   })
 }

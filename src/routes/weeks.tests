@@ -1,6 +1,7 @@
 import tasks
 import server/scenarios { kill, start }
 import /src/december
+import /src/samples { with_base }
 import /src/scenes {
   Company, add_account, close_as_read, close_week, company, correct_as_read, correct_week,
   payments_to, deliver, log_birds, log_feed, place, set_rates, void_entry, with_server,
@@ -194,7 +195,8 @@ test "a correction with a version is refused if the rates have changed since the
     (Company { meg, ann, bo, .. }, _, _) = december.set_up()
     expect close_week(meg, december.week).status() == 200
     version = december.read_week(meg).text_at("version")
-    _ = december.set_base_rate(add_account(meg, "max", "manager").client, "0.10")
+    second = add_account(meg, "max", "manager")
+    _ = set_rates(second.client, december.week, with_base(0.10))
 
     refused = correct_as_read(meg, december.week, version)
     expect refused.status() == 409 and refused.text_at("error") == "week_changed"
