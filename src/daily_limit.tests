@@ -1,7 +1,7 @@
 // The limit on an account's entries for one day.
 import tasks
 import server/scenarios { checkpoint, kill, move_clock, start }
-import ./december
+import ./december { December }
 import ./scenes {
   Company, add_account, close_week, company, deliver, log_birds, log_feed, logged_in, place,
   void_entry, with_server,
@@ -17,7 +17,8 @@ fn move_to_midnight_less(margin: Duration) {
 test "a plant makes 1,000 entries in a UTC day, over all flocks, and can then only void or retry" {
   set_time_limit(5m)
   with_server(() => {
-    (Company { meg, ann, plant, .. }, anns, bos) = december.set_up()
+    December { people, anns, bos, .. } = december.set_up(:ann_and_bo)
+    Company { meg, ann, plant, .. } = people
     second = add_account(meg, "second", "plant").client
     for i in 0..999 {
       flock = if i < 500 { anns.path } else { bos.path }
@@ -53,7 +54,7 @@ test "a plant makes 1,000 entries in a UTC day, over all flocks, and can then on
 test "a grower has the same limit, however many requests race for it, and it's the last refusal" {
   set_time_limit(5m)
   with_server(() => {
-    (people, anns, bos) = december.set_up()
+    December { people, anns, bos, .. } = december.set_up(:ann_and_bo)
     Company { meg, ann, .. } = people
     _ = close_week(meg, december.week)
     (growing, delivered) = (place(meg, ann, 5_000), people.raise(ann, 17_000))

@@ -1,70 +1,63 @@
-// A week in December 2026 that several scenes start from.
+// A week in December 2026 that several scenes start from. Ann, Bo and Cy each have a flock, and
+// have fed it 85,000, 90,000 and 92,000 kg. A scene chooses which of those have been delivered.
 import server/scenarios { Reply, TestClient }
 import ./scenes {
-  Company, Person, add_account, close_week, company, deliver, log_birds, log_feed, place, set_rates,
+  Company, Person, add_account, close_week, company, deliver, log_birds, log_feed, set_rates,
   try_place,
 }
 
 pub const week = "2026-12-14"
 
-// A flock's path, and the replies to its three entries.
-pub data Raised { path: Text, deaths: Reply, feed: Reply, load: Reply }
+// `deaths` and `feed` are the replies to those two entries.
+pub data Grown { id: Text, path: Text, deaths: Reply, feed: Reply }
 
-pub fn raise(
-  people: Company,
-  grower: Person,
-  feed_kg: Int,
-  birds_received: Int,
-  date: Str = "2026-12-16",
-) -> Raised {
-  path = place(people.meg, grower, 20_000, "2026-11-02")
+// Places 20,000 chicks on 2026-11-02, and logs their feed and 600 deaths.
+pub fn grow(people: Company, grower: Person, feed_kg: Int, house: Str = "north") -> Grown {
+  id = try_place(people.meg, grower, 20_000, "2026-11-02", house).text_at("id")
+  path = "/flocks/{id}"
   deaths = log_birds(grower.client, path, "deaths", 600, "2026-12-01")
   feed = log_feed(grower.client, path, feed_kg, week)
-  load = deliver(people.plant.client, path, birds_received, 50_000, date)
-  Raised { path, deaths, feed, load }
+  Grown { id, path, deaths, feed }
 }
 
-// Returns Ann's flock, which is due 10,500 unless it's short, and Bo's, which is due 10,000.
-pub fn set_up(anns_shortfall: Int = 0) -> (Company, Raised, Raised) {
+// Posts all 19,400 of the flock's birds, which weigh 50,000 kg.
+pub fn collect(people: Company, flock: Grown, date: Str = "2026-12-16") {
+  expect deliver(people.plant.client, flock.path, 19_400, 50_000, date).status() == 201
+}
+
+// Whose flocks have been delivered, and what a close then pays. Each flock earns 10,000, and Ann's
+// also has a bonus of 500 against Bo alone, or 600 against Bo and Cy.
+pub table Delivered | flocks: Int | total: Str {
+  nobody            | 0           | "0.00"
+  ann_alone         | 1           | "10000.00"
+  ann_and_bo        | 2           | "20500.00"
+  all_three         | 3           | "30600.00"
+}
+
+pub data December { people: Company, anns: Grown, bos: Grown, cys: Grown }
+
+pub fn set_up(delivered: Delivered) -> December {
   people = company()
   _ = set_rates(people.meg, week)
-  anns = raise(people, people.ann, 85_000, 19_400 - anns_shortfall)
-  bos = raise(people, people.bo, 90_000, 19_400)
-  (people, anns, bos)
+  anns = grow(people, people.ann, 85_000)
+  bos = grow(people, people.bo, 90_000)
+  cys = grow(people, add_account(people.meg, "cy", "grower"), 92_000)
+  for flock in [anns, bos, cys][..delivered.flocks] { collect(people, flock) }
+  December { people, anns, bos, cys }
 }
 
 // The same, with the week closed.
-pub fn settled() -> (Company, Raised, Raised) {
-  (people, anns, bos) = set_up()
-  expect close_week(people.meg, week).json_at("total") == "20500.00"
-  (people, anns, bos)
+pub fn settled(delivered: Delivered) -> December {
+  scene = set_up(delivered)
+  expect close_week(scene.people.meg, week).json_at("total") == delivered.total
+  scene
 }
 
-// Three flocks' paths. Each is in a house named "north", and has 19,400 birds left to deliver.
-pub data Grown { people: Company, anns: Text, bos: Text, cys: Text }
-
-pub fn grown() -> Grown {
-  people = company()
-  _ = set_rates(people.meg, week)
-  cy = add_account(people.meg, "cy", "grower")
-  Grown {
-    anns: grow(people.meg, people.ann, 85_000),
-    bos: grow(people.meg, people.bo, 90_000),
-    cys: grow(people.meg, cy, 92_000),
-    people,
-  }
-}
-
-fn grow(manager: TestClient, grower: Person, feed_kg: Int) -> Text {
-  path = "/flocks/{try_place(manager, grower, 20_000, "2026-11-02", "north").text_at("id")}"
-  _ = log_birds(grower.client, path, "deaths", 600, week)
-  _ = log_feed(grower.client, path, feed_kg, week)
-  path
-}
-
-// Posts all of a grown flock's birds.
-pub fn collect(people: Company, flock: Str) {
-  expect deliver(people.plant.client, flock, 19_400, 50_000, "2026-12-16").status() == 201
+// Adds a fourth grower, whose flock is delivered in the week.
+pub fn add_dee(people: Company, feed_kg: Int) -> Person {
+  dee = add_account(people.meg, "dee", "grower")
+  collect(people, grow(people, dee, feed_kg))
+  dee
 }
 
 pub fn read_week(manager: TestClient) -> Reply { manager.get("/weeks/{week}") }

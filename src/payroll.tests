@@ -1,7 +1,7 @@
 // Voiding advances and payouts.
 import tasks
 import server/scenarios { kill, start }
-import ./december
+import ./december { December }
 import ./ledger { Balance }
 import ./scenes {
   Company, balance_of, columns, correct_week, covered_by, last_payout, next_payouts, next_version,
@@ -12,7 +12,7 @@ with scenarios
 
 test "an advance can be voided once, unless that would leave a negative debt" {
   with_server(() => {
-    Company { meg, ann, bo, .. } = december.settled().0
+    Company { meg, ann, bo, .. } = december.settled(:ann_and_bo).people
     recovered = [scenes.lend(meg, ann, "4000"), scenes.lend(meg, bo, "300")]
     _ = run_pay(meg)
     for made in recovered {
@@ -33,7 +33,8 @@ test "an advance can be voided once, unless that would leave a negative debt" {
 
 test "a flock that was paid out can be reopened, and an older payout voided" {
   with_server(() => {
-    (Company { meg, ann, .. }, anns, _) = december.settled()
+    December { people, anns, .. } = december.settled(:ann_and_bo)
+    Company { meg, ann, .. } = people
     _ = run_pay(meg)
     first = last_payout(meg, ann)
     _ = scenes.lend(meg, ann, "100")
@@ -56,7 +57,7 @@ test "a flock that was paid out can be reopened, and an older payout voided" {
 
 test "a voided payout stays listed, and its payments are owed again" {
   with_server(() => {
-    Company { meg, ann, .. } = december.settled().0
+    Company { meg, ann, .. } = december.settled(:ann_and_bo).people
     loan = scenes.lend(meg, ann, "4000")
     _ = run_pay(meg)
     first = last_payout(meg, ann)
@@ -80,7 +81,7 @@ test "a voided payout stays listed, and its payments are owed again" {
 
 test "a used version stays used when its payouts are voided, and ten posts at once make one run" {
   with_server(() => {
-    Company { meg, ann, bo, .. } = december.settled().0
+    Company { meg, ann, bo, .. } = december.settled(:ann_and_bo).people
     (shown, used) = (next_payouts(meg), next_version(meg))
     _ = run_as_read(meg, used)
     for grower in [ann, bo] { _ = scenes.void_payout(meg, last_payout(meg, grower)) }
@@ -100,7 +101,7 @@ test "a used version stays used when its payouts are voided, and ten posts at on
 
 test "if an advance is voided during a run that would recover it, just one of them is saved" {
   with_server(() => {
-    Company { meg, bo, .. } = december.settled().0
+    Company { meg, bo, .. } = december.settled(:ann_and_bo).people
     loan = scenes.lend(meg, bo, "300")
     version = next_version(meg)
     statuses = simulate(only: [], () => tasks.map_index(2, i => {
@@ -115,7 +116,7 @@ test "if an advance is voided during a run that would recover it, just one of th
 
 test "only a manager voids an advance or a payout" {
   with_server(() => {
-    Company { meg, ann, plant, .. } = december.settled().0
+    Company { meg, ann, plant, .. } = december.settled(:ann_and_bo).people
     _ = run_pay(meg)
     loan = scenes.lend(meg, ann, "1")
     for other in [ann, plant] {
@@ -133,7 +134,7 @@ test "only a manager voids an advance or a payout" {
 
 test "voiding something for a second time says so" {
   with_server(() => {
-    Company { meg, ann, .. } = december.settled().0
+    Company { meg, ann, .. } = december.settled(:ann_and_bo).people
     _ = run_pay(meg)
     payout = last_payout(meg, ann)
     loan = scenes.lend(meg, ann, "1")

@@ -9,17 +9,21 @@ import ./scenes {
 
 with scenarios
 
+data TwoFlocks { people: Company, anns: Text }
+
 // Ann's flock converts at 1.7 and earns 2,100. Bo's converts at 1.8 and earns 2,000.
-fn two_flocks() -> (Company, Text, Text) {
+fn two_flocks() -> TwoFlocks {
   people = company()
   _ = set_rates(people.meg, "2027-01-04")
-  (anns, bos) = (people.raise(people.ann, 17_000), people.raise(people.bo, 18_000))
-  (people, anns, bos)
+  anns = people.raise(people.ann, 17_000)
+  _ = people.raise(people.bo, 18_000)
+  TwoFlocks { people, anns }
 }
 
 test "a corrected flock is paid afresh, and the others are adjusted to the new average" {
   with_server(() => {
-    (Company { meg, ann, bo, .. }, anns, _) = two_flocks()
+    TwoFlocks { people, anns } = two_flocks()
+    Company { meg, ann, bo, .. } = people
     _ = close_week(meg)
     expect reopen_flock(meg, anns).json_at("paid") == "null"
     _ = log_feed(ann.client, anns, 1_500)
@@ -38,7 +42,7 @@ test "a corrected flock is paid afresh, and the others are adjusted to the new a
 
 test "a held flock is paid once its loss is approved, and then joins the average" {
   with_server(() => {
-    (Company { meg, ann, plant, .. }, _, _) = two_flocks()
+    Company { meg, ann, plant, .. } = two_flocks().people
     cy = add_account(meg, "cy", "grower")
     short = place(meg, cy, 5_000)
     _ = log_feed(cy.client, short, 17_000)
@@ -57,7 +61,8 @@ test "a held flock is paid once its loss is approved, and then joins the average
 
 test "a flock that was dated in the wrong week is paid in the right one, and only there" {
   with_server(() => {
-    (Company { meg, ann, bo, plant }, anns, _) = two_flocks()
+    TwoFlocks { people, anns } = two_flocks()
+    Company { meg, ann, bo, plant } = people
     misdated = place(meg, bo, 5_000)
     _ = log_feed(bo.client, misdated, 20_000)
     load = deliver(plant.client, misdated, 5_000, 10_000)
@@ -76,7 +81,7 @@ test "a flock that was dated in the wrong week is paid in the right one, and onl
 
 test "new rates change a closed week's pay only if they cover it and it's corrected" {
   with_server(() => {
-    (Company { meg, bo, .. }, _, _) = two_flocks()
+    Company { meg, bo, .. } = two_flocks().people
     _ = close_week(meg)
     _ = set_rates(meg, "2027-03-01", with_base(0.21))
     expect correct_week(meg).int_at("payments") == 0
@@ -90,7 +95,8 @@ test "new rates change a closed week's pay only if they cover it and it's correc
 
 test "only a manager corrects a week or reopens a flock, and only after the close" {
   with_server(() => {
-    (Company { meg, ann, plant, .. }, anns, _) = two_flocks()
+    TwoFlocks { people, anns } = two_flocks()
+    Company { meg, ann, plant, .. } = people
     expect correct_week(meg).text_at("error") == "not_closed"
     expect reopen_flock(meg, anns).text_at("error") == "flock_not_paid"
 
@@ -104,7 +110,8 @@ test "only a manager corrects a week or reopens a flock, and only after the clos
 
 test "pay is taken back once and paid again once, however many ask at the same time" {
   with_server(() => {
-    (Company { meg, ann, .. }, anns, _) = two_flocks()
+    TwoFlocks { people, anns } = two_flocks()
+    Company { meg, ann, .. } = people
     _ = close_week(meg)
     _ = simulate(only: [], () => {
       _ = tasks.map_index(2, _ => reopen_flock(meg, anns))
@@ -117,7 +124,7 @@ test "pay is taken back once and paid again once, however many ask at the same t
 
 test "whatever fails as a week closes, everyone is paid or nobody is, and a retry pays once" {
   with_server(() => {
-    (Company { meg, ann, bo, .. }, _, _) = two_flocks()
+    Company { meg, ann, bo, .. } = two_flocks().people
     reply = simulate(() => close_week(meg))
     made = meg.get("/payments").int_at("items.size")
     expect made == 2 or (made == 0 and reply.end is not :status(200))

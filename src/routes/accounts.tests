@@ -1,6 +1,6 @@
 import tasks
 import server/scenarios { anonymous, as_user }
-import /src/december { Grown }
+import /src/december { December }
 import /src/scenes {
   close_week, refusal, add_account, logged_in, set_rates, try_add_account, try_log_in, with_server,
 }
@@ -94,10 +94,9 @@ test "a manager can't disable or enable their own account" {
 
 test "a disabled grower's flock is still paid" {
   with_server(() => {
-    Grown { people, anns, bos, cys } = december.grown()
-    for flock in [anns, bos, cys] { december.collect(people, flock) }
+    December { people, anns, .. } = december.set_up(:all_three)
     expect people.meg.post("/accounts/{people.ann.id}/disable", "").status() == 204
     expect close_week(people.meg, december.week).json_at("total") == "30600.00"
-    expect people.paid(anns) == "10600.00"
+    expect people.paid(anns.path) == "10600.00"
   })
 }

@@ -1,5 +1,5 @@
 import server/scenarios { kill, start }
-import /src/december
+import /src/december { December }
 import /src/ledger { Balance }
 import /src/samples { with_base }
 import /src/scenes {
@@ -13,7 +13,8 @@ const nothing = Balance { earned: 0, paid_out: 0, recovered: 0, owed: 0, debt: 0
 
 test "a balance counts settlements, adjustments, reversals and advances" {
   with_server(() => {
-    (Company { meg, ann, bo, .. }, _, bos) = december.settled()
+    December { people, bos, .. } = december.settled(:ann_and_bo)
+    Company { meg, ann, bo, .. } = people
     expect meg.get("/balances").json_at("items.0").replace(ann.id, "ID")
       == `{"grower":"ID","name":"ann","earned":10500.00,"paid_out":0.00,"recovered":0.00,"owed":10500.00,"debt":0.00}`
 
@@ -30,7 +31,7 @@ test "a balance counts settlements, adjustments, reversals and advances" {
 
 test "a grower is listed once they've had a payment, even of nothing" {
   with_server(() => {
-    (Company { meg, ann, .. }, _, _) = december.set_up()
+    Company { meg, ann, .. } = december.set_up(:ann_and_bo).people
     for client in [meg, ann.client] {
       expect client.get("/balances").body == `{"items":[],"next":null}`
     }
@@ -56,7 +57,7 @@ test "balances are paged in the order of the accounts, past those that have none
 
 test "a grower lists just their own balance, and a plant none" {
   with_server(() => {
-    (Company { meg, ann, bo, plant }, _, _) = december.settled()
+    Company { meg, ann, bo, plant } = december.settled(:ann_and_bo).people
     expect columns(meg.get("/balances?grower={bo.id}"), ["name"]) == ["bo"]
     for id in [plant.id, "nobody"] {
       expect meg.get("/balances?grower={id}").int_at("items.size") == 0

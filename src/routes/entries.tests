@@ -1,6 +1,6 @@
 import tasks
 import server/scenarios
-import /src/december { Grown }
+import /src/december { December }
 import /src/scenes {
   Company, add_account, close_week, company, reopen_flock, deliver, log_birds, log_feed, place,
   refusal, void_entry, with_server,
@@ -160,7 +160,9 @@ test "voiding a flock's last delivery moves it back to the week of the one befor
 
 test "only a manager logs or voids deaths while a delivery stands, whatever their date" {
   with_server(() => {
-    (Company { meg, ann, bo, .. }, anns, _) = december.set_up(anns_shortfall: 300)
+    December { people, anns, .. } = december.set_up(:nobody)
+    Company { meg, ann, bo, plant } = people
+    _ = deliver(plant.client, anns.path, 19_100, 50_000, "2026-12-16")
     for (grower, status, code) in [(ann, 409, "needs_manager"), (bo, 404, "not_found")] {
       for refused in [
         log_birds(grower.client, anns.path, "deaths", 300, "2026-12-20"),
@@ -184,8 +186,10 @@ test "only a manager logs or voids deaths while a delivery stands, whatever thei
 
 test "a grower can log and void deaths again once no delivery stands" {
   with_server(() => {
-    (Company { meg, ann, bo, plant }, anns, bos) = december.set_up()
-    _ = void_entry(plant.client, anns.load)
+    December { people, anns, bos, .. } = december.set_up(:nobody)
+    Company { meg, ann, bo, plant } = people
+    december.collect(people, bos)
+    _ = void_entry(plant.client, deliver(plant.client, anns.path, 19_400, 50_000, "2026-12-16"))
     expect log_birds(ann.client, anns.path, "deaths", 1).status() == 201
     expect void_entry(ann.client, anns.deaths).status() == 200
 
@@ -247,109 +251,105 @@ test "deaths that are logged as a load arrives are saved before it, or refused" 
 
 test "a mistyped weight is refused, even from a manager, and moves nobody's pay" {
   with_server(() => {
-    Grown { people, anns, bos, cys } = december.grown()
-    for flock in [anns, bos] { december.collect(people, flock) }
-    before = people.meg.get("{cys}/entries").body
+    December { people, anns, bos, cys } = december.set_up(:ann_and_bo)
+    before = people.meg.get("{cys.path}/entries").body
     for by in [people.plant.client, people.meg] {
       for kg in [500_000, 50, 50_000_000, 0] {
-        refused = deliver(by, cys, 19_400, kg, "2026-12-16")
+        refused = deliver(by, cys.path, 19_400, kg, "2026-12-16")
         expect refused.status() == 400 and refused.text_at("field") == "kg"
         expect refused.text_at("message").contains("0.75 to 7 kg a bird")
       }
     }
 
-    expect people.meg.get("{cys}/entries").body == before
+    expect people.meg.get("{cys.path}/entries").body == before
     december.collect(people, cys)
     _ = close_week(people.meg, december.week)
-    expect [anns, bos, cys].map(it => people.paid(it)) == ["10600.00", "10000.00", "10000.00"]
+    expect [anns, bos, cys].map(it => people.paid(it.path)) == ["10600.00", "10000.00", "10000.00"]
   })
 }
 
 test "a load weighs from 0.75 to 7 kg a bird, to the gram" {
   with_server(() => {
-    Grown { people, anns, .. } = december.grown()
+    December { people, anns, .. } = december.set_up(:nobody)
     for (kg, status) in [("7000", 201), ("750", 201), ("7000.001", 400), ("749.999", 400)] {
       load = "\{\"date\":\"2026-12-16\",\"birds\":1000,\"kg\":{kg}}"
-      expect people.plant.client.post("{anns}/deliveries", load).status() == status
+      expect people.plant.client.post("{anns.path}/deliveries", load).status() == status
     }
   })
 }
 
 test "a stray load or late feed can't move a finished flock's week or pay" {
   with_server(() => {
-    Grown { people, anns, bos, cys } = december.grown()
+    December { people, anns, bos, cys } = december.set_up(:all_three)
     Company { meg, ann, plant, .. } = people
-    for flock in [anns, bos, cys] { december.collect(people, flock) }
-    before = meg.get("{anns}/entries").body
+    before = meg.get("{anns.path}/entries").body
     for refused in [
-      deliver(plant.client, anns, 1, 2, "2027-01-05"),
-      deliver(plant.client, anns, 1, 2, "2026-12-17"),
-      log_feed(ann.client, anns, 8_000, "2026-12-17"),
+      deliver(plant.client, anns.path, 1, 2, "2027-01-05"),
+      deliver(plant.client, anns.path, 1, 2, "2026-12-17"),
+      log_feed(ann.client, anns.path, 8_000, "2026-12-17"),
     ] {
       expect refused.status() == 409 and refused.text_at("error") == "flock_finished"
     }
 
-    expect meg.get("{anns}/entries").body == before
-    expect log_feed(ann.client, anns, 1_000, "2026-12-16").status() == 201
-    expect log_feed(meg, anns, 1_000, "2026-12-17").status() == 201
+    expect meg.get("{anns.path}/entries").body == before
+    expect log_feed(ann.client, anns.path, 1_000, "2026-12-16").status() == 201
+    expect log_feed(meg, anns.path, 1_000, "2026-12-17").status() == 201
     _ = close_week(meg, december.week)
-    expect [anns, bos, cys].map(it => people.paid(it)) == ["10400.00", "10000.00", "10000.00"]
-    expect deliver(plant.client, anns, 1, 2, "2027-01-05").text_at("error") == "flock_paid"
+    expect [anns, bos, cys].map(it => people.paid(it.path)) == ["10400.00", "10000.00", "10000.00"]
+    expect deliver(plant.client, anns.path, 1, 2, "2027-01-05").text_at("error") == "flock_paid"
 
-    _ = reopen_flock(meg, anns)
-    expect deliver(plant.client, anns, 1, 2, "2027-01-05").text_at("error") == "flock_finished"
-    expect deliver(meg, anns, 1, 2, "2027-01-05").status() == 201
+    _ = reopen_flock(meg, anns.path)
+    expect deliver(plant.client, anns.path, 1, 2, "2027-01-05").text_at("error") == "flock_finished"
+    expect deliver(meg, anns.path, 1, 2, "2027-01-05").status() == 201
   })
 }
 
 test "a flock is finished by its last load, and only while that stands" {
   with_server(() => {
-    Grown { people, anns, .. } = december.grown()
+    December { people, anns, .. } = december.set_up(:nobody)
     Company { ann, plant, .. } = people
-    _ = deliver(plant.client, anns, 9_400, 20_000, "2026-12-16")
-    expect log_feed(ann.client, anns, 500, "2026-12-18").status() == 201
-    last = deliver(plant.client, anns, 10_000, 30_000, "2026-12-22")
-    shown = ann.client.get(anns)
+    _ = deliver(plant.client, anns.path, 9_400, 20_000, "2026-12-16")
+    expect log_feed(ann.client, anns.path, 500, "2026-12-18").status() == 201
+    last = deliver(plant.client, anns.path, 10_000, 30_000, "2026-12-22")
+    shown = ann.client.get(anns.path)
     expect shown.text_at("status") == "ready" and shown.text_at("week") == "2026-12-21"
 
-    expect log_feed(ann.client, anns, 500, "2026-12-22").status() == 201
-    expect log_feed(ann.client, anns, 500, "2026-12-23").text_at("error") == "flock_finished"
+    expect log_feed(ann.client, anns.path, 500, "2026-12-22").status() == 201
+    expect log_feed(ann.client, anns.path, 500, "2026-12-23").text_at("error") == "flock_finished"
     _ = void_entry(plant.client, last)
-    expect log_feed(ann.client, anns, 500, "2026-12-23").status() == 201
+    expect log_feed(ann.client, anns.path, 500, "2026-12-23").status() == 201
 
     // A voided load doesn't count as the last, and nor does another flock's.
-    _ = deliver(plant.client, anns, 10_000, 30_000, "2026-12-17")
+    _ = deliver(plant.client, anns.path, 10_000, 30_000, "2026-12-17")
     _ = people.raise(ann, 17_000)
-    expect log_feed(ann.client, anns, 500, "2026-12-18").text_at("error") == "flock_finished"
+    expect log_feed(ann.client, anns.path, 500, "2026-12-18").text_at("error") == "flock_finished"
   })
 }
 
 test "a flock isn't finished with too many birds counted, or with none delivered" {
   with_server(() => {
-    Grown { people, anns, bos, .. } = december.grown()
+    December { people, anns, bos, .. } = december.set_up(:ann_alone)
     Company { ann, bo, plant, .. } = people
-    december.collect(people, anns)
-    expect deliver(plant.client, anns, 1, 2, "2026-12-16").status() == 201
-    expect log_feed(ann.client, anns, 1, "2027-01-05").status() == 201
+    expect deliver(plant.client, anns.path, 1, 2, "2026-12-16").status() == 201
+    expect log_feed(ann.client, anns.path, 1, "2027-01-05").status() == 201
 
-    _ = log_birds(bo.client, bos, "deaths", 19_400, december.week)
-    expect log_feed(bo.client, bos, 1, "2027-01-05").status() == 201
-    expect deliver(plant.client, bos, 1, 2, "2027-01-05").status() == 201
+    _ = log_birds(bo.client, bos.path, "deaths", 19_400, december.week)
+    expect log_feed(bo.client, bos.path, 1, "2027-01-05").status() == 201
+    expect deliver(plant.client, bos.path, 1, 2, "2027-01-05").status() == 201
   })
 }
 
 test "other refusals come before a finished flock's" {
   with_server(() => {
-    Grown { people, anns, .. } = december.grown()
+    December { people, anns, .. } = december.set_up(:ann_alone)
     Company { ann, bo, plant, .. } = people
-    december.collect(people, anns)
     for (refused, code) in [
-      (deliver(plant.client, anns, 1, 8, "2027-01-05"), "bad_request"),
-      (deliver(plant.client, anns, 1, 2, "2028-01-05"), "future_date"),
-      (log_feed(ann.client, anns, 1, "2028-01-05"), "future_date"),
-      (log_feed(bo.client, anns, 1, "2027-01-05"), "not_found"),
-      (deliver(ann.client, anns, 1, 2, "2027-01-05"), "not_allowed"),
-      (log_birds(ann.client, anns, "deaths", 1, "2027-01-05"), "needs_manager"),
+      (deliver(plant.client, anns.path, 1, 8, "2027-01-05"), "bad_request"),
+      (deliver(plant.client, anns.path, 1, 2, "2028-01-05"), "future_date"),
+      (log_feed(ann.client, anns.path, 1, "2028-01-05"), "future_date"),
+      (log_feed(bo.client, anns.path, 1, "2027-01-05"), "not_found"),
+      (deliver(ann.client, anns.path, 1, 2, "2027-01-05"), "not_allowed"),
+      (log_birds(ann.client, anns.path, "deaths", 1, "2027-01-05"), "needs_manager"),
     ] {
       expect refused.text_at("error") == code
     }
@@ -358,12 +358,12 @@ test "other refusals come before a finished flock's" {
 
 test "late feed that's logged as the last load arrives is saved before it, or refused" {
   with_server(() => {
-    Grown { people, anns, .. } = december.grown()
+    December { people, anns, .. } = december.set_up(:nobody)
     statuses = simulate(only: [], () => tasks.map_index(3, i => {
       reply = if i == 0 {
-        deliver(people.plant.client, anns, 19_400, 50_000, "2026-12-16")
+        deliver(people.plant.client, anns.path, 19_400, 50_000, "2026-12-16")
       } else {
-        log_feed(people.ann.client, anns, 8_000, "2027-01-05")
+        log_feed(people.ann.client, anns.path, 8_000, "2027-01-05")
       }
 
       Int(reply.status())
@@ -371,7 +371,7 @@ test "late feed that's logged as the last load arrives is saved before it, or re
 
     accepted = statuses[1..].count(status => status == 201)
     expect statuses[0] == 201 and statuses.count(status => status == 409) == 2 - accepted
-    listed = people.meg.get("{anns}/entries")
+    listed = people.meg.get("{anns.path}/entries")
     expect listed.int_at("items.size") == accepted + 4
     expect listed.text_at("items.{accepted + 3}.kind") == "delivery"
   })
@@ -379,22 +379,20 @@ test "late feed that's logged as the last load arrives is saved before it, or re
 
 test "a wrong load gets the first of its refusals, on a paid flock and on a reopened one" {
   with_server(() => {
-    Grown { people, anns, bos, cys } = december.grown()
+    December { people, anns, .. } = december.settled(:all_three)
     Company { meg, plant, .. } = people
-    for flock in [anns, bos, cys] { december.collect(people, flock) }
-    _ = close_week(meg, december.week)
 
-    expect refusal(deliver(plant.client, anns, 1, 2, "2099-01-05")) == "400 future_date"
-    expect refusal(deliver(plant.client, anns, 1, 2, "2026-11-01")) == "409 flock_paid"
-    expect refusal(deliver(plant.client, anns, 1, 8, "2026-12-16")) == "409 flock_paid"
-    weightless = deliver(plant.client, anns, 1, 0, "2026-12-16")
+    expect refusal(deliver(plant.client, anns.path, 1, 2, "2099-01-05")) == "400 future_date"
+    expect refusal(deliver(plant.client, anns.path, 1, 2, "2026-11-01")) == "409 flock_paid"
+    expect refusal(deliver(plant.client, anns.path, 1, 8, "2026-12-16")) == "409 flock_paid"
+    weightless = deliver(plant.client, anns.path, 1, 0, "2026-12-16")
     expect weightless.status() == 400
     expect weightless.text_at("message")
       == "kg: must be from 0.75 to 7 kg a bird, and at most 10000000 in all"
 
-    _ = reopen_flock(meg, anns)
-    expect refusal(deliver(plant.client, anns, 1, 8, "2026-11-01")) == "400 before_placement"
-    heavy = deliver(plant.client, anns, 1, 8, "2026-12-16")
+    _ = reopen_flock(meg, anns.path)
+    expect refusal(deliver(plant.client, anns.path, 1, 8, "2026-11-01")) == "400 before_placement"
+    heavy = deliver(plant.client, anns.path, 1, 8, "2026-12-16")
     expect heavy.status() == 400
     expect heavy.text_at("message") == "kg: must be from 0.75 to 7 kg a bird"
   })
@@ -402,17 +400,17 @@ test "a wrong load gets the first of its refusals, on a paid flock and on a reop
 
 test "an approved loss finishes a flock, as of its last load, until that loss is voided" {
   with_server(() => {
-    Grown { people, anns, bos, cys } = december.grown()
+    December { people, anns, bos, cys } = december.set_up(:nobody)
     Company { meg, ann, plant, .. } = people
-    _ = deliver(plant.client, anns, 19_300, 50_000, "2026-12-16")
+    _ = deliver(plant.client, anns.path, 19_300, 50_000, "2026-12-16")
     for flock in [bos, cys] { december.collect(people, flock) }
-    loss = log_birds(meg, anns, "losses", 100, "2026-12-20")
-    expect refusal(log_feed(ann.client, anns, 1_000, "2026-12-18")) == "409 flock_finished"
+    loss = log_birds(meg, anns.path, "losses", 100, "2026-12-20")
+    expect refusal(log_feed(ann.client, anns.path, 1_000, "2026-12-18")) == "409 flock_finished"
 
     _ = void_entry(meg, loss)
-    expect log_feed(ann.client, anns, 1_000, "2026-12-18").status() == 201
-    expect "/flocks/{close_week(meg, december.week).text_at("held.0")}" == anns
-    expect [anns, bos, cys].map(it => people.paid(it)) == ["null", "10200.00", "10000.00"]
+    expect log_feed(ann.client, anns.path, 1_000, "2026-12-18").status() == 201
+    expect "/flocks/{close_week(meg, december.week).text_at("held.0")}" == anns.path
+    expect [anns, bos, cys].map(it => people.paid(it.path)) == ["null", "10200.00", "10000.00"]
   })
 }
 

@@ -1,6 +1,6 @@
 import tasks
 import server/scenarios { kill, start }
-import /src/december { Grown }
+import /src/december { December }
 import /src/scenes {
   Company, close_week, company, deliver, log_birds, set_rates, try_place, void_entry,
   void_placement, with_server,
@@ -129,7 +129,7 @@ test "a flock whose placement was voided isn't offered to plants, whatever was l
 
 test "a flock can't be placed twice, even once it's paid" {
   with_server(() => {
-    Grown { people, anns, .. } = december.grown()
+    December { people, anns, .. } = december.set_up(:nobody)
     Company { meg, ann, .. } = people
     if each(false, true) {
       december.collect(people, anns)
@@ -176,7 +176,7 @@ test "a retry of a placement gets its first reply" {
 
 test "of twelve requests at once to place a flock, just one does" {
   with_server(() => {
-    Company { meg, ann, .. } = december.grown().people
+    Company { meg, ann, .. } = december.set_up(:nobody).people
     statuses = tasks.map_index(12, _ => try_place(meg, ann, 100, "2026-11-02", "east").status())
     expect statuses.count(it => it == 201) == 1 and statuses.count(it => it == 409) == 11
   })
@@ -184,15 +184,15 @@ test "of twelve requests at once to place a flock, just one does" {
 
 test "a flock whose placement is voided can be placed again, and then gets no more chicks" {
   with_server(() => {
-    Grown { people, anns, .. } = december.grown()
+    December { people, anns, .. } = december.set_up(:nobody)
     Company { meg, ann, .. } = people
-    _ = void_placement(meg, anns)
+    _ = void_placement(meg, anns.path)
     second = "/flocks/{try_place(meg, ann, 20_000, "2026-11-02", "north").text_at("id")}"
 
-    refused = log_birds(meg, anns, "placements", 100)
+    refused = log_birds(meg, anns.path, "placements", 100)
     expect refused.status() == 409 and refused.text_at("error") == "already_placed"
-    expect log_birds(meg, anns, "placements", 100, "2026-11-01").status() == 400
-    expect meg.get(anns).int_at("totals.chicks_placed") == 0
+    expect log_birds(meg, anns.path, "placements", 100, "2026-11-01").status() == 400
+    expect meg.get(anns.path).int_at("totals.chicks_placed") == 0
     expect log_birds(meg, second, "placements", 100).status() == 201
   })
 }

@@ -1,5 +1,5 @@
 import server/scenarios { kill, start }
-import /src/december { Grown }
+import /src/december { December }
 import /src/scenes {
   Company, add_account, close_week, refusal, balance_of, correct_week, columns, lend, next_payouts,
   next_version, reopen_flock, run_as_read, run_pay, with_server,
@@ -9,7 +9,8 @@ with scenarios
 
 test "the next run shows what each grower who is owed anything would be sent" {
   with_server(() => {
-    (Company { meg, ann, bo, plant }, anns, _) = december.settled()
+    December { people, anns, .. } = december.settled(:ann_and_bo)
+    Company { meg, ann, bo, plant } = people
     expect next_payouts(meg) == ["ann 0.00 10500.00", "bo 0.00 10000.00"]
     expect columns(meg.get("/pay-runs/next"), ["grower"], "payouts") == [ann.id, bo.id]
     expect meg.get("/pay-runs/next").json_at("total") == "20500.00"
@@ -27,7 +28,7 @@ test "the next run shows what each grower who is owed anything would be sent" {
 
 test "a run needs the version that was read, and is made once" {
   with_server(() => {
-    (Company { meg, ann, plant, .. }, _, _) = december.settled()
+    Company { meg, ann, plant, .. } = december.settled(:ann_and_bo).people
     version = next_version(meg)
     for body in ["", "\{}", `{"version":null}`] {
       expect meg.post("/pay-runs", body).status() == 400
@@ -59,7 +60,7 @@ test "a run needs the version that was read, and is made once" {
 
 test "a version is spoiled by an advance that changes a payout, but not by a restart" {
   with_server(() => {
-    (Company { meg, ann, bo, .. }, _, _) = december.settled()
+    Company { meg, ann, bo, .. } = december.settled(:ann_and_bo).people
     stale = next_version(meg)
     for (grower, amount) in [(ann, "4000"), (bo, "300")] { _ = lend(meg, grower, amount) }
     expect run_as_read(meg, stale).text_at("error") == "run_changed"
@@ -76,7 +77,8 @@ test "a version is spoiled by an advance that changes a payout, but not by a res
 
 test "a version outlasts changes that leave its payouts the same" {
   with_server(() => {
-    (Company { meg, ann, .. }, anns, _) = december.settled()
+    December { people, anns, .. } = december.settled(:ann_and_bo)
+    Company { meg, ann, .. } = people
     _ = lend(meg, ann, "4000")
     version = next_version(meg)
     _ = lend(meg, ann, "1")
@@ -91,7 +93,7 @@ test "a version outlasts changes that leave its payouts the same" {
 test "whatever fails during a run, it saves all its payouts or none, and a retry pays once" {
   set_time_limit(5m)
   with_server(() => {
-    meg = december.settled().0.meg
+    meg = december.settled(:ann_and_bo).people.meg
     version = next_version(meg)
     keyed = meg.with_header("idempotency-key", "key-1")
     reply = simulate(() => run_as_read(keyed, version))
@@ -105,11 +107,9 @@ test "whatever fails during a run, it saves all its payouts or none, and a retry
 
 test "a run leaves out a late flock until its week is corrected, which spoils the run's version" {
   with_server(() => {
-    Grown { people, anns, bos, cys } = december.grown()
+    people = december.settled(:all_three).people
     meg = people.meg
-    for flock in [anns, bos, cys] { december.collect(people, flock) }
-    _ = close_week(meg, december.week)
-    _ = december.raise(people, add_account(meg, "dee", "grower"), 79_000, 19_400)
+    _ = december.add_dee(people, 79_000)
     expect next_payouts(meg) == ["ann 0.00 10600.00", "bo 0.00 10000.00", "cy 0.00 10000.00"]
     expect meg.get("/weeks").json_at("items.0.needs_correction") == "true"
 

@@ -1,5 +1,5 @@
 import server/scenarios { TestClient, kill, move_clock, start }
-import /src/december
+import /src/december { December }
 import /src/pay { Rates }
 import /src/samples { with_base }
 import /src/scenes {
@@ -59,22 +59,6 @@ test "payments can be listed by week or by flock" {
   })
 }
 
-// Closes the December week, which settles Ann at 10,600, and Bo and Cy at 10,000. Returns the paths
-// of Ann's flock and Cy's.
-fn three_settled() -> (Company, Text, Text) {
-  (people, anns, _) = december.set_up()
-  cys = december.raise(people, add_account(people.meg, "cy", "grower"), 92_000, 19_400)
-  expect close_week(people.meg, december.week).json_at("total") == "30600.00"
-  (people, anns.path, cys.path)
-}
-
-// Adds a grower with a flock in the December week.
-fn add_latecomer(people: Company, name: Str, feed_kg: Int) -> Person {
-  grower = add_account(people.meg, name, "grower")
-  _ = december.raise(people, grower, feed_kg, 19_400)
-  grower
-}
-
 // Corrects the December week, at these rates. Returns how many payments that made.
 fn correct_at(manager: TestClient, rates: Rates) -> Int {
   expect set_rates(manager, december.week, rates).status() == 200
@@ -98,7 +82,7 @@ fn adjustment(people: Company, grower: Person, back: Int = 0) -> List<Text> {
 
 test "a new base rate is listed on each adjustment, and settlements have no changes" {
   with_server(() => {
-    (Company { meg, ann, .. }, _, _) = three_settled()
+    Company { meg, ann, .. } = december.settled(:all_three).people
     expect correct_at(meg, with_base(0.19)) == 3
 
     expected = `[{"figure":"base_per_kg","was":0.2000,"now":0.1900},{"figure":"base","was":10000.00,"now":9500.00}]`
@@ -115,8 +99,8 @@ test "a new base rate is listed on each adjustment, and settlements have no chan
 
 test "a late flock moves the average, and the next adjustment is compared with that one" {
   with_server(() => {
-    (people, _, _) = three_settled()
-    dee = add_latecomer(people, "dee", 79_000)
+    people = december.settled(:all_three).people
+    dee = december.add_dee(people, 79_000)
     expect correct_week(people.meg, december.week).int_at("payments") == 2
     expect payments_to(dee) == ["settlement 11000.00"]
     first = adjustment(people, people.ann)
@@ -133,13 +117,13 @@ test "a late flock moves the average, and the next adjustment is compared with t
 
 test "a tiny move in the average lists only the bonus, and a reversal has no changes" {
   with_server(() => {
-    (people, _, cys) = three_settled()
-    _ = reopen_flock(people.meg, cys)
-    _ = log_feed(people.meg, cys, 20)
+    December { people, cys, .. } = december.settled(:all_three)
+    _ = reopen_flock(people.meg, cys.path)
+    _ = log_feed(people.meg, cys.path, 20)
     _ = correct_week(people.meg, december.week)
     expect adjustment(people, people.ann) == ["1.00", "bonus 600.00 601.00"]
 
-    listed = people.meg.get("/payments?flock={cys.trim_prefix("/flocks/")}")
+    listed = people.meg.get("/payments?flock={cys.id}")
     expect columns(listed, ["kind"]) == ["settlement", "reversal", "settlement"]
     expect not listed.contains("changes")
   })
@@ -147,11 +131,11 @@ test "a tiny move in the average lists only the bonus, and a reversal has no cha
 
 test "an adjustment to a reopened flock is compared with its new settlement" {
   with_server(() => {
-    (people, anns, _) = three_settled()
-    _ = reopen_flock(people.meg, anns)
-    _ = log_feed(people.meg, anns, 1_000)
+    December { people, anns, .. } = december.settled(:all_three)
+    _ = reopen_flock(people.meg, anns.path)
+    _ = log_feed(people.meg, anns.path, 1_000)
     _ = correct_week(people.meg, december.week)
-    expect people.paid(anns) == "10500.00"
+    expect people.paid(anns.path) == "10500.00"
 
     _ = correct_at(people.meg, Rates { ..samples.rates, bonus_per_kg_saved: 0.12 })
     expect adjustment(people, people.ann)
@@ -159,20 +143,10 @@ test "an adjustment to a reopened flock is compared with its new settlement" {
   })
 }
 
-// Closes the December week with only Ann's flock in it.
-fn settled_alone() -> Company {
-  people = company()
-  _ = set_rates(people.meg, december.week)
-  _ = december.raise(people, people.ann, 85_000, 19_400)
-  expect close_week(people.meg, december.week).json_at("total") == "10000.00"
-  people
-}
-
 test "the average was null if nobody else had delivered" {
   with_server(() => {
-    people = settled_alone()
-    _ = december.raise(people, people.bo, 90_000, 19_400)
-    _ = add_latecomer(people, "cy", 92_000)
+    December { people, bos, cys, .. } = december.settled(:ann_alone)
+    for flock in [bos, cys] { december.collect(people, flock) }
     _ = correct_week(people.meg, december.week)
     expect adjustment(people, people.ann)
       == ["600.00", "other_growers 0 2", "average null 1.820", "bonus 0.00 600.00"]
@@ -181,19 +155,19 @@ test "the average was null if nobody else had delivered" {
 
 test "a grower's changes leave out an average that is just one other grower's conversion" {
   with_server(() => {
-    people = settled_alone()
+    December { people, bos, .. } = december.settled(:ann_alone)
     Company { meg, ann, bo, .. } = people
-    _ = december.raise(people, bo, 90_000, 19_400)
+    december.collect(people, bos)
     _ = correct_week(meg, december.week)
     expect adjustment_seen(ann.client, ann) == ["500.00", "other_growers 0 1", "bonus 0.00 500.00"]
     expect adjustment_seen(meg, ann).has("average null 1.800")
 
-    _ = december.raise(people, bo, 92_000, 19_400)
+    december.collect(people, december.grow(people, bo, 92_000, "south"))
     _ = correct_week(meg, december.week)
     expect adjustment_seen(ann.client, ann) == ["100.00", "bonus 500.00 600.00"]
     expect adjustment_seen(meg, ann).has("average 1.800 1.820")
 
-    _ = add_latecomer(people, "cy", 94_000)
+    _ = december.add_dee(people, 94_000)
     _ = correct_week(meg, december.week)
     expect adjustment_seen(ann.client, ann)
       == ["100.00", "other_growers 1 2", "average null 1.840", "bonus 600.00 700.00"]
@@ -203,7 +177,7 @@ test "a grower's changes leave out an average that is just one other grower's co
 
 test "changes read the same by any filter, on any page and after a restart" {
   with_server(() => {
-    (people, anns, _) = three_settled()
+    December { people, anns, .. } = december.settled(:all_three)
     Company { meg, ann, .. } = people
     _ = run_pay(meg)
     _ = correct_at(meg, with_base(0.21))
@@ -219,12 +193,7 @@ test "changes read the same by any filter, on any page and after a restart" {
       start([])
     }
 
-    filters: List<Text> = [
-      by_payout,
-      "limit=1",
-      "flock={anns.trim_prefix("/flocks/")}",
-      "week={december.week}",
-    ]
+    filters: List<Text> = [by_payout, "limit=1", "flock={anns.id}", "week={december.week}"]
     for client in [meg, ann.client] {
       for filter in filters {
         expect client.get("/payments?grower={ann.id}&{filter}").json_at("items.0") == expected
@@ -238,7 +207,7 @@ test "changes read the same by any filter, on any page and after a restart" {
 
 test "an adjustment lists what moved in a correction that paid its flock nothing" {
   with_server(() => {
-    (people, _, _) = three_settled()
+    people = december.settled(:all_three).people
 
     // Ann's base pay goes up by as much as her bonus goes down.
     offset = Rates { ..samples.rates, base_per_kg: 0.21, max_bonus_per_kg: 0.002 }
@@ -258,7 +227,7 @@ test "an adjustment lists what moved in a correction that paid its flock nothing
 
 test "an adjustment made after the clock goes back doesn't alter an earlier one" {
   with_server(() => {
-    (people, _, _) = three_settled()
+    people = december.settled(:all_three).people
     move_clock(2h)
     _ = correct_at(people.meg, with_base(0.21))
     first = adjustment(people, people.ann)

@@ -11,7 +11,7 @@ with scenarios
 
 test "an overpayment is carried forward against later pay" {
   with_server(() => {
-    people = december.settled().0
+    people = december.settled(:ann_and_bo).people
     Company { meg, ann, bo, .. } = people
     first = run_pay(meg).text_at("id")
     first_payout = last_payout(meg, ann)
@@ -20,7 +20,7 @@ test "an overpayment is carried forward against later pay" {
     expect columns(meg.get("/balances"), ["owed"]) == ["-500.00", "-500.00"]
 
     _ = lend(meg, ann, "4000")
-    _ = december.raise(people, ann, 85_000, 19_400, "2026-12-23")
+    december.collect(people, december.grow(people, ann, 85_000, "south"), "2026-12-23")
     expect close_week(meg, "2026-12-21").json_at("total") == "9500.00"
     second = run_pay(meg).text_at("id")
     expect columns(meg.get("/payouts?run={second}"), ["name", "recovered", "amount"])
@@ -42,7 +42,7 @@ test "an overpayment is carried forward against later pay" {
 
 test "a grower can check their own payout, and sees nothing of another's" {
   with_server(() => {
-    Company { meg, ann, bo, plant } = december.settled().0
+    Company { meg, ann, bo, plant } = december.settled(:ann_and_bo).people
     _ = lend(meg, bo, "300")
     run = run_pay(meg)
     (anns, bos) = (last_payout(meg, ann), last_payout(meg, bo))

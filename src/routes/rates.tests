@@ -31,7 +31,7 @@ test "growers see the rates, and plants don't" {
 
 test "replaced rates stay in their week's history, with who set them and when" {
   with_server(() => {
-    (Company { meg, ann, plant, .. }, _, _) = december.set_up()
+    Company { meg, ann, plant, .. } = december.set_up(:ann_and_bo).people
     megs_id = scenes.try_log_in("meg", "meg password").text_at("id")
     second = add_account(meg, "max", "manager")
     if each(false, true) { expect close_week(meg, december.week).status() == 200 }

@@ -1,6 +1,6 @@
 import tasks
 import server/scenarios { kill, start }
-import /src/december
+import /src/december { December }
 import /src/samples { with_base }
 import /src/scenes {
   Company, add_account, close_as_read, close_week, company, correct_as_read, correct_week,
@@ -154,7 +154,8 @@ test "the list of closed weeks says which need a correction" {
 
 test "a close with a version is refused if a grower has changed the week since it was read" {
   with_server(() => {
-    (Company { meg, bo, .. }, _, bos) = december.set_up()
+    December { people, bos, .. } = december.set_up(:ann_and_bo)
+    Company { meg, bo, .. } = people
     seen = december.read_week(meg)
     expect seen.json_at("flocks.0.due") == "10500.00" and seen.json_at("flocks.1.due") == "10000.00"
 
@@ -178,7 +179,7 @@ test "a close with a version is refused if a grower has changed the week since i
 
 test "a version outlasts a restart, and an entry that isn't for its week" {
   with_server(() => {
-    (Company { meg, bo, .. }, _, _) = december.set_up()
+    Company { meg, bo, .. } = december.set_up(:ann_and_bo).people
     version = december.read_week(meg).text_at("version")
     expect log_feed(bo.client, place(meg, bo, 100), 400).status() == 201
     kill()
@@ -192,7 +193,7 @@ test "a version outlasts a restart, and an entry that isn't for its week" {
 
 test "a correction with a version is refused if the rates have changed since the week was read" {
   with_server(() => {
-    (Company { meg, ann, bo, .. }, _, _) = december.set_up()
+    Company { meg, ann, bo, .. } = december.set_up(:ann_and_bo).people
     expect close_week(meg, december.week).status() == 200
     version = december.read_week(meg).text_at("version")
     second = add_account(meg, "max", "manager")
@@ -223,7 +224,8 @@ test "a wrong version is the last reason to refuse a close or a correction" {
 
 test "if feed is logged during a close with a version, it pays what was read or nothing" {
   with_server(() => {
-    (Company { meg, ann, bo, .. }, _, bos) = december.set_up()
+    December { people, bos, .. } = december.set_up(:ann_and_bo)
+    Company { meg, ann, bo, .. } = people
     version = december.read_week(meg).text_at("version")
     statuses = simulate(only: [], () => tasks.map_index(2, i => {
       reply = if i == 0 {
