@@ -287,12 +287,14 @@ version does, accounts, requests that race, and crashes.
 - src/privacy.tests plays each scene with different records for one grower, and compares all that
   another grower or a plant is sent. In its shared weeks the outsider earns no bonus, since a bonus
   does say something about the others (see the limits above).
-- test/run.py settles and corrects a week of 5,000 flocks on the built server, and compares their pay
-  with a model in exact fractions. It checks each adjustment's changes, pays that week out, and checks
-  each payout against its payments. It also floods the server from one plant, and opens data that was
-  saved before rates had a history, before there were pay runs, before adjustments had changes, and
-  before slips were refused. It follows the first three steps for upgrading, with a reopened flock whose
-  pay stays, rises or falls.
+- test/large_week.py settles and corrects a week of 5,000 flocks on the built server, and compares their
+  pay with a model in exact fractions. It checks each adjustment's changes, pays that week out, and
+  checks each payout against its payments.
+- test/limits.py fills one account's quota of entries for a flock, and floods the server from one plant.
+- test/older_data.py opens data that was saved before rates had a history, before there were pay runs,
+  before adjustments had changes, and before slips were refused.
+- test/upgrade_steps.py follows the first three steps for upgrading, with a reopened flock whose pay
+  stays, rises or falls.
 - Measured by hand, a run that paid 5,000 growers for 300,000 payments took about 0.1 s. Closing a
   week of 30,000 flocks took about a second, which is near the most that a change is allowed. A week
   of 45,000 couldn't be closed: it got 422 `over_cpu`, and nothing was saved.
