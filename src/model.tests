@@ -4,7 +4,7 @@
 //
 // The model is written from README.md, in whole kilograms and cents, and calls none of the code.
 import json
-import server/scenarios { Reply, kill, start }
+import server/scenarios { Reply, TestClient, kill, start }
 import ./scenes {
   Company, Person, add_account, close_as_read, close_week, columns, company, correct_as_read,
   correct_week, deliver, lend, log_birds, log_feed, next_payouts, next_version, place, reopen_flock,
@@ -43,20 +43,22 @@ table Loan | cents: Int {
 // It picks an advance, a payout or one of the manager's readings in the same way.
 type Pick = Int where 0 <= it <= 3
 
-type Actor = manager | owner
-type Sender = manager | plant
+// Who sends a request about a flock. Its owner is its grower.
+type Author = manager | owner | plant
+type ManagerOrOwner = Author where it is not :plant
+type ManagerOrPlant = Author where it is not :owner
 
 type Step =
   | raise(Grower, Week, Feed)
   | twin(Pick)
   | feed(Pick)
-  | feed_on_load_date(Pick, Week, Actor)
-  | death(Pick, Actor)
+  | feed_on_load_date(Pick, Week, ManagerOrOwner)
+  | death(Pick, ManagerOrOwner)
   | chick(Pick)
   | loss(Pick)
-  | load(Pick, Week, Sender)
+  | load(Pick, Week, ManagerOrPlant)
   | overweight_load(Pick, Week)
-  | void(Pick, Pick, Actor)
+  | void(Pick, Pick, ManagerOrOwner)
   | reopen(Pick)
   | rates(Week, Tariff)
   | close(Week)
@@ -73,39 +75,50 @@ type Step =
 
 type Steps = List<Step> where it.size <= 24
 
-// `birds` is how many it adds to those that are unaccounted for. `dated` is the week on whose load
-// date a plant or the owner says that it happened.
-data Line {
+// ## The model
+
+// `birds` is how many it adds to those that are unaccounted for, and only a load has a `weight`.
+// It's dated on the load date of `week`, or before any load if that's none.
+data Entry {
   made: Reply,
+  by: Author,
   birds: Int = 0,
   feed: Int = 0,
   weight: Int = 0,
   week: Week? = none,
-  dated: Week? = none,
-  is_owners: Bool = false,
 }
 
-data Batch { path: Text, grower: Grower, lines: List<Line> = [], paid: Int? = none }
+data Flock { path: Text, grower: Grower, entries: List<Entry> = [], paid: Int? = none }
 
-fn Batch.unaccounted(self) -> Int { 5_000 + @lines.sum(it => it.birds) }
-fn Batch.feed(self) -> Int { @lines.sum(it => it.feed) }
-fn Batch.weight(self) -> Int { @lines.sum(it => it.weight) }
-fn Batch.week(self) -> Week? { @lines.filter_map(it => it.week).max_by(it => Int(it)) }
+fn Flock.unaccounted(self) -> Int { 5_000 + @entries.sum(it => it.birds) }
+fn Flock.feed(self) -> Int { @entries.sum(it => it.feed) }
+fn Flock.weight(self) -> Int { @entries.sum(it => it.weight) }
 
-fn Batch.is_finished_before(self, week: Week) -> Bool {
+fn Flock.week(self) -> Week? {
+  @entries.filter(it => it.weight > 0).filter_map(it => it.week).max_by(it => Int(it))
+}
+
+fn Flock.is_finished_before(self, week: Week) -> Bool {
   @unaccounted() == 0 and @week() is some(last) and Int(last) < Int(week)
 }
 
-// The error for adding or voiding a line, if there should be one.
-fn Batch.refusal(self, line: Line, by_owner: Bool) -> Text? {
-  if by_owner and not line.is_owners { return "not_allowed" }
-  if @paid is not none { return "flock_paid" }
-  if by_owner and line.birds != 0 and @week() is not none { return "needs_manager" }
+type Action = add | void
+
+// The status and error for adding or voiding an entry, if it should be refused.
+fn Flock.refusal(self, action: Action, entry: Entry, by: Author) -> Text? {
+  if by is not :manager and by != entry.by { return "403 not_allowed" }
+  if @paid is not none { return "409 flock_paid" }
+  if by is :manager { return none }
+  if by is :owner and entry.birds != 0 and @week() is not none { return "409 needs_manager" }
+  if action is :add and entry.week is some(week) and @is_finished_before(week) {
+    return "409 flock_finished"
+  }
+
   none
 }
 
 // `average` is in thousandths.
-data Slip {
+data Payment {
   grower: Grower,
   flock: Text,
   kind: Text,
@@ -116,7 +129,7 @@ data Slip {
 }
 
 // The changes that it should list, as in "bonus 600.00 200.00".
-fn Slip.changes_since(self, earlier: Slip) -> List<Text> {
+fn Payment.changes_since(self, earlier: Payment) -> List<Text> {
   var listed = List<Text>()
   for i, (name, now) in @figures {
     was = earlier.figures[i].1
@@ -140,12 +153,12 @@ fn dues(reading: Reply) -> List<(Text, Text)> {
   all.filter(it => it.1 != "null")
 }
 
-data Lent { made: Reply, grower: Grower, cents: Int, stands: Bool = true }
+data Advance { made: Reply, grower: Grower, cents: Int, stands: Bool = true }
 
-// `covers` has the positions of its slips.
-data Sent { grower: Grower, covers: List<Int>, recovered: Int, cents: Int, stands: Bool = true }
+// `covers` has the positions of its payments.
+data Payout { grower: Grower, covers: List<Int>, recovered: Int, cents: Int, stands: Bool = true }
 
-fn Sent.row(self) -> Text {
+fn Payout.row(self) -> Text {
   "{@grower.name} {decimal(@recovered, 2)} {decimal(@cents, 2)}"
 }
 
@@ -155,13 +168,13 @@ data RunReading { version: Text, rows: List<Text>, made: Int }
 data Model {
   people: Company,
   growers: List<Person>,
-  flocks: List<Batch> = [],
+  flocks: List<Flock> = [],
   tariffs: List<Tariff?> = [none, none],
   closed: List<Week> = [],
-  slips: List<Slip> = [],
+  payments: List<Payment> = [],
   readings: List<Reply> = [],
-  advances: List<Lent> = [],
-  payouts: List<Sent> = [],
+  advances: List<Advance> = [],
+  payouts: List<Payout> = [],
   run_readings: List<RunReading> = [],
 }
 
@@ -185,7 +198,7 @@ fn Model.settle(edit self, week: Week, tariff: Tariff) {
 
     others = Grower.all.count(grower => rivals.any(it => it.grower == grower))
     average = if others >= 2 { some(rounded(1_000 * feed, weight)) } else { none }
-    @slips.push(Slip {
+    @payments.push(Payment {
       grower: flock.grower,
       flock: flock.path,
       kind: if flock.paid is none { "settlement" } else { "adjustment" },
@@ -208,18 +221,18 @@ fn Model.settle(edit self, week: Week, tariff: Tariff) {
 }
 
 // The server has to have settled the week. Returns the payments that this made.
-fn Model.expect_settled(edit self, week: Week, tariff: Tariff, reply: Reply) -> List<Slip> {
-  earlier = @slips.size
+fn Model.expect_settled(edit self, week: Week, tariff: Tariff, reply: Reply) -> List<Payment> {
+  earlier = @payments.size
   @settle(week, tariff)
   @closed.push(week)
-  expect reply.int_at("payments") == @slips.size - earlier
-  expect reply.json_at("total") == decimal(@slips[earlier..].sum(it => it.cents), 2)
+  expect reply.int_at("payments") == @payments.size - earlier
+  expect reply.json_at("total") == decimal(@payments[earlier..].sum(it => it.cents), 2)
   expect reply.int_at("held.size")
     == @flocks.count(it => it.week() == week and it.unaccounted() != 0)
-  copy @slips[earlier..]
+  copy @payments[earlier..]
 }
 
-fn Model.standing(self, grower: Grower) -> List<Sent> {
+fn Model.standing(self, grower: Grower) -> List<Payout> {
   @payouts.filter(it => it.grower == grower and it.stands)
 }
 
@@ -229,210 +242,244 @@ fn Model.debt(self, grower: Grower) -> Int {
 }
 
 // It adds up the uncovered payments one by one, where the server goes by totals.
-fn Model.next_run(self) -> List<Sent> {
+fn Model.next_run(self) -> List<Payout> {
   Grower.all.filter_map(grower => {
-    covers = List.filled_by(@slips.size, i => i).filter(i => {
-      @slips[i].grower == grower and not @standing(grower).any(it => it.covers.has(i))
+    covers = List.filled_by(@payments.size, i => i).filter(i => {
+      @payments[i].grower == grower and not @standing(grower).any(it => it.covers.has(i))
     })
 
-    owed = covers.sum(i => @slips[i].cents)
+    owed = covers.sum(i => @payments[i].cents)
     recovered = min(@debt(grower), owed / 4)
     if owed > 0 {
-      some(Sent { grower, covers, recovered, cents: owed - recovered })
+      some(Payout { grower, covers, recovered, cents: owed - recovered })
     } else {
       none
     }
   })
 }
 
-// The server has to have accepted the entry, unless the model refuses it.
-fn Model.record(edit self, at: Int, take line: Line) {
-  if @flocks[at].refusal(line, line.is_owners) is some(code) {
-    expect line.made.status() == 409 and line.made.text_at("error") == code
-  } else if line.dated is some(week) and @flocks[at].is_finished_before(week) {
-    expect line.made.status() == 409 and line.made.text_at("error") == "flock_finished"
-  } else {
-    expect line.made.status() == 201
-    @flocks[at].lines.push(line)
+// The position of the item that's this far back from the newest of `count`.
+fn position(back: Pick, count: Int) -> Int { count - 1 - back % count }
+
+fn Model.pick(self, back: Pick) -> Int { position(back, @flocks.size) }
+
+fn Model.client(self, author: Author, at: Int) -> TestClient {
+  match author {
+    :manager => @people.meg
+    :owner => @growers[Int(@flocks[at].grower)].client
+    :plant => @people.plant.client
   }
 }
 
-fn Model.pick(self, pick: Pick) -> Int { @flocks.size - 1 - pick % @flocks.size }
+// ## Steps
 
-fn Model.owner(self, at: Int) -> scenarios.TestClient { @growers[Int(@flocks[at].grower)].client }
-
-fn Model.client(self, actor: Actor, at: Int) -> scenarios.TestClient {
-  if actor is :owner { @owner(at) } else { @people.meg }
-}
-
+// Each step is taken on the server, whose reply has to be what the model expects, and on the model.
 fn Model.take_step(edit self, step: Step) {
-  (meg, plant) = (copy @people.meg, copy @people.plant.client)
   match step {
-    :raise(grower, week, feed) => {
-      path = place(meg, @growers[Int(grower)], 5_000)
-      @flocks.push(Batch { path, grower })
-      at = @pick(0)
-      if feed.kg > 0 {
-        @record(at, Line {
-          made: log_feed(@owner(at), path, feed.kg),
-          feed: feed.kg,
-          is_owners: true,
-        })
-      }
-
-      made = deliver(plant, path, 5_000, 10_000, week.load_date)
-      @record(at, Line { made, birds: -5_000, weight: 10_000, week })
-    }
-    :twin(pick) => {
-      flock = @flocks[@pick(pick)]
-      house = meg.get(flock.path).text_at("house").upper_ascii()
-      refused = scenes.try_place(meg, @growers[Int(flock.grower)], 5_000, house: house)
-      expect refused.text_at("error") == "already_placed"
-    }
-    :feed(pick) => {
-      at = @pick(pick)
-      @record(at, Line {
-        made: log_feed(@owner(at), @flocks[at].path, 701),
-        feed: 701,
-        is_owners: true,
-      })
-    }
-    :feed_on_load_date(pick, week, actor) => {
-      at = @pick(pick)
-      made = log_feed(@client(actor, at), @flocks[at].path, 53, week.load_date)
-      dated = if actor is :owner { some(week) } else { none }
-      @record(at, Line { made, feed: 53, dated, is_owners: actor is :owner })
-    }
-    :death(pick, actor) => {
-      at = @pick(pick)
-      made = log_birds(@client(actor, at), @flocks[at].path, "deaths", 1)
-      @record(at, Line { made, birds: -1, is_owners: actor is :owner })
-    }
-    :chick(pick) => {
-      at = @pick(pick)
-      @record(at, Line { made: log_birds(meg, @flocks[at].path, "placements", 1), birds: 1 })
-    }
-    :loss(pick) => {
-      at = @pick(pick)
-      @record(at, Line { made: log_birds(meg, @flocks[at].path, "losses", 1), birds: -1 })
-    }
-    :load(pick, week, sender) => {
-      at = @pick(pick)
-      by = if sender is :plant { plant } else { meg }
-      made = deliver(by, @flocks[at].path, 1, 3, week.load_date)
-      dated = if sender is :plant { some(week) } else { none }
-      @record(at, Line { made, birds: -1, weight: 3, week, dated })
-    }
-    :overweight_load(pick, week) => {
-      flock = @flocks[@pick(pick)]
-      refused = deliver(plant, flock.path, 1, 8, week.load_date)
-      expect refused.status() == if flock.paid is none { 400 } else { 409 }
-    }
-    :void(pick, back, actor) => {
-      by = @client(actor, @pick(pick))
-      edit flock = @flocks[@pick(pick)]
-      if flock.lines.is_empty() { return }
-      at = flock.lines.size - 1 - back % flock.lines.size
-      reply = void_entry(by, flock.lines[at].made)
-      if flock.refusal(flock.lines[at], actor is :owner) is some(code) {
-        expect reply.status() == if code == "not_allowed" { 403 } else { 409 }
-        expect reply.text_at("error") == code
-      } else {
-        expect reply.status() == 200
-        _ = flock.lines.remove(at)
-      }
-    }
-    :reopen(pick) => {
-      edit flock = @flocks[@pick(pick)]
-      expect reopen_flock(meg, flock.path).status() == if flock.paid is none { 409 } else { 200 }
-      paid = flock.paid.take() else return
-      @slips.push(Slip { grower: flock.grower, flock: flock.path, kind: "reversal", cents: -paid })
-    }
-    :rates(week, tariff) => {
-      rates = "\{\"base_per_kg\":{decimal(tariff.base, 2)},\"bonus_per_kg_saved\":{decimal(tariff.bonus, 2)},\"max_bonus_per_kg\":{decimal(tariff.ceiling, 2)}}"
-      expect meg.put("/rates/{week.monday}", rates).status() == 200
-      @tariffs[Int(week)] = tariff
-    }
-    :close(week) | :correct(week) => {
-      is_close = step is :close(_)
-      reply = if is_close { close_week(meg, week.monday) } else { correct_week(meg, week.monday) }
-      if is_close != @closed.has(week) and @tariff(week) is some(tariff) {
-        _ = @expect_settled(week, tariff, reply)
-      } else {
-        expect reply.status() == 409
-      }
-    }
-    :read(week) => if @tariff(week) is not none { @readings.push(meg.get("/weeks/{week.monday}")) }
-    :settle_as_read(week, back) => {
-      seen = copy @readings[@readings.size - 1 - back % @readings.size]
-      now = meg.get("/weeks/{week.monday}")
-      reply = if @closed.has(week) {
-        correct_as_read(meg, week.monday, seen.text_at("version"))
-      } else {
-        close_as_read(meg, week.monday, seen.text_at("version"))
-      }
-
-      match @tariff(week) {
-        none => expect reply.text_at("error") == "no_rates"
-        some(_) if shown(now) != shown(seen) => expect reply.text_at("error") == "week_changed"
-        some(tariff) => {
-          paid = @expect_settled(week, tariff, reply)
-          expect paid.map(it => (copy it.flock, decimal(it.cents, 2))) == dues(seen)
-        }
-      }
-    }
-    :lend(grower, loan) => {
-      made = lend(meg, @growers[Int(grower)], decimal(loan.cents, 2))
-      @advances.push(Lent { made, grower, cents: loan.cents })
-    }
-    :void_advance(back) => {
-      if @advances.is_empty() { return }
-      at = @advances.size - 1 - back % @advances.size
-      reply = void_advance(meg, @advances[at].made)
-      if not @advances[at].stands {
-        expect reply.text_at("error") == "already_voided"
-      } else if @debt(@advances[at].grower) - @advances[at].cents < 0 {
-        expect reply.text_at("error") == "advance_recovered"
-      } else {
-        @advances[at].stands = false
-      }
-    }
-    :read_run => {
-      rows = @next_run().map(it => it.row())
-      expect next_payouts(meg) == rows
-      @run_readings.push(RunReading { version: next_version(meg), rows, made: @payouts.size })
-    }
-    :run_as_read(back) => {
-      seen = copy @run_readings[@run_readings.size - 1 - back % @run_readings.size]
-      (reply, due) = (run_as_read(meg, seen.version), @next_run())
-      if seen.made != @payouts.size or seen.rows != due.map(it => it.row()) {
-        expect reply.text_at("error") == "run_changed"
-      } else if due.is_empty() {
-        expect reply.text_at("error") == "nothing_owed"
-      } else {
-        expect reply.int_at("payouts") == due.size
-        expect reply.json_at("total") == decimal(due.sum(it => it.cents), 2)
-        @payouts += due
-      }
-    }
+    :raise(grower, week, feed) => @raise(grower, week, feed)
+    :twin(pick) => @place_twin(@pick(pick))
+    :feed(pick) => @add_feed(@pick(pick), :owner, 701)
+    :feed_on_load_date(pick, week, by) => @add_feed(@pick(pick), by, 53, week)
+    :death(pick, by) => @add_bird(@pick(pick), by, "deaths", unaccounted: -1)
+    :chick(pick) => @add_bird(@pick(pick), :manager, "placements", unaccounted: 1)
+    :loss(pick) => @add_bird(@pick(pick), :manager, "losses", unaccounted: -1)
+    :load(pick, week, by) => @add_load(@pick(pick), by, week, birds: 1, kg: 3)
+    :overweight_load(pick, week) => @add_overweight_load(@pick(pick), week)
+    :void(pick, back, by) => @void_entry(@pick(pick), back, by)
+    :reopen(pick) => @reopen(@pick(pick))
+    :rates(week, tariff) => @set_rates(week, tariff)
+    :close(week) => @close(week)
+    :correct(week) => @correct(week)
+    :read(week) => @read(week)
+    :settle_as_read(week, back) => @settle_as_read(week, back)
+    :lend(grower, loan) => @lend(grower, loan)
+    :void_advance(back) => @void_advance(back)
+    :read_run => @read_run()
+    :run_as_read(back) => @run_as_read(back)
     :run => {
-      @take_step(:read_run)
-      @take_step(:run_as_read(0))
+      @read_run()
+      @run_as_read(0)
     }
-    :void_payout(pick) => {
-      if @payouts.is_empty() { return }
-      back = pick % @payouts.size
-      reply = void_payout(meg, meg.get("/payouts").text_at("items.{back}.id"))
-      edit voided = @payouts[@payouts.size - 1 - back]
-      expect reply.status() == if voided.stands { 200 } else { 409 }
-      voided.stands = false
-    }
+    :void_payout(back) => @void_payout(back)
     :crash => {
       kill()
       start([])
     }
   }
 }
+
+// ## Steps on a flock, which is the one at `at`
+
+fn Model.raise(edit self, grower: Grower, week: Week, feed: Feed) {
+  @flocks.push(Flock { path: place(@people.meg, @growers[Int(grower)], 5_000), grower })
+  at = @pick(0)
+  if feed.kg > 0 { @add_feed(at, :owner, feed.kg) }
+  @add_load(at, :plant, week, birds: 5_000, kg: 10_000)
+}
+
+fn Model.place_twin(self, at: Int) {
+  flock = @flocks[at]
+  house = @people.meg.get(flock.path).text_at("house").upper_ascii()
+  refused = scenes.try_place(@people.meg, @growers[Int(flock.grower)], 5_000, house: house)
+  expect refused.text_at("error") == "already_placed"
+}
+
+// The server has to have accepted the entry, unless the model refuses it.
+fn Model.record(edit self, at: Int, take entry: Entry) {
+  if @flocks[at].refusal(:add, entry, entry.by) is some(expected) {
+    expect scenes.refusal(entry.made) == expected
+  } else {
+    expect entry.made.status() == 201
+    @flocks[at].entries.push(entry)
+  }
+}
+
+fn Model.add_feed(edit self, at: Int, by: Author, kg: Int, week: Week? = none) {
+  made = log_feed(@client(by, at), @flocks[at].path, kg, week?.load_date else "2027-02-01")
+  @record(at, Entry { made, by, feed: kg, week })
+}
+
+fn Model.add_bird(edit self, at: Int, by: Author, kind: Str, unaccounted: Int) {
+  made = log_birds(@client(by, at), @flocks[at].path, kind, 1)
+  @record(at, Entry { made, by, birds: unaccounted })
+}
+
+fn Model.add_load(edit self, at: Int, by: Author, week: Week, birds: Int, kg: Int) {
+  made = deliver(@client(by, at), @flocks[at].path, birds, kg, week.load_date)
+  @record(at, Entry { made, by, birds: -birds, weight: kg, week })
+}
+
+fn Model.add_overweight_load(self, at: Int, week: Week) {
+  refused = deliver(@people.plant.client, @flocks[at].path, 1, 8, week.load_date)
+  expect refused.status() == if @flocks[at].paid is none { 400 } else { 409 }
+}
+
+fn Model.void_entry(edit self, at: Int, back: Pick, by: Author) {
+  client = @client(by, at)
+  edit flock = @flocks[at]
+  if flock.entries.is_empty() { return }
+  picked = position(back, flock.entries.size)
+  reply = void_entry(client, flock.entries[picked].made)
+  if flock.refusal(:void, flock.entries[picked], by) is some(expected) {
+    expect scenes.refusal(reply) == expected
+  } else {
+    expect reply.status() == 200
+    _ = flock.entries.remove(picked)
+  }
+}
+
+fn Model.reopen(edit self, at: Int) {
+  edit flock = @flocks[at]
+  expect reopen_flock(@people.meg, flock.path).status()
+    == if flock.paid is none { 409 } else { 200 }
+  paid = flock.paid.take() else return
+  @payments.push(Payment {
+    grower: flock.grower,
+    flock: flock.path,
+    kind: "reversal",
+    cents: -paid,
+  })
+}
+
+// ## Steps on a week
+
+fn Model.set_rates(edit self, week: Week, tariff: Tariff) {
+  rates = "\{\"base_per_kg\":{decimal(tariff.base, 2)},\"bonus_per_kg_saved\":{decimal(tariff.bonus, 2)},\"max_bonus_per_kg\":{decimal(tariff.ceiling, 2)}}"
+  expect @people.meg.put("/rates/{week.monday}", rates).status() == 200
+  @tariffs[Int(week)] = tariff
+}
+
+fn Model.close(edit self, week: Week) {
+  reply = close_week(@people.meg, week.monday)
+  if not @closed.has(week) and @tariff(week) is some(tariff) {
+    _ = @expect_settled(week, tariff, reply)
+  } else {
+    expect reply.status() == 409
+  }
+}
+
+fn Model.correct(edit self, week: Week) {
+  reply = correct_week(@people.meg, week.monday)
+  if @closed.has(week) and @tariff(week) is some(tariff) {
+    _ = @expect_settled(week, tariff, reply)
+  } else {
+    expect reply.status() == 409
+  }
+}
+
+fn Model.read(edit self, week: Week) {
+  if @tariff(week) is not none { @readings.push(@people.meg.get("/weeks/{week.monday}")) }
+}
+
+fn Model.settle_as_read(edit self, week: Week, back: Pick) {
+  seen = copy @readings[position(back, @readings.size)]
+  now = @people.meg.get("/weeks/{week.monday}")
+  reply = if @closed.has(week) {
+    correct_as_read(@people.meg, week.monday, seen.text_at("version"))
+  } else {
+    close_as_read(@people.meg, week.monday, seen.text_at("version"))
+  }
+
+  match @tariff(week) {
+    none => expect reply.text_at("error") == "no_rates"
+    some(_) if shown(now) != shown(seen) => expect reply.text_at("error") == "week_changed"
+    some(tariff) => {
+      paid = @expect_settled(week, tariff, reply)
+      expect paid.map(it => (copy it.flock, decimal(it.cents, 2))) == dues(seen)
+    }
+  }
+}
+
+// ## Steps on advances and payouts
+
+fn Model.lend(edit self, grower: Grower, loan: Loan) {
+  made = lend(@people.meg, @growers[Int(grower)], decimal(loan.cents, 2))
+  @advances.push(Advance { made, grower, cents: loan.cents })
+}
+
+fn Model.void_advance(edit self, back: Pick) {
+  if @advances.is_empty() { return }
+  at = position(back, @advances.size)
+  reply = void_advance(@people.meg, @advances[at].made)
+  if not @advances[at].stands {
+    expect reply.text_at("error") == "already_voided"
+  } else if @debt(@advances[at].grower) - @advances[at].cents < 0 {
+    expect reply.text_at("error") == "advance_recovered"
+  } else {
+    @advances[at].stands = false
+  }
+}
+
+fn Model.read_run(edit self) {
+  rows = @next_run().map(it => it.row())
+  expect next_payouts(@people.meg) == rows
+  @run_readings.push(RunReading { version: next_version(@people.meg), rows, made: @payouts.size })
+}
+
+fn Model.run_as_read(edit self, back: Pick) {
+  seen = copy @run_readings[position(back, @run_readings.size)]
+  (reply, due) = (run_as_read(@people.meg, seen.version), @next_run())
+  if seen.made != @payouts.size or seen.rows != due.map(it => it.row()) {
+    expect reply.text_at("error") == "run_changed"
+  } else if due.is_empty() {
+    expect reply.text_at("error") == "nothing_owed"
+  } else {
+    expect reply.int_at("payouts") == due.size
+    expect reply.json_at("total") == decimal(due.sum(it => it.cents), 2)
+    @payouts += due
+  }
+}
+
+fn Model.void_payout(edit self, back: Pick) {
+  if @payouts.is_empty() { return }
+  id = @people.meg.get("/payouts").text_at("items.{back % @payouts.size}.id")
+  reply = void_payout(@people.meg, id)
+  edit voided = @payouts[position(back, @payouts.size)]
+  expect reply.status() == if voided.stands { 200 } else { 409 }
+  voided.stands = false
+}
+
+// ## Comparing what each grower is shown
 
 // As it's written in JSON.
 fn decimal(units: Int?, places: Int) -> Text {
@@ -453,37 +500,38 @@ fn Model.expect_same_books(self, grower: Grower) {
     expect flocks.json_at("items.{i}.paid") == decimal(flock.paid, 2)
   }
 
-  payments = client.get("/payments?limit=200")
-  slips = @slips.filter(it => it.grower == grower).reversed()
-  expect payments.int_at("items.size") == slips.size
-  for i, slip in slips {
-    expect "/flocks/{payments.text_at("items.{i}.flock")}" == slip.flock
-    expect payments.text_at("items.{i}.kind") == slip.kind
-    expect payments.json_at("items.{i}.amount") == decimal(slip.cents, 2)
-    if slip.others is some(others) {
-      expect payments.int_at("items.{i}.statement.other_growers") == others
-      expect payments.json_at("items.{i}.statement.average") == decimal(slip.average, 3)
+  listed = client.get("/payments?limit=200")
+  payments = @payments.filter(it => it.grower == grower).reversed()
+  expect listed.int_at("items.size") == payments.size
+  for i, payment in payments {
+    expect "/flocks/{listed.text_at("items.{i}.flock")}" == payment.flock
+    expect listed.text_at("items.{i}.kind") == payment.kind
+    expect listed.json_at("items.{i}.amount") == decimal(payment.cents, 2)
+    if payment.others is some(others) {
+      expect listed.int_at("items.{i}.statement.other_growers") == others
+      expect listed.json_at("items.{i}.statement.average") == decimal(payment.average, 3)
     }
 
-    if slip.kind == "adjustment" {
-      earlier = slips[i + 1..].first_where(it => it.flock == slip.flock) else panic("it was paid")
-      expect columns(payments, ["figure", "was", "now"], "items.{i}.changes")
-        == slip.changes_since(earlier)
+    if payment.kind == "adjustment" {
+      earlier =
+        payments[i + 1..].first_where(it => it.flock == payment.flock) else panic("it was paid")
+      expect columns(listed, ["figure", "was", "now"], "items.{i}.changes")
+        == payment.changes_since(earlier)
     } else {
-      expect not payments.json_at("items.{i}").contains("changes")
+      expect not listed.json_at("items.{i}").contains("changes")
     }
   }
 }
 
 fn Model.expect_same_balance(self, grower: Grower) {
   client = @growers[Int(grower)].client
-  slips = @slips.filter(it => it.grower == grower)
-  earned = slips.sum(it => it.cents)
+  payments = @payments.filter(it => it.grower == grower)
+  earned = payments.sum(it => it.cents)
   paid_out = @standing(grower).sum(it => it.cents)
   recovered = @standing(grower).sum(it => it.recovered)
   figures = [earned, paid_out, recovered, earned - paid_out - recovered, @debt(grower)]
   listed = columns(client.get("/balances"), ["earned", "paid_out", "recovered", "owed", "debt"])
-  if slips.is_empty() and not @advances.any(it => it.grower == grower) {
+  if payments.is_empty() and not @advances.any(it => it.grower == grower) {
     expect listed.is_empty()
   } else {
     expect listed == [figures.map(cents => decimal(cents, 2)).join(" ")]
@@ -502,6 +550,8 @@ fn Model.expect_same_payouts(self, grower: Grower) {
     expect covered == own[i].covers.map(at => copy ids[at])
   }
 }
+
+// ## Tests
 
 // Every run ends by settling both weeks, so that each of its steps shows in someone's pay.
 fn run_both(steps: [Step]) {
