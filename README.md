@@ -291,8 +291,7 @@ version does, accounts, requests that race, and crashes.
   pay with a model in exact fractions. It checks each adjustment's changes, pays that week out, and
   checks each payout against its payments.
 - test/limits.py fills one account's quota of entries for a flock, and floods the server from one plant.
-- test/older_data.py opens data that was saved before rates had a history, before there were pay runs,
-  before adjustments had changes, and before slips were refused.
+- test/older_data.py opens data that five earlier builds saved.
 - test/upgrade_steps.py follows the first three steps for upgrading, with a reopened flock whose pay
   stays, rises or falls.
 - Measured by hand, a run that paid 5,000 growers for 300,000 payments took about 0.1 s. Closing a

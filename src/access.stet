@@ -332,3 +332,17 @@ pub fn read_payout(viewer: Viewer, stored: Private<Payout>) -> Payout? {
 
   if viewer.role is :plant { none } else { open(viewer, stored) }
 }
+
+// Opens an advance or a payout, which only a manager may void. Returns its grower's id, the row and
+// that grower's ledger.
+pub fn row_to_void<T: Copy + Owned>(
+  state: State,
+  viewer: Viewer,
+  stored: Private<T>?,
+) -> (Text, T, Ledger) {
+  claim if succeeds { viewer.is_manager() }
+
+  viewer.require_manager()
+  row = error.found(stored)
+  (row.owner, error.found(open(viewer, row)), ledger(state, viewer, row.owner))
+}

@@ -1,6 +1,7 @@
 // Money that was lent to a grower, to be recovered from their later pay.
-import ./entry { Reason, Voiding }
 import ./pay { Money }
+import ./reason { Reason }
+import ./voiding { Voiding }
 
 pub type Loan = Money where 0.01 <= it <= 10_000_000
 

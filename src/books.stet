@@ -6,12 +6,14 @@ import server/saved_state { Tx }
 import ./access { Found }
 import ./audit
 import ./calendar { Day }
-import ./entry { Entry, Note, Reason, Voiding }
+import ./entry { Entry, Note }
 import ./flock { Flock, NewHouse }
+import ./reason { Reason }
 import ./refusals
 import ./roles { Role }
 import ./state { State }
 import ./tally { Heading, Record, SomeBirds }
+import ./voiding { Voiding, first_voiding }
 
 pub fn require_grower(tx: Tx, id: Str) {
   if tx.members.get(id)?.role != Role.grower.level {
@@ -109,12 +111,10 @@ pub fn void_entry(edit state: State, tx: Tx, id: Str, reason: Reason) -> Entry {
 
   viewer = access.writer_for(tx)
   (standing, found) = access.entry_to_void(state, viewer, id)
-  if standing.voided is not none {
-    fail error.conflict("That entry has been voided already.", code: "already_voided")
-  }
+  mark = first_voiding(tx, standing.voided, reason, "That entry has been voided already.")
 
   spec was = standing
-  voided = Entry { ..standing, voided: Voiding { reason, by: tx.user_id, at: tx.now } }
+  voided = Entry { ..standing, voided: mark }
   var corrected = found.flock
   last_delivery = access.last_delivery(state, viewer, found.id, except: id)
   corrected.remove(standing.record, last_delivery)

@@ -1,15 +1,9 @@
 // One line in a flock's records.
-import json { Json }
 import ./calendar { Day }
 import ./tally { Record, Tally }
+import ./voiding { Voiding }
 
 pub type Note = Text where it.char_count() <= 500
-pub type Reason = Text where not it.is_blank(), "can't be blank", it.char_count() <= 500
-
-// The body of a request that undoes something.
-pub data Why is Json { reason: Reason }
-
-pub data Voiding is Json { reason: Reason, by: Text, at: Moment }
 
 // `date` is when it happened. `by` and `at` say which account entered it, and when.
 pub data Entry {

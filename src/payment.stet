@@ -1,8 +1,8 @@
 // The payments that are made for flocks, and the statements that explain them.
 import json { Json }
 import ./calendar { Week }
-import ./entry { Reason }
 import ./pay { Money, Rates }
+import ./reason { Reason }
 import ./tally { Conversion, Tally }
 
 // How a flock's pay was worked out.

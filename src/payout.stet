@@ -1,7 +1,7 @@
 // The money that growers are sent.
 import json { Json }
-import ./entry { Voiding }
 import ./pay { Money }
+import ./voiding { Voiding }
 
 // What a payout keeps toward its grower's debt, and what it sends. It never keeps over a quarter.
 pub data Split { recovered: Money, amount: Money } where 0 <= recovered.units <= amount.units / 3

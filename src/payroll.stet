@@ -9,11 +9,12 @@ import server/saved_state { Tx }
 import ./access { Viewer }
 import ./advance { Advance, Loan }
 import ./books
-import ./entry { Reason, Voiding }
 import ./pay { Money }
 import ./payout { PayRun, Payout, Split }
 import ./payout_audit { adds_up, covers_once, has_true_total }
+import ./reason { Reason }
 import ./state { State }
+import ./voiding { first_voiding }
 
 // Returns the new advance and its id.
 pub fn lend(
@@ -117,41 +118,28 @@ pub fn void_advance(edit state: State, tx: Tx, id: Str, reason: Reason) -> (Text
   claim if succeeds { payout_audit.keeps_rules(old state, state) }
 
   viewer = access.writer_for(tx)
-  viewer.require_manager()
-  stored = error.found(state.advances.get(id))
-  standing = error.found(access.read_advance(viewer, stored))
-  voided = Advance { ..standing, voided: first_voiding(tx, standing.voided, reason) }
-  var totals = access.ledger(state, viewer, stored.owner)
-  totals.remove_advance(voided.amount)
+  var (grower, row, totals) = access.row_to_void(state, viewer, state.advances.get(id))
+  row.voided = first_voiding(tx, row.voided, reason)
+  totals.remove_advance(row.amount)
 
-  state.advances.put(id, Private(stored.owner, voided))
-  state.ledgers.put(stored.owner, Private(stored.owner, totals))
-  proof payout_audit.kept_by_advance(old state, state, stored.owner)
-  (stored.owner, voided)
+  state.advances.put(id, Private(grower, row))
+  state.ledgers.put(grower, Private(grower, totals))
+  proof payout_audit.kept_by_advance(old state, state, grower)
+  (grower, row)
 }
 
 // Marks a payout as not sent, so that its payments are owed again. Returns it, and its grower's id.
+// It's apart from `void_advance`, since each has its own table, change to the ledger and lemma.
 pub fn void_payout(edit state: State, tx: Tx, id: Str, reason: Reason) -> (Text, Payout) {
   claim if succeeds { payout_audit.keeps_rules(old state, state) }
 
   viewer = access.writer_for(tx)
-  viewer.require_manager()
-  stored = error.found(state.payouts.get(id))
-  standing = error.found(access.read_payout(viewer, stored))
-  voided = Payout { ..standing, voided: first_voiding(tx, standing.voided, reason) }
-  var totals = access.ledger(state, viewer, stored.owner)
-  totals.remove_payout(voided)
+  var (grower, row, totals) = access.row_to_void(state, viewer, state.payouts.get(id))
+  row.voided = first_voiding(tx, row.voided, reason)
+  totals.remove_payout(row)
 
-  state.payouts.put(id, Private(stored.owner, voided))
-  state.ledgers.put(stored.owner, Private(stored.owner, totals))
-  proof payout_audit.kept_by_voiding(old state, state, stored.owner, id, voided)
-  (stored.owner, voided)
-}
-
-fn first_voiding(tx: Tx, earlier: Voiding?, reason: Reason) -> Voiding {
-  if earlier is not none {
-    fail error.conflict("That has been voided already.", code: "already_voided")
-  }
-
-  Voiding { reason, by: tx.user_id, at: tx.now }
+  state.payouts.put(id, Private(grower, row))
+  state.ledgers.put(grower, Private(grower, totals))
+  proof payout_audit.kept_by_voiding(old state, state, grower, id, row)
+  (grower, row)
 }

@@ -6,11 +6,11 @@ import server/saved_state { Tx }
 import ./access { Found, Viewer }
 import ./audit
 import ./calendar { Week }
-import ./entry { Reason }
 import ./pay { Money, Rates }
 import ./payment { Cause, Payment, Statement }
 import ./payout_audit
 import ./ranking { Entrant, Outcome }
+import ./reason { Reason }
 import ./report { Report }
 import ./state { ClosedWeek, Correction, State }
 import ./tally { Tally }

@@ -9,15 +9,17 @@ import server/store
 import ./advance { Advance }
 import ./audit
 import ./calendar { Day, Week }
-import ./entry { Entry, Reason, Voiding }
+import ./entry { Entry }
 import ./flock { Flock, TwinKey }
 import ./ledger { Ledger }
 import ./pay { Money, Rates }
 import ./payment { Payment }
 import ./payout { PayRun, Payout, Split }
 import ./payout_audit
+import ./reason { Reason }
 import ./roles { Role }
 import ./tally { Heading }
+import ./voiding { Voiding }
 
 // Indexes by grower list each row under this too, for a manager's lists. No account has it as an
 // id.

@@ -1,6 +1,7 @@
 #!/usr/bin/env python3
-# Opens, reads and changes the data that four older builds saved. Each archive is named for what its
-# build came before: a history of rates, pay runs, adjustments' changes, or the refusal of slips.
+# Opens, reads and changes the data that five older builds saved. Each archive is named for what its
+# build came before: a history of rates, pay runs, adjustments' changes, the refusal of slips, or the
+# move of the saved types `Voiding` and `Reason` to their own modules.
 from fractions import Fraction
 
 from harness import changes_of, server_on
@@ -95,12 +96,31 @@ def check_before_refused_slips(meg):
     assert meg.call("POST", f"{twin}/placements", chick, [409])["error"] == "already_placed"
 
 
+def check_before_voiding_moved(meg):
+    """That build saved a reason in each table that holds one. Ann's last payout recovered 2,500 of 4,000."""
+    [flock] = meg.listed("/flocks")
+    for path, reason in [
+        (f"/flocks/{flock['id']}/entries", "the wrong flock"), ("/advances", "a slip"), ("/payouts", "it bounced"),
+    ]:
+        assert [it["voided"]["reason"] for it in meg.listed(path) if "voided" in it] == [reason]
+    assert [it.get("reason") for it in meg.listed("/payments")] == [None, "a query", None]
+    assert [it["reason"] for it in meg.call("GET", "/weeks/2026-12-14")["closed"]["corrections"]] == ["a recount"]
+
+    for path in ["/payouts", "/advances"]:
+        standing, voided = meg.listed(path)
+        meg.call("POST", f"{path}/{standing['id']}/void", {"reason": "a slip"})
+        again = meg.call("POST", f"{path}/{voided['id']}/void", {"reason": "a slip"}, [409])
+        assert again["error"] == "already_voided"
+    assert [(it["owed"], it["debt"]) for it in meg.listed("/balances")] == [(10_000, 0)]
+
+
 def main():
     for archive, check in [
         ("before-rate-history.zip", check_before_rate_history),
         ("before-pay-runs.zip", check_before_pay_runs),
         ("before-changes.zip", check_before_changes),
         ("before-refused-slips.zip", check_before_refused_slips),
+        ("before-voiding-moved.zip", check_before_voiding_moved),
     ]:
         with server_on(archive) as server:
             check(server.log_in("meg"))

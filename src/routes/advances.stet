@@ -4,11 +4,12 @@ import server/http { Request, Response, SignedIn, Staff }
 import server/verbs { Verbs }
 import /src/access
 import /src/advance { Advance, Loan }
-import /src/entry { Reason, Voiding, Why }
 import /src/paging { ByGrower, Listing }
 import /src/pay { Money }
 import /src/payroll
+import /src/reason { Reason, Why }
 import /src/state { database }
+import /src/voiding { Voiding }
 
 pub fn add_routes(edit router: http.Router<Text>) {
   router.write("POST /advances", add)

@@ -6,11 +6,13 @@ import server/verbs { Verbs }
 import /src/access
 import /src/books
 import /src/calendar { Day }
-import /src/entry { Entry, Note, Reason, Voiding, Why }
+import /src/entry { Entry, Note }
 import /src/paging { Listing, Paging }
+import /src/reason { Reason, Why }
 import /src/refusals { LoadKg }
 import /src/state { database }
 import /src/tally { Kg, Record, SomeBirds, SomeMass }
+import /src/voiding { Voiding }
 
 pub fn add_routes(edit router: http.Router<Text>) {
   router.write("POST /flocks/:id/placements", add_placement)

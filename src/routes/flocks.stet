@@ -6,10 +6,10 @@ import server/verbs { Verbs }
 import /src/access { Found }
 import /src/books
 import /src/calendar { Day }
-import /src/entry { Why }
 import /src/flock { NewHouse, Status }
 import /src/paging { Listing, PageSize, Paging }
 import /src/pay { Money }
+import /src/reason { Why }
 import /src/settlement
 import /src/state { database }
 import /src/tally { Conversion, SomeBirds, Tally }

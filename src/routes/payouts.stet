@@ -4,12 +4,13 @@ import server/http { Request, Response, SignedIn, Staff }
 import server/members { Members }
 import server/verbs { Verbs }
 import /src/access
-import /src/entry { Voiding, Why }
 import /src/paging { Listing, PageSize }
 import /src/pay { Money }
 import /src/payout { Payout, Split }
 import /src/payroll
+import /src/reason { Why }
 import /src/state { database }
+import /src/voiding { Voiding }
 
 pub fn add_routes(edit router: http.Router<Text>) {
   router.read("GET /payouts", list)

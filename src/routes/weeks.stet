@@ -6,8 +6,8 @@ import server/http { Request, Response, SignedIn, Staff }
 import server/verbs { Verbs }
 import /src/access
 import /src/calendar { Week }
-import /src/entry { Reason }
 import /src/paging { Listing, Paging }
+import /src/reason { Reason }
 import /src/report { Report }
 import /src/settlement
 import /src/state { database }
