@@ -9,6 +9,7 @@ import server/saved_state { Tx }
 import ./access { Viewer }
 import ./advance { Advance, Loan }
 import ./books
+import ./ids
 import ./pay { Money }
 import ./payout { PayRun, Payout, Split }
 import ./payout_audit { adds_up, covers_once, has_true_total }
@@ -83,10 +84,6 @@ pub fn run(edit state: State, edit tx: Tx, version: Str) -> (Text, PayRun) {
   (id, made)
 }
 
-// A payout's id is this and then its grower's id. As with a payment's, an id of its own would tell
-// a grower how many others were paid before them.
-pub fn payout_prefix(run_id: Str) -> Str { run_id.first_bytes(14) }
-
 fn pay_grower(edit state: State, tx: Tx, run_id: Str, grower: Str) {
   claim if succeeds {
     payout_audit.only_adds_payouts(old state, state, tx.user_id, tx.now)
@@ -105,7 +102,7 @@ fn pay_grower(edit state: State, tx: Tx, run_id: Str, grower: Str) {
     totals.paid_out.units + totals.recovered.units == payout_audit.sum_earned(state, grower)
   }
 
-  id = "{payout_prefix(run_id)}{grower}"
+  id = ids.payout_id(run_id, grower)
   made = Payout { run: run_id, periods, split, by: tx.user_id, at: tx.now }
   spec saved = made
   state.payouts.insert(id, Private(grower, made))

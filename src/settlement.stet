@@ -6,6 +6,7 @@ import server/saved_state { Tx }
 import ./access { Found, Viewer }
 import ./audit
 import ./calendar { Week }
+import ./ids { payment_id }
 import ./pay { Money, Rates }
 import ./payment { Cause, Payment, Statement }
 import ./payout_audit
@@ -163,7 +164,7 @@ fn pay_what_is_due(edit state: State, edit tx: Tx, week: Week, version: Text?) -
   proof audit.settling_starts(start, week)
 
   var summary = Summary {}
-  batch = tx.new_id()
+  change_id = tx.new_id()
   for at, line in current {
     // Both audits pass after each payment, and not just at the end.
     invariant if audit.passes(start) { audit.passes(state) }
@@ -175,7 +176,7 @@ fn pay_what_is_due(edit state: State, edit tx: Tx, week: Week, version: Text?) -
     spec was = state
     if line.statement is none { summary.held.push(line.found.id) }
     if line.statement is some(statement) and line.due() is not none {
-      summary.total += pay_flock(edit state, tx, batch, line.found.id, statement)
+      summary.total += pay_flock(edit state, tx, change_id, line.found.id, statement)
       summary.payments += 1
       proof audit.settling_pays(start, was, state, week, ids, at, statement)
     } else {
@@ -188,7 +189,7 @@ fn pay_what_is_due(edit state: State, edit tx: Tx, week: Week, version: Text?) -
 }
 
 // Returns the payment's amount.
-fn pay_flock(edit state: State, tx: Tx, batch: Str, id: Str, statement: Statement) -> Money {
+fn pay_flock(edit state: State, tx: Tx, change_id: Str, id: Str, statement: Statement) -> Money {
   claim if succeeds { audit.pays_one_flock(old state, state, id, statement) }
   claim if succeeds and audit.passes(old state) { audit.passes(state) }
   claim if succeeds and payout_audit.adds_up(old state) { payout_audit.adds_up(state) }
@@ -201,7 +202,7 @@ fn pay_flock(edit state: State, tx: Tx, batch: Str, id: Str, statement: Statemen
   }
 
   amount = found.flock.settle(statement.earned())
-  save_payment(edit state, tx, batch, found, amount, cause)
+  save_payment(edit state, tx, change_id, found, amount, cause)
   amount
 }
 
@@ -212,20 +213,19 @@ pub fn reopen(edit state: State, edit tx: Tx, id: Str, reason: Reason) {
   viewer.require_manager()
   var found = access.flock(state, viewer, id)
   amount = found.flock.reopen()
-  batch = tx.new_id()
-  save_payment(edit state, tx, batch, found, amount, :reversal(reason))
-}
-
-// A change pays each flock at most once, so it takes one new id, `batch`, for all of its payments.
-// An id for each would count upward, and tell a grower how many other flocks were paid before
-// theirs. The first 14 digits of an id say when it was made, so these sort by time and then by
-// flock.
-fn payment_id(batch: Str, flock_id: Str) -> Text {
-  "{batch.first_bytes(14)}{flock_id.first_bytes(18)}"
+  change_id = tx.new_id()
+  save_payment(edit state, tx, change_id, found, amount, :reversal(reason))
 }
 
 // Saves a payment along with the flock that it has changed.
-fn save_payment(edit state: State, tx: Tx, batch: Str, found: Found, amount: Money, cause: Cause) {
+fn save_payment(
+  edit state: State,
+  tx: Tx,
+  change_id: Str,
+  found: Found,
+  amount: Money,
+  cause: Cause,
+) {
   proved require audit.flock_at(state, found.id) is some(was)
     and was.tally == found.flock.tally
     and was.week == found.flock.week
@@ -250,7 +250,7 @@ fn save_payment(edit state: State, tx: Tx, batch: Str, found: Found, amount: Mon
   }
 
   week = found.flock.week else panic("only a flock that was processed is paid")
-  id = payment_id(batch, found.id)
+  id = payment_id(change_id, found.id)
   period = access.ledger(state, access.writer_for(tx), found.grower).period
   made = Payment { flock: found.id, week, amount, cause, by: tx.user_id, at: tx.now, period }
   spec saved = made

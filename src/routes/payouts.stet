@@ -4,6 +4,7 @@ import server/http { Request, Response, SignedIn, Staff }
 import server/members { Members }
 import server/verbs { Verbs }
 import /src/access
+import /src/ids
 import /src/paging { Listing, PageSize }
 import /src/pay { Money }
 import /src/payout { Payout, Split }
@@ -48,7 +49,7 @@ fn list(caller: SignedIn<Text>, request: Request, wanted: Wanted) -> Listing<Pay
     viewer = access.viewer_for(caller)
     rows = state.payouts
       .all_with_key(it => it.grower, viewer.listed_grower(wanted.grower))
-      .with_prefix(payroll.payout_prefix(wanted.run else ""))
+      .with_prefix(ids.time_of(wanted.run else ""))
     rows.reversed().page(wanted.from, wanted.limit, (id, stored) => {
       made = try access.read_payout(viewer, stored)
       is_wanted = wanted.run is none or wanted.run == made.run
