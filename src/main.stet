@@ -1,7 +1,8 @@
 // A service that records broiler flocks, reconciles their bird counts and settles their pay.
-// routes/ has the handlers, state.stet has the data, and access.stet says who may do what.
-// books.stet changes a flock's records, refusals.stet says why a new entry is refused, and
-// settlement.stet pays for a flock. payroll.stet records the money that growers are lent and sent.
+// routes/ has the handlers, state.stet has the data, and state_rules.stet has the rules that
+// `State.rules` runs on each change. access.stet says who may do what. books.stet changes a flock's
+// records, refusals.stet says why a new entry is refused, and settlement.stet pays for a flock.
+// payroll.stet records the money that growers are lent and sent.
 //
 // What must never happen, and what stops it:
 // - A flock is paid before its birds reconcile. The claim on `Flock` rules that out.
@@ -11,7 +12,8 @@
 // - A flock that reconciles is left out of its week's pay. See `audit.pays_weeks_in_full`.
 // - A flock is paid with no close or correction to show for it. See `audit.pays_only_on_record`.
 // - A close or a correction with a version pays what the manager didn't read. `pay_what_is_due` in
-//   settlement.stet compares the version with the very lines that it pays.
+//   settlement.stet compares the version with the very lines that it pays, and
+//   `settling_pays_what_was_due` proves that it pays what they have as due.
 // - An adjustment's changes don't add up to its amount, or alter later. `changes_for` in
 //   routes/payments.stet checks the sum, and reads just two payments, which never change.
 // - A load is saved that weighs under 0.75 or over 7 kg a bird. `State.rules` refuses it.

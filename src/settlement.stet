@@ -38,13 +38,8 @@ spec fn Line.is_for(self, state: State, week: Week, id: Text) -> Bool {
 }
 
 // A change that settles a week as the audit requires pays each flock just what its line had as due.
-pub proof fn settling_pays_what_was_due(
-  before: State,
-  after: State,
-  week: Week,
-  id: Text,
-  line: Line,
-) {
+// README.md's promise that a version pays what was read rests on this, through `pay_what_is_due`.
+proof fn settling_pays_what_was_due(before: State, after: State, week: Week, id: Text, line: Line) {
   require audit.flocks_of(before, week).has(id), line.is_for(before, week, id)
   require audit.pays_only_what_is_owed(before, after), audit.pays_whole_week(before, after, week)
   claim audit.pays_just(before, after, id, line.due())
@@ -144,7 +139,14 @@ fn pay_what_is_due(edit state: State, edit tx: Tx, week: Week, version: Text?) -
   claim if succeeds { audit.pays_just_one_week(old state, state, week) }
   claim if succeeds { audit.only_pays(old state, state, tx.user_id, tx.now) }
 
-  // With a version, it pays only if that's the version of the week's report.
+  // It pays each flock what the week's report has as due. With a version, it pays only if that's
+  // the report's version.
+  claim if succeeds {
+    every line in lines(old state, access.writer_for(old tx), week) {
+      audit.pays_just(old state, state, line.found.id, line.due())
+    }
+  }
+
   claim if succeeds and version is some(seen) {
     seen == Report(old state, week, lines(old state, access.writer_for(old tx), week)).version()
   }
@@ -185,6 +187,10 @@ fn pay_what_is_due(edit state: State, edit tx: Tx, week: Week, version: Text?) -
   }
 
   proof audit.settling_ends(start, state, week, ids)
+  prove every i, line in current { audit.pays_just(start, state, line.found.id, line.due()) } by {
+    settling_pays_what_was_due(start, state, week, ids[i], line)
+  }
+
   summary
 }
 
