@@ -1,108 +1,96 @@
 # Broiler flock settlement
-An HTTP service that settles the pay of contract chicken growers. A manager places chicks and sets
-rates, growers log feed and deaths, and plants post the birds that they receive. When the manager
-closes a week, each flock whose birds reconcile is paid by weight, with a bonus for converting feed
-better than the other growers did. A pay run then says what to send each grower, less part of any
-advance, and records it. The service doesn't move money.
+This is an HTTP service that works out the pay of contract growers, who raise flocks of chickens for
+meat. A manager places chicks with a grower and sets the rates of pay. The grower logs the flock's feed
+and deaths, and a processing plant posts each load of birds that it receives. The manager then closes
+the week, which pays each flock by its weight, with a bonus if it used feed better than the other
+growers' flocks did. A pay run says what to send each grower, and records it. The service doesn't move
+any money itself.
+
+## The words that it uses
+- An **entry** is one line in a flock's records. It's a placement of chicks, feed, deaths, a delivery
+  (also called a load), or a loss of birds that the manager has approved.
+- A mistaken entry is **voided**, which leaves it in view but stops it counting. One that hasn't been
+  voided is **standing**. The same goes for advances and payouts.
+- A flock's **conversion** is its feed divided by the live weight that was delivered, so lower is better.
+- A flock **reconciles** when its chicks equal its deaths, plus the birds received, plus its approved
+  losses. Any difference is its birds unaccounted for.
+- A flock that doesn't reconcile is **held**, which means that it isn't paid until its count is put right.
+- A **payment** records what one flock earned, with a **statement** of how that was worked out.
+- An **advance** is money that was lent to a grower. A **payout** records what a pay run sent to one
+  grower for their payments, and what it kept toward their advances.
 
 ## Running it
+Build the server, and start it with a name and a password for its first manager:
+
     stet build
     MANAGER_NAME=meg MANAGER_PASSWORD='a long password' tmp/main
 
-That adds the first manager, listens on 127.0.0.1:8080 and keeps its data in data/. HOST, PORT and
-DATA change those. In another shell, this takes one flock from its placement to its payout:
+It listens on 127.0.0.1:8080 and keeps its data in data/. Set HOST, PORT or DATA to change those.
+
+This example takes one flock from its placement to its payout. Run it in another shell, against a new
+server. It needs curl and Python.
 
 ```sh
 send() { curl -s -X "$2" "127.0.0.1:8080$3" -H "Authorization: Bearer $1" --json "$4"; echo; }
+get() { curl -s "127.0.0.1:8080$2" -H "Authorization: Bearer $1"; echo; }
 field() { python3 -c "import json, sys; print(json.load(sys.stdin)['$1'])"; }
 log_in() { curl -s 127.0.0.1:8080/login -d "name=$1&password=a+long+password" | field token; }
 
+# The manager adds a grower and a plant, sets the rates and places a flock.
 meg=$(log_in meg)
 ann_id=$(send $meg POST /accounts '{"name":"ann","password":"a long password","role":"grower"}' | field id)
 send $meg POST /accounts '{"name":"eastside","password":"a long password","role":"plant"}'
 send $meg PUT /rates/2026-01-05 '{"base_per_kg":0.2,"bonus_per_kg_saved":0.1,"max_bonus_per_kg":0.05}'
 flock=$(send $meg POST /flocks '{"grower":"'$ann_id'","house":"north","placed_on":"2026-11-02","chicks":20000}' | field id)
 
+# The grower logs feed and deaths, and the plant posts the load.
 ann=$(log_in ann)
 send $ann POST /flocks/$flock/feed '{"date":"2026-12-14","kg":85000}'
 send $ann POST /flocks/$flock/deaths '{"date":"2026-12-14","birds":600}'
 send $(log_in eastside) POST /flocks/$flock/deliveries '{"date":"2026-12-16","birds":19400,"kg":50000}'
 
-week=$(curl -s 127.0.0.1:8080/weeks/2026-12-14 -H "Authorization: Bearer $meg")
+# The manager reads the week, and closes it as it was read.
+week=$(get $meg /weeks/2026-12-14)
 echo "$week"
 send $meg POST /weeks/2026-12-14/close '{"version":"'$(echo "$week" | field version)'"}'
-curl -s 127.0.0.1:8080/payments -H "Authorization: Bearer $ann"
+get $ann /payments
 
+# The manager records an advance, reads the next pay run, and records that run.
 send $meg POST /advances '{"grower":"'$ann_id'","amount":4000,"note":"for propane"}'
-run=$(curl -s 127.0.0.1:8080/pay-runs/next -H "Authorization: Bearer $meg")
-echo "$run"  # Send Ann 7,500. The other 2,500 goes toward her advance.
+run=$(get $meg /pay-runs/next)
+echo "$run"
 send $meg POST /pay-runs '{"version":"'$(echo "$run" | field version)'"}'
-curl -s 127.0.0.1:8080/payouts -H "Authorization: Bearer $ann"
-curl -s 127.0.0.1:8080/balances -H "Authorization: Bearer $ann"
+get $ann /payouts
+get $ann /balances
 ```
 
-## Upgrading
-Back up data/ first. This build opens an earlier build's data, but that build can't open it again
-afterwards.
-
-**If you're upgrading from a build with no pay runs,** every earlier payment starts out as owed, so a
-run would have you send it all again. Take these steps in order, before any other run or advance:
-
-1. **Settle every reopened flock again, and finish your corrections.** A reopened flock's newest payment
-   in `GET /payments` is a reversal. Put its records right, so that it's `ready`, and correct its week,
-   or close that week if it's still open. Leave out only a flock that's never to be paid. Then correct
-   each week that has `needs_correction` in `GET /weeks`. If a flock can't be settled yet, wait for it:
-   go on paying by hand, and count that as sent in step 3.
-2. **Record one run, and don't send its payouts.** It stands for the money that you've already sent.
-   If it gets `nothing_owed`, just go on.
-3. **Compare each grower's `paid_out` in `GET /balances` with all the pay that you've really sent them.**
-   Do it for everyone, since a correction can change the pay of any grower in its week.
-   - If they're equal, send nothing.
-   - If you've sent nothing at all, void their payout, and the next run will pay them.
-   - If you've sent less, as when a correction raised their pay, send just the difference now. The run
-     has recorded it already, so no later run will offer it.
-   - If you've sent more, as when a correction lowered their pay, record the difference as an advance.
-     Later runs recover it.
-4. **Record what each grower still owes on a loan as an advance.**
+Ann's 50,000 kg earn her 10,000, with no bonus, since nobody else delivered that week. The run says to
+send her 7,500, and keeps the other 2,500 toward her advance, which leaves a debt of 1,500.
 
 ## How pay is worked out
 - **A flock's week** is that of its last delivery. Weeks run from Monday to Sunday, and are named by
   their Monday's date.
 - **Base pay** is live weight × `base_per_kg`.
-- **The average** is the total feed over the total live weight of the other growers' flocks in that
-  week, so it's weighted by live weight. It leaves out a flock that doesn't reconcile or has no feed
-  logged, since its figures are incomplete.
+- **The average** conversion is the total feed over the total live weight of the other growers' flocks
+  in that week, so it's weighted by live weight. It leaves out a flock that doesn't reconcile or has no
+  feed logged, since its figures are incomplete.
 - **The bonus** is the feed saved, (average × live weight − feed), × `bonus_per_kg_saved`, up to
   live weight × `max_bonus_per_kg`. A worse conversion has no penalty. Base and bonus are each
   rounded once, to the cent, with halves going up.
 - **If nobody else delivered,** or the flock has no feed logged, it gets base pay alone.
-- **A flock that doesn't reconcile is held,** and the rest of the week is paid without it.
-- **While a flock has a delivery that isn't voided, only a manager can log or void its deaths,**
-  whatever their date. Its grower gets 409 `needs_manager`, but can still log feed (see the slips
-  below). That covers a flock that's only partly collected, too, so a manager logs any deaths after its
-  first load.
-- **To pay just what you read,** send the week's `version` back with the close or the correction. It
-  goes ahead only if the week would read just the same now. Otherwise it gets 409 `week_changed`, and
-  saves nothing. Without a version, it pays by the records as they are then, seen or not.
-- **Corrections add payments, and never edit one.** A paid flock is locked. To correct it, a manager
-  reopens it, which reverses its pay, and its entries can then be voided or added to. The manager
-  then corrects the week, which settles it again by the records and rates as they are now. That pays
-  reopened, held and late flocks, and adjusts any other whose pay has moved, up or down.
 
-## Slips that are refused
-A refused request saves nothing. What an earlier build saved is read, voided and paid as before, even
-if it would be refused now.
-
-- **A new load must weigh from 0.75 to 7 kg a bird,** both included, with no rounding, even if a manager
-  posts it. Otherwise it gets 400, with `field` as `kg` and a message that gives the range.
-- **A flock can't be placed twice.** Two flocks are twins if they have the same grower, placement date
-  and house, ignoring spaces at either end and the case of A to Z. While a flock has chicks placed, even
-  if it's paid, placing its twin gets 409 `already_placed`. So does adding chicks to a twin that has
-  none. A retry with the same `Idempotency-Key` still gets its first reply. A blank house gets 400.
-- **A finished flock takes no later load or feed, except from a manager.** A flock is finished while it
-  has a standing delivery and exactly 0 birds unaccounted for. A plant's delivery or a grower's feed
-  that's dated after its last standing delivery gets 409 `flock_finished`. A paid flock gets
-  `flock_paid` instead, a 400 comes first, and `daily_limit` comes last.
+## Closing and correcting a week
+- **A close pays each flock that reconciles.** That payment is the flock's settlement. The others are
+  held, and the rest of the week is paid without them.
+- **To pay just what you read,** send the `version` from `GET /weeks/:week` back with the close or the
+  correction. It goes ahead only if the week would read just the same now. Otherwise it gets 409
+  `week_changed`, and saves nothing. Without a version, it pays by the records as they are then, seen or
+  not.
+- **A paid flock's records are locked.** To change them, a manager reopens the flock, which takes back its
+  pay with a payment called a reversal. Its entries can then be voided or added to.
+- **A correction settles a closed week again,** by the records and rates as they are now. It pays
+  reopened, held and late flocks. If any other flock's pay has moved, up or down, it pays the difference
+  as an adjustment. It only adds payments, and never edits one.
 
 ## Why a flock was adjusted
 In `GET /payments`, each adjustment has `changes`. Settlements and reversals don't. This explains an
@@ -124,7 +112,7 @@ adjustment of -400, after a late flock joined the week:
 - **It reads the same on any page, by any filter and at any later time.** Adjustments that an earlier
   build saved have it too.
 
-## What's sent
+## What's sent to growers
 - **A grower's balance** has what they've `earned`, which is all their payments, and what their
   standing payouts have `paid_out` and `recovered`. They're `owed` the rest, which may be negative.
   Their `debt` is their standing advances, less what was recovered.
@@ -139,12 +127,36 @@ adjustment of -400, after a late flock joined the week:
 - **A voided payout or advance stays listed, and stops counting.** The payout's payments are owed
   again. An advance gets 409 `advance_recovered` if voiding it would leave a negative debt.
 
+## Slips that are refused
+A refused request saves nothing. What an earlier build saved is read, voided and paid as before, even
+if it would be refused now.
+
+- **A new load must weigh from 0.75 to 7 kg a bird,** both included, with no rounding, even if a manager
+  posts it. Otherwise it gets 400, with `field` as `kg` and a message that gives the range.
+- **A flock can't be placed twice.** Two flocks are twins if they have the same grower, placement date
+  and house, ignoring spaces at either end and the case of A to Z. While a flock has chicks placed, even
+  if it's paid, placing its twin gets 409 `already_placed`. So does adding chicks to a twin that has
+  none. A retry with the same `Idempotency-Key` still gets its first reply. A blank house gets 400.
+- **A finished flock takes no later load or feed, except from a manager.** A flock is finished while it
+  has a standing delivery and exactly 0 birds unaccounted for. A plant's delivery or a grower's feed
+  that's dated after its last standing delivery gets 409 `flock_finished`.
+- **While a flock has a standing delivery, only a manager can log or void its deaths,** whatever their
+  date. Its grower gets 409 `needs_manager`, but can still log feed. That covers a flock that's only
+  partly collected, too, so a manager logs any deaths after its first load.
+
+A flock's grower, house and placement date can't be changed. If one is wrong, void the flock's placement
+and place it again.
+
 ## Limits that are accepted
 - **A bonus can give away a neighbor's conversion.** It's paid even against just one other grower, and
   that unnamed grower's conversion can then be worked out from its amount. The average stays hidden,
   as do their records.
+- **Successive averages can give away each of several neighbors' conversions.** If corrections add
+  flocks to a week one at a time, a grower can estimate each one's conversion from how the average moves.
 - **Growers report their own feed,** and nothing checks it. A false figure can earn the ceiling and
   wipe out the others' bonuses, so read the week first, and close it with that reading's version.
+- **A grower who keeps logging feed can keep a close with a version from going through,** since each
+  entry changes the week's reading. Disable their account, or close without a version.
 - **A wrong weight that's inside the range is still paid.**
 - **A flock can still be placed twice under another date, or another spelling of its house.**
 - **Feed that's logged before a flock finishes isn't checked again,** so it counts whatever its date.
@@ -153,11 +165,17 @@ adjustment of -400, after a late flock joined the week:
 - **A grower can still log a shortfall as deaths before a load is posted,** or while the flock's only
   load is voided.
 - **A correction may lower the pay of a grower who made no mistake,** since it can move the average.
+- **Rates that are set for the wrong week can only be replaced,** and not withdrawn. That week then keeps
+  rates of its own, whatever is later set for the weeks before it.
+- **A run doesn't say that a closed week needs correcting,** so read `GET /weeks` first.
+- **Undoing an advance that was partly recovered means voiding a payout that was sent.** The next run
+  then offers that pay again in full, so send only the difference.
 - **Plants aren't kept apart as strictly as growers.** One can work out what others delivered from a
   flock, by posting huge loads until the limit on its totals refuses one. It can also learn from a
   refusal that a flock is finished, and so when its last load came.
 - **Managers choose first passwords,** and nobody is made to change one. When a manager leaves, each
   account whose password they chose must change it or be disabled. The server doesn't see to that.
+- **No list says who added an account,** so keep your own record of that.
 
 ## Routes
 Send the token from `/login` as `Authorization: Bearer TOKEN`. Bodies are JSON, and an error is
@@ -206,7 +224,33 @@ retrying still work at the limit. Managers have no daily limit.
 | `POST /advances/:id/void`, `POST /payouts/:id/void` | manager | `reason` |
 | `GET /healthz` | anyone | |
 
+## Upgrading
+Back up data/ first. This build opens an earlier build's data, but that build can't open it again
+afterwards.
+
+**If you're upgrading from a build with no pay runs,** every earlier payment starts out as owed, so a
+run would have you send it all again. Take these steps in order, before any other run or advance:
+
+1. **Settle every reopened flock again, and finish your corrections.** A reopened flock's newest payment
+   in `GET /payments` is a reversal. Put its records right, so that it's `ready`, and correct its week,
+   or close that week if it's still open. Leave out only a flock that's never to be paid. Then correct
+   each week that has `needs_correction` in `GET /weeks`. If a flock can't be settled yet, wait for it:
+   go on paying by hand, and count that as sent in step 3.
+2. **Record one run, and don't send its payouts.** It stands for the money that you've already sent.
+   If it gets `nothing_owed`, just go on.
+3. **Compare each grower's `paid_out` in `GET /balances` with all the pay that you've really sent them.**
+   Do it for everyone, since a correction can change the pay of any grower in its week.
+   - If they're equal, send nothing.
+   - If you've sent nothing at all, void their payout, and the next run will pay them.
+   - If you've sent less, as when a correction raised their pay, send just the difference now. The run
+     has recorded it already, so no later run will offer it.
+   - If you've sent more, as when a correction lowered their pay, record the difference as an advance.
+     Later runs recover it.
+4. **Record what each grower still owes on a loan as an advance.**
+
 ## What's proved, checked and tested
+`stet prove --thorough` checks the proofs, and `stet test --thorough --scripts` runs the tests.
+
 The proofs are about what's saved and who can open it. They don't say that a route accepts a valid
 request, saves what it was sent, or replies with what was saved. They trust the server library's
 sign-in and store. They cover a new server and every change to it, whichever route makes the change,
@@ -271,7 +315,7 @@ but nothing goes back to check the data that an older build saved.
 These don't rule out giving something away by a count, a total, an id or a refusal. They rest on a
 claim on each function in src/access.stet that hands out a row, so a new one there needs one too.
 
-**Checked while it runs.** A change isn't saved if:
+**Some rules are checked while it runs.** A change isn't saved if:
 - it reverses a payment in a week that isn't closed
 - a payout would recover over a quarter, or a debt would go negative
 - a balance's totals would differ from its standing advances and payouts
@@ -279,7 +323,7 @@ claim on each function in src/access.stet that hands out a row, so a new one the
 
 Each time that an adjustment is read, it's checked that its changes add up to its `amount`.
 
-**Only tested:** everything else. That includes that a run pays everyone who is owed, all that a run's
+**Everything else is only tested.** That includes that a run pays everyone who is owed, all that a run's
 version does, accounts, requests that race, and crashes.
 - src/model.tests takes generated steps on the server and on a plain model, through closes, reversals,
   corrections, advances, runs and voidings, and compares what each grower is shown. It also settles
