@@ -197,6 +197,7 @@ fn pay_what_is_due(edit state: State, edit tx: Tx, week: Week, version: Text?) -
 // Returns the payment's amount.
 fn pay_flock(edit state: State, tx: Tx, change_id: Str, id: Str, statement: Statement) -> Money {
   claim if succeeds { audit.pays_one_flock(old state, state, id, statement) }
+  claim if succeeds { audit.only_pays(old state, state, tx.user_id, tx.now) }
   claim if succeeds and audit.passes(old state) { audit.passes(state) }
   claim if succeeds and payout_audit.adds_up(old state) { payout_audit.adds_up(state) }
 
