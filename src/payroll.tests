@@ -101,7 +101,12 @@ test "a used version stays used when its payouts are voided, and ten posts at on
 
 test "if an advance is voided during a run that would recover it, just one of them is saved" {
   with_server(() => {
-    Company { meg, bo, .. } = december.settled(:ann_and_bo).people
+    // A short scene leaves time to try more orders.
+    people = scenes.company()
+    Company { meg, ann, bo, .. } = people
+    _ = scenes.set_rates(meg, "2027-01-04")
+    for grower in [ann, bo] { _ = people.raise(grower, 18_000) }
+    expect scenes.close_week(meg).json_at("total") == "4000.00"
     loan = scenes.lend(meg, bo, "300")
     version = next_version(meg)
     statuses = simulate(only: [], () => tasks.map_index(2, i => {

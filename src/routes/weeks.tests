@@ -224,14 +224,18 @@ test "a wrong version is the last reason to refuse a close or a correction" {
 
 test "if feed is logged during a close with a version, it pays what was read or nothing" {
   with_server(() => {
-    December { people, bos, .. } = december.set_up(:ann_and_bo)
+    // A short scene leaves time to try more orders.
+    people = company()
     Company { meg, ann, bo, .. } = people
-    version = december.read_week(meg).text_at("version")
+    _ = set_rates(meg, "2027-01-04")
+    _ = people.raise(ann, 17_000)
+    bos = people.raise(bo, 18_000)
+    version = meg.get("/weeks/2027-02-22").text_at("version")
     statuses = simulate(only: [], () => tasks.map_index(2, i => {
       reply = if i == 0 {
-        log_feed(bo.client, bos.path, 5_000, december.week)
+        log_feed(bo.client, bos, 1_000)
       } else {
-        close_as_read(meg, december.week, version)
+        close_as_read(meg, "2027-02-22", version)
       }
 
       Int(reply.status())
@@ -240,7 +244,7 @@ test "if feed is logged during a close with a version, it pays what was read or 
     if statuses[0] == 201 {
       expect statuses[1] == 409 and payments_to(ann).is_empty()
     } else {
-      expect statuses == [409, 200] and payments_to(ann) == ["settlement 10500.00"]
+      expect statuses == [409, 200] and payments_to(ann) == ["settlement 2100.00"]
     }
   })
 }
